@@ -1,0 +1,87 @@
+// Turns the fill levels of one stage's queues into the share and the period that it asks for.
+
+import ./units { Capacity, Period, Share, whole }
+
+// A queue, as it's seen at an adjustment.
+pub data Level {
+  // The items in it, including one that its reader has started and not finished.
+  size: Size,
+  capacity: Capacity,
+
+  // Its highest size less its lowest, since the last adjustment.
+  swing: Size = 0,
+} where size <= capacity and swing <= capacity
+
+// The queues before and after a stage. The last stage of a pipeline has no output queue.
+pub data Reading { input: Level, output: Level? = none }
+
+// A fill level, in fixed point.
+const full = 1 << 16
+type Fill = Int where 0 <= it <= full
+
+// The input level that a stage steers toward. It's low, to leave room for footage that gets harder.
+const target = full / 4
+
+fn Level.fill(self) -> Fill { @size * full / @capacity }
+
+pub spec fn Reading.is_blocked(self) -> Bool {
+  @output is some(output) and output.size == output.capacity
+}
+
+// Returns the share to ask for. `need` is the stage's average share of late, and `share` is its
+// present one. With work waiting and room for it, the stage asks for at least `trickle`, so that
+// the last few items get through even if its minimum is 0.
+pub fn request(reading: Reading, need: Share, share: Share, trickle: Share) -> Share {
+  claim if reading.is_blocked() { result <= share }
+
+  pushed = max(push(reading.input.fill(), need), if reading.input.size > 0 { trickle } else { 0 })
+  output = reading.output else return pushed
+  hold_back(pushed, output.fill(), min(share, need))
+}
+
+// What the input queue calls for. Since `need` follows the shares that were granted, this is a
+// proportional-integral controller whose integral can't wind up in overload.
+fn push(input: Fill, need: Share) -> Share {
+  // This runs from half of the need, at an empty queue, through all of it at the target.
+  steady = need * (full + 2 * (input - target)) / full
+  min(steady + urgency(input), whole)
+}
+
+// Scaling the need is too slow for a stage that has been idle. This term is next to nothing near
+// the target, and grows as a cube to the whole processor at a full queue.
+fn urgency(input: Fill) -> Share {
+  excess: Fill = max(input - target, 0) * full / (full - target)
+  square: Fill = excess * excess / full
+  cube: Fill = square * excess / full
+  cube * whole / full
+}
+
+// As the output queue goes from half full to full, the request falls to three quarters of `held`.
+// Falling further would make the shares of a fast pipeline swing.
+fn hold_back(pushed: Share, output: Fill, held: Share) -> Share {
+  floor = min(pushed, held * 3 / 4)
+  room: Fill = min(2 * (full - output), full)
+  floor + (pushed - floor) * room / full
+}
+
+// A long period needs fewer switches between stages, but does its work in bursts that the queues
+// have to absorb. The gap between the two thresholds keeps a period from flipping back and forth.
+pub fn next_period(reading: Reading, period: Period, longest: Period) -> Period {
+  claim if period <= longest { result <= longest }
+
+  if reading.swings_over(4) {
+    max(period / 2, 1)
+  } else if reading.swings_over(16) or period >= longest {
+    period
+  } else {
+    period * 2
+  }
+}
+
+// Whether either queue swung by more than one part in `parts`.
+fn Reading.swings_over(self, parts: u8) -> Bool {
+  @input.swings_over(parts) or (@output is some(output) and output.swings_over(parts))
+}
+
+// The first item doesn't count, since no period is short enough to move less than that.
+fn Level.swings_over(self, parts: u8) -> Bool { (@swing - 1) * parts > @capacity }

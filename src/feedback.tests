@@ -1,0 +1,51 @@
+fn level(size: Size, swing: Size = 0) -> Level { Level { size, capacity: 32, swing } }
+
+// What a stage asks for if it has had 20% for a long time.
+fn asked(input: Size, output: Size) -> Share {
+  request(Reading { input: level(input), output: level(output) }, 200_000, 200_000, 0)
+}
+
+test asked {
+  8, 8   => 200_000  // At the target, nothing changes.
+  0, 8   => 100_000
+  16, 8  => 337_017
+  32, 8  => 1_000_000
+  32, 16 => 1_000_000  // The output queue only matters once it's over half full.
+  32, 24 => 575_000
+  32, 32 => 150_000
+  0, 32  => 100_000
+}
+
+test "a fuller input never asks for less, and a fuller output never for more" {
+  for a in 0..32 {
+    for b in 0..=32 {
+      expect asked(a + 1, b) >= asked(a, b)
+      expect asked(b, a + 1) <= asked(b, a)
+    }
+  }
+}
+
+test "a full input with nothing in the way asks for everything" (capacity: Capacity, need: Share) {
+  expect request(Reading { input: Level { size: capacity, capacity } }, need, need, 0) == whole
+}
+
+test "an idle stage asks for a trickle once it has work" {
+  expect request(Reading { input: level(0) }, 0, 0, 500) == 0
+  expect request(Reading { input: level(1) }, 0, 0, 500) == 500
+  expect request(Reading { input: level(1), output: level(32) }, 0, 0, 500) == 0
+}
+
+fn period_after(input_swing: Size, output_swing: Size, period: Period) -> Period {
+  next_period(Reading { input: level(8, input_swing), output: level(8, output_swing) }, period, 32)
+}
+
+test period_after {
+  10, 0, 8 => 4
+  0, 10, 8 => 4
+  32, 0, 1 => 1
+  9, 9, 8  => 8
+  4, 0, 8  => 8
+  0, 4, 8  => 8
+  3, 3, 8  => 16
+  0, 0, 32 => 32
+}

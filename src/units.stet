@@ -1,0 +1,24 @@
+// The fixed-point numbers that the rest of the package works in.
+
+// The whole processor, in the millionths that shares are counted in.
+pub const whole = 1_000_000
+
+pub type Share = Int where 0 <= it <= whole
+
+pub fn percent(n: Int) -> Share {
+  require 0 <= n <= 100
+
+  n * (whole / 100)
+}
+
+pub const top_importance = 10
+
+// A stage's weight in overload.
+pub type Importance = Int where 1 <= it <= top_importance
+
+// A time in milliseconds. Each period divides all the longer ones, so they all end together at an
+// adjustment, and shares that fit the processor can always be delivered on time.
+pub type Period = Int where 1 <= it <= 1024 and it.is_power_of_two()
+
+// How many items a queue can hold.
+pub type Capacity = Int where 1 <= it < 1 << 32
