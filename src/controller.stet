@@ -1,0 +1,212 @@
+// Gives each stage a share and a period, from readings of its queues. It knows nothing of the
+// simulation, so a real dispatcher can use it too.
+
+import ./feedback { Reading }
+import ./squeeze { Demand, Portions, handed_out, one, squeeze }
+import ./units { Importance, Period, Share, top_importance, whole }
+
+// All that anyone has to say about a stage. What it costs is discovered.
+pub data Terms { minimum: Share = 0, importance: Importance = 5 }
+
+// The minimums add up to `total`, which is more than the processor.
+pub data Overcommitted { total: Int }
+
+Overcommitted is Shown {
+  fn text(self) -> Text {
+    "the minimums total {@total} millionths, which is more than the processor"
+  }
+}
+
+// About how many adjustments a stage's need is averaged over.
+const memory = 32
+
+// The trickles of all the stages together are one part in this many of the processor.
+const trickle_parts = 32
+
+type Account {
+  terms: Terms,
+  request: Share = 0,
+  period: Period,
+
+  // The need times `memory`, so that small corrections aren't rounded away.
+  need_sum: NeedSum = 0,
+}
+
+type NeedSum = Int where 0 <= it <= whole * memory
+
+// Shares aren't stored. Each is worked out from its stage's request and the portions when it's
+// read, which is what saves an adjustment from a second pass.
+pub type Controller {
+  accounts: List<Account>,
+  portions: Portions,
+
+  // What the minimums leave.
+  spare: Share,
+
+  // The time from one adjustment to the next, which is also the longest period.
+  pub readonly interval_ms: Period,
+}
+  claim @spare == whole - minimums(@accounts)
+  claim granted(@accounts, @portions) <= whole
+  claim every account in @accounts { account.period <= @interval_ms }
+
+// Stages are numbered as they are in `stages`. Each starts at its minimum.
+pub fn Controller.new(stages: [Terms], interval_ms: Period = 32) -> Controller fails Overcommitted {
+  claim fails == (stages.sum(terms => terms.minimum) > whole)
+  claim if succeeds {
+    result.stage_count() == stages.size and result.interval_ms == interval_ms
+  }
+
+  claim if succeeds {
+    every stage, terms in stages { result.terms(stage) == terms }
+  }
+
+  total = stages.sum(terms => terms.minimum)
+  spare = Share.of(whole - total) else fail Overcommitted { total }
+  accounts = stages.map(terms => Account { terms, period: interval_ms })
+  Controller { accounts, portions: [one; top_importance], spare, interval_ms }
+}
+
+// Call this once in every interval, with a reading for each stage.
+pub fn Controller.adjust(edit self, readings: [Reading]) {
+  require readings.size == @accounts.size
+  claim never allocates
+  claim never frees
+  claim terminates
+
+  claim @stage_count() == (old self).stage_count()
+  claim every stage in 0..readings.size { @terms(stage) == (old self).terms(stage) }
+  claim every stage, reading in readings {
+    if reading.is_blocked() { @share(stage) <= (old self).share(stage) }
+  }
+
+  demand = update_all(edit @accounts, readings, @portions, @interval_ms)
+  @portions = squeeze(demand, @spare)
+  proof shares_are_covered(@accounts, demand, @portions)
+}
+
+// This is an adjustment's one pass over the stages.
+fn update_all(
+  edit accounts: [Account],
+  readings: [Reading],
+  portions: Portions,
+  longest: Period,
+) -> Demand {
+  require readings.size == accounts.size
+  claim is_demand_of(result, accounts)
+  claim minimums(accounts) == minimums(old accounts)
+  claim every stage, account in accounts {
+    account.follows((old accounts)[stage], readings[stage], portions, longest)
+  }
+
+  trickle = whole.ceil_div(trickle_parts * max(readings.size, 1))
+  var demand: Demand = [0; top_importance]
+  for stage, reading in readings {
+    invariant is_demand_of(demand, accounts[..stage])
+    invariant minimums(accounts) == minimums(old accounts)
+    invariant every done in 0..stage {
+      accounts[done].follows((old accounts)[done], readings[done], portions, longest)
+    }
+
+    invariant every rest in stage..accounts.size { accounts[rest] == (old accounts)[rest] }
+
+    edit account = accounts[stage]
+    account.update(reading, account.share(portions), trickle, longest)
+    demand[account.rank()] += account.extra()
+  }
+
+  demand
+}
+
+pub fn Controller.stage_count(self) -> Size { @accounts.size }
+
+pub fn Controller.terms(self, stage: Size) -> Terms {
+  require stage < @accounts.size
+
+  @accounts[stage].terms
+}
+
+// The part of each of its periods that a stage may run for, until the next adjustment.
+pub fn Controller.share(self, stage: Size) -> Share {
+  require stage < @accounts.size
+  claim result >= @terms(stage).minimum
+
+  @accounts[stage].share(@portions)
+}
+
+pub fn Controller.period_ms(self, stage: Size) -> Period {
+  require stage < @accounts.size
+  claim result <= @interval_ms
+
+  @accounts[stage].period
+}
+
+// The share that a stage's queues called for, before its minimum and any squeeze were applied.
+pub fn Controller.request(self, stage: Size) -> Share {
+  require stage < @accounts.size
+
+  @accounts[stage].request
+}
+
+// A stage's average share of late. While it keeps up and is above its minimum, that's what it
+// needs.
+pub fn Controller.need(self, stage: Size) -> Share {
+  require stage < @accounts.size
+
+  @accounts[stage].need()
+}
+
+fn Account.update(edit self, reading: Reading, share: Share, trickle: Share, longest: Period) {
+  @need_sum += share - @need()
+  @request = feedback.request(reading, @need(), share, trickle)
+  @period = feedback.next_period(reading, @period, longest)
+}
+
+fn Account.need(self) -> Share { @need_sum / memory }
+
+fn Account.rank(self) -> Size { @terms.importance - 1 }
+
+// The part of the request that can be squeezed.
+fn Account.extra(self) -> Share { max(@request - @terms.minimum, 0) }
+
+fn Account.share(self, portions: Portions) -> Share {
+  @terms.minimum + @extra() * portions[@rank()] / one
+}
+
+// The rest of this file is for the proofs.
+
+spec fn minimums(accounts: [Account]) -> Int { accounts.sum(account => account.terms.minimum) }
+
+spec fn granted(accounts: [Account], portions: Portions) -> Int {
+  accounts.sum(account => account.share(portions))
+}
+
+spec fn Account.follows(
+  self,
+  before: Account,
+  reading: Reading,
+  portions: Portions,
+  longest: Period,
+) -> Bool {
+  @terms == before.terms
+    and (if reading.is_blocked() { @request <= before.share(portions) })
+    and (if before.period <= longest { @period <= longest })
+}
+
+spec fn is_demand_of(demand: Demand, accounts: [Account]) -> Bool {
+  every rank in 0..top_importance {
+    demand[rank]
+      == accounts.sum(account => if account.rank() == rank { account.extra() } else { 0 })
+  }
+}
+
+// Adding up stage by stage gives no more than the squeeze counted rank by rank.
+proof fn shares_are_covered(accounts: [Account], demand: Demand, portions: Portions) {
+  require is_demand_of(demand, accounts)
+  claim (granted(accounts, portions) - minimums(accounts)) * one <= handed_out(demand, portions, 0)
+
+  if accounts.last() is some(last) {
+    before = demand.with_item_at(last.rank(), demand[last.rank()] - last.extra())
+    shares_are_covered(accounts[..accounts.size - 1], before, portions)
+  }
+}

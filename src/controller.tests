@@ -1,0 +1,96 @@
+import ./feedback { Level }
+import ./units { percent }
+
+fn reading(input: Size, output: Size = 0, swing: Size = 0) -> Reading {
+  Reading {
+    input: Level { size: input, capacity: 8, swing },
+    output: Level { size: output, capacity: 8 },
+  }
+}
+
+fn Controller.shares(self) -> List<Int> {
+  List.filled_by(@stage_count(), stage => Int(@share(stage)))
+}
+
+test "minimums may fill the processor, but not pass it" {
+  expect Controller.new([Terms { minimum: whole }, Terms { minimum: 1 }]) fails Overcommitted {
+    total: 1_000_001,
+  }
+
+  var controller = Controller.new([Terms { minimum: whole }, Terms {}])
+  controller.adjust([reading(0), reading(8)])
+  expect controller.shares() == [whole, 0]
+}
+
+test "a controller may have no stages" {
+  var controller = Controller.new([])
+  controller.adjust([])
+  expect controller.shares() == []
+}
+
+test "in overload, what the minimums leave is split by importance" {
+  var controller = Controller.new([
+    Terms { importance: 3 },
+    Terms { importance: 1 },
+    Terms { minimum: percent(20) },
+  ])
+  controller.adjust([reading(8), reading(8), reading(0)])
+  expect controller.shares() == [599_999, 199_999, 200_000]  // Shares are rounded down.
+}
+
+test "a blocked stage doesn't gain when a squeeze ends" {
+  var controller = Controller.new([Terms { importance: 1 }, Terms { importance: 9 }])
+  for _ in 0..500 { controller.adjust([reading(8), reading(8)]) }
+  expect controller.share(0) == 100_000
+
+  controller.adjust([reading(8, output: 8), reading(0)])
+  expect controller.share(0) == 75_000
+}
+
+test "an idle stage gives back all but its minimum" {
+  var controller = Controller.new([Terms { minimum: 700 }])
+  for _ in 0..500 { controller.adjust([reading(8)]) }
+  expect controller.need(0) == whole
+
+  for _ in 0..1000 { controller.adjust([reading(0)]) }
+  expect controller.share(0) == 700 and controller.need(0) == 700
+}
+
+test "a period shortens while a queue swings, and then recovers" {
+  var controller = Controller.new([Terms {}], interval_ms: 8), periods = List<Int>()
+  for swing in [6, 6, 6, 6, 2, 0, 0, 0, 0] {
+    controller.adjust([reading(2, swing: swing)])
+    periods.push(controller.period_ms(0))
+  }
+
+  expect periods == [4, 2, 1, 1, 1, 2, 4, 8, 8]
+}
+
+type SmallMinimum = Int where 0 <= it <= whole / 4
+type Fullness = Int where 0 <= it <= 8
+
+test "the rules hold whatever the queues show" (
+  stages: [(SmallMinimum, Importance); 4],
+  rounds: List<[(Fullness, Fullness); 4]>,
+) {
+  terms = stages.map(((minimum, importance)) => Terms { minimum, importance })
+  var controller = Controller.new(terms)
+  for round in rounds {
+    before = controller.shares()
+    controller.adjust(round.map(((input, output)) => reading(input, output)))
+    shares = controller.shares()
+    wanted = List.filled_by(4, stage => max(Int(controller.request(stage)), terms[stage].minimum))
+
+    for stage, (_, output) in round {
+      expect terms[stage].minimum <= shares[stage] <= wanted[stage]
+      if output == 8 { expect shares[stage] <= before[stage] }
+    }
+
+    // Rounding may leave a millionth of each share unused.
+    if wanted.sum() <= whole {
+      expect shares == wanted
+    } else {
+      expect whole - 4 <= shares.sum() <= whole
+    }
+  }
+}
