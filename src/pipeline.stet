@@ -1,0 +1,120 @@
+// A line of bounded queues, and the count of what has become of its items. Each stage is known by
+// its position, and reads the queue at that position. An item stays there until the stage is done
+// with it, so it's always in exactly one queue.
+
+import ./feedback { Level, Reading }
+import ./units { Capacity }
+
+type Queue {
+  items: Deque<Int> = Deque(),
+  capacity: Capacity,
+
+  // Its extreme sizes since the last adjustment.
+  lowest: Size = 0,
+  highest: Size = 0,
+} where lowest <= items.size <= highest <= capacity
+
+pub type Pipeline {
+  queues: List<Queue>,
+
+  // All the items that were offered, including those that were dropped.
+  pub readonly entered: Int = 0,
+  pub readonly finished: Int = 0,
+  pub readonly dropped: Int = 0,
+} where queues.size > 0
+  claim @entered == @finished + @queues.sum(queue => queue.items.size) + @dropped
+
+pub fn Pipeline.new(capacities: [Capacity]) -> Pipeline {
+  require capacities.size > 0
+  claim result.entered == 0 and result.finished == 0 and result.dropped == 0
+
+  Pipeline { queues: capacities.map(capacity => Queue { capacity }) }
+}
+
+pub fn Pipeline.stage_count(self) -> Size { @queues.size }
+
+pub fn Pipeline.inside(self) -> Int {
+  claim @entered == @finished + result + @dropped
+
+  @queues.sum(queue => queue.items.size)
+}
+
+// Returns false if the item was dropped.
+pub fn Pipeline.offer(edit self, item: Int) -> Bool {
+  claim result == (old @queues[0].items.size < old @queues[0].capacity)
+  claim @entered == old @entered + 1 and @finished == old @finished
+  claim @dropped == old @dropped + Int(not result)
+
+  @entered += 1
+  if @queues[0].is_full() {
+    @dropped += 1
+    return false
+  }
+
+  @queues[0].push(item)
+  true
+}
+
+// Whether a stage has an item to work on, and somewhere to put it.
+pub fn Pipeline.can_work(self, position: Size) -> Bool {
+  require position < @queues.size
+
+  not @queues[position].items.is_empty()
+    and (position + 1 == @queues.size or not @queues[position + 1].is_full())
+}
+
+pub fn Pipeline.current_item(self, position: Size) -> Int {
+  require position < @queues.size, @can_work(position)
+
+  @queues[position].items[0]
+}
+
+// Moves a stage's current item to the next queue, or out of the pipeline.
+pub fn Pipeline.pass_on(edit self, position: Size) {
+  require position < @queues.size, @can_work(position)
+  claim @entered == old @entered and @dropped == old @dropped
+  claim @finished == old @finished + Int(position + 1 == @queues.size)
+
+  item = @queues[position].pop()
+  if position + 1 < @queues.size { @queues[position + 1].push(item) } else { @finished += 1 }
+}
+
+pub fn Pipeline.reading(self, position: Size) -> Reading {
+  require position < @queues.size
+  claim result.is_blocked() == (position + 1 < @queues.size and @queues[position + 1].is_full())
+
+  Reading { input: @level(position), output: @queues.get(position + 1).map(queue => queue.level()) }
+}
+
+pub fn Pipeline.level(self, position: Size) -> Level {
+  require position < @queues.size
+
+  @queues[position].level()
+}
+
+pub fn Pipeline.forget_swings(edit self) {
+  for edit queue in @queues {
+    queue.lowest = queue.items.size
+    queue.highest = queue.items.size
+  }
+}
+
+fn Queue.is_full(self) -> Bool { @items.size == @capacity }
+
+fn Queue.level(self) -> Level {
+  Level { size: @items.size, capacity: @capacity, swing: @highest - @lowest }
+}
+
+fn Queue.push(edit self, item: Int) {
+  require not @is_full()
+
+  @highest = max(@highest, @items.size + 1)
+  @items.push_back(item)
+}
+
+fn Queue.pop(edit self) -> Int {
+  require @items.size > 0
+
+  @lowest = min(@lowest, @items.size - 1)
+  @items.pop_front() else never
+}
