@@ -1,0 +1,215 @@
+// Runs pipelines on one simulated processor, with the shares and periods that a controller gives.
+//
+// In each of its periods a stage gets a budget of time, which it loses if it doesn't use it. The
+// processor goes to the stage with the shortest period that has both work and budget, or on a tie
+// to the one that was listed first. The clock jumps from one event to the next.
+
+import ./controller { Controller, Overcommitted, Terms }
+import ./feedback { Level, Reading }
+import ./pipeline { Pipeline }
+import ./units { Capacity, Importance, Period, Share }
+
+pub data Stage {
+  name: Text,
+
+  // The size of the queue before it.
+  capacity: Capacity,
+
+  // The processor time that it takes for an item, which mustn't be negative. The controller never
+  // sees this.
+  cost: fn(Int) -> Duration,
+  minimum: Share = 0,
+  importance: Importance = 5,
+}
+
+// For a stage whose items are all alike, as in `cost: fixed_cost(_, 4ms)`.
+pub fn fixed_cost(_item: Int, cost: Duration) -> Duration { cost }
+
+pub data EmptyPipeline { pipeline: Size }
+
+EmptyPipeline is Shown {
+  fn text(self) -> Text { "pipeline {@pipeline} has no stages" }
+}
+
+// A stage as it runs. Times are in nanoseconds, since millionths of a millisecond are whole there.
+type Worker {
+  pipeline: Size,
+  position: Size,
+  cost: fn(Int) -> Duration,
+  budget_ns: Int = 0,
+  busy_ns: Int = 0,
+
+  // What's left to do of its current item, once it has started. A Duration can pass 2^63 ns.
+  work_ns: i128? = none,
+
+  // Whether it's in `ready`.
+  is_listed: Bool = false,
+}
+
+// A worker's place in the line for the processor.
+type Turn { period: Period, worker: Size }
+
+fn goes_first(a: Turn, b: Turn) -> Bool { (a.period, a.worker) < (b.period, b.worker) }
+
+pub type Simulation {
+  controller: Controller,
+  pipelines: List<Pipeline>,
+
+  // The stages of all the pipelines, in order. The controller numbers them the same way.
+  workers: List<Worker>,
+
+  // This is only kept so that an adjustment needn't allocate it.
+  readings: List<Reading>,
+
+  // Exactly the workers that have work and budget. Only its own running can take either from one.
+  ready: Heap<Turn> = Heap(),
+  shortest_period: Period = 1,
+
+  // The time that has been simulated.
+  pub readonly now: Duration = 0s,
+}
+
+// Each pipeline is a list of stages, in the order that items go through them.
+pub fn Simulation.new(pipelines: [List<Stage>], interval_ms: Period = 32) -> Simulation
+    fails EmptyPipeline | Overcommitted {
+  if pipelines.find_where(stages => stages.is_empty()) is some(pipeline) {
+    fail EmptyPipeline { pipeline }
+  }
+
+  var terms = List<Terms>(), workers = List<Worker>(), readings = List<Reading>()
+  for pipeline, stages in pipelines {
+    for position, stage in stages {
+      terms.push(Terms { minimum: stage.minimum, importance: stage.importance })
+      workers.push(Worker { pipeline, position, cost: stage.cost })
+      readings.push(Reading { input: Level { size: 0, capacity: stage.capacity } })
+    }
+  }
+
+  Simulation {
+    controller: Controller.new(terms, interval_ms),
+    pipelines: pipelines.map(stages => Pipeline.new(stages.map(stage => stage.capacity))),
+    workers,
+    readings,
+  }
+}
+
+// Gives a pipeline an item, which is a number of your choice for the stages' `cost` functions.
+// Returns false if its first queue was full, and the item was dropped.
+pub fn Simulation.offer(edit self, pipeline: Size, item: Int) -> ignorable Bool {
+  require pipeline < @pipelines.size
+
+  if not @pipelines[pipeline].offer(item) { return false }
+  @wake(@first_worker(pipeline))
+  true
+}
+
+// Lets time pass. The results don't depend on how it's divided among calls.
+pub fn Simulation.run_for(edit self, time: Duration) {
+  require time >= 0s
+
+  end = @now + time
+  while @now < end {
+    if is_boundary(@now, @controller.interval_ms) { @adjust() }
+    if is_boundary(@now, @shortest_period) { @renew_budgets() }
+
+    next = min(end, @now + @shortest_period * 1ms - since_boundary(@now, @shortest_period))
+    @dispatch((next - @now).micros() * 1000)
+    @now = next
+  }
+}
+
+fn since_boundary(now: Duration, period: Period) -> Duration {
+  // A period is a power of two, so a mask saves a division.
+  now - (now.ms() & ~(period - 1)) * 1ms
+}
+
+fn is_boundary(now: Duration, period: Period) -> Bool { since_boundary(now, period) == 0s }
+
+fn Simulation.first_worker(self, pipeline: Size) -> Size {
+  @workers.partition_point(worker => worker.pipeline < pipeline)
+}
+
+fn Simulation.adjust(edit self) {
+  claim never allocates
+
+  for index, worker in @workers {
+    @readings[index] = @pipelines[worker.pipeline].reading(worker.position)
+  }
+
+  @controller.adjust(@readings)
+  for edit pipeline in @pipelines { pipeline.forget_swings() }
+
+  // Periods may have changed, so the line is formed again as budgets are renewed.
+  @ready.clear()
+  @shortest_period = @controller.interval_ms
+  for index in 0..@workers.size {
+    @workers[index].is_listed = false
+    @shortest_period = min(@shortest_period, @controller.period_ms(index))
+  }
+}
+
+fn Simulation.renew_budgets(edit self) {
+  for index in 0..@workers.size {
+    period = @controller.period_ms(index)
+    if is_boundary(@now, period) {
+      @workers[index].budget_ns = @controller.share(index) * period
+      @wake(index)
+    }
+  }
+}
+
+fn Simulation.can_run(self, index: Size) -> Bool {
+  worker = @workers[index]
+  worker.budget_ns > 0 and @pipelines[worker.pipeline].can_work(worker.position)
+}
+
+fn Simulation.wake(edit self, index: Size) {
+  if @workers[index].is_listed or not @can_run(index) { return }
+  @workers[index].is_listed = true
+  @ready.push(Turn { period: @controller.period_ms(index), worker: index }, goes_first)
+}
+
+// Hands out a stretch of time in which no period ends.
+fn Simulation.dispatch(edit self, time_ns: Int) {
+  var left_ns = time_ns
+  while left_ns > 0 {
+    index = @ready.peek()?.worker else return
+    edit worker = @workers[index]
+    edit pipeline = @pipelines[worker.pipeline]
+    left_ns -= worker.work(edit pipeline, left_ns)
+
+    has_finished = worker.work_ns is none
+    has_previous = worker.position > 0
+    has_next = worker.position + 1 < pipeline.stage_count()
+    if not @can_run(index) {
+      @workers[index].is_listed = false
+      @ready.pop(goes_first)
+    }
+
+    // A finished item makes room for the stage before, and work for the one after.
+    if has_finished and has_previous { @wake(index - 1) }
+    if has_finished and has_next { @wake(index + 1) }
+  }
+}
+
+// Works until the item is done, or the budget or the time runs out. Returns the time that it used.
+fn Worker.work(edit self, edit pipeline: Pipeline, time_ns: Int) -> Int {
+  needed_ns = @work_ns else @cost_ns(pipeline.current_item(@position))
+  used_ns = Int(min(needed_ns, i128(min(time_ns, @budget_ns))))
+  @budget_ns -= used_ns
+  @busy_ns += used_ns
+  if used_ns < needed_ns {
+    @work_ns = needed_ns - used_ns
+  } else {
+    @work_ns = none
+    pipeline.pass_on(@position)
+  }
+
+  used_ns
+}
+
+fn Worker.cost_ns(self, item: Int) -> i128 {
+  cost = @cost(item)
+  if cost < 0s { panic("a stage's cost is negative") }
+  i128(cost.micros()) * 1000
+}

@@ -1,0 +1,45 @@
+import ./units { percent, whole }
+
+fn stage(cost: Duration, minimum: Share = 0, capacity: Capacity = 16) -> Stage {
+  Stage { name: "stage", capacity, cost: fixed_cost(_, cost), minimum }
+}
+
+test "a setup that can't work is refused" {
+  expect Simulation.new([[stage(1ms)], []]) fails EmptyPipeline { pipeline: 1 }
+  expect Simulation.new([
+    [stage(1ms, percent(60))],
+    [stage(1ms, percent(50))],
+  ]) fails Overcommitted { total: 1_100_000 }
+}
+
+test "time passes with nothing to run" {
+  var simulation = Simulation.new([])
+  simulation.run_for(1s)
+  expect simulation.now == 1s
+}
+
+test "an item takes exactly its stages' costs" {
+  var simulation = Simulation.new([[stage(3ms, percent(50)), stage(2500us, percent(50))]])
+  simulation.offer(0, 1)
+  simulation.run_for(5499us)
+  expect simulation.pipelines[0].finished == 0
+  simulation.run_for(1us)
+  expect simulation.pipelines[0].finished == 1
+}
+
+test "a stage that never finishes can't take another's minimum" {
+  hog = Stage { ..stage(Duration.from_ms(1 << 62), capacity: 1), importance: 10 }
+  var simulation = Simulation.new([[hog], [stage(1h, percent(25), capacity: 1000)]])
+  simulation.offer(0, 1)
+  simulation.offer(1, 1)
+  simulation.run_for(3200ms)
+  expect simulation.workers.map(worker => worker.busy_ns) == [2_400_000_000, 800_000_000]
+}
+
+test "the last item gets through stages whose minimum is 0" {
+  var simulation = Simulation.new([[stage(5ms, capacity: 1000), stage(5ms, capacity: 1000)]])
+  simulation.run_for(10s)
+  simulation.offer(0, 1)
+  simulation.run_for(1s)
+  expect simulation.pipelines[0].finished == 1
+}
