@@ -1,5 +1,5 @@
 import ./feedback { Level }
-import ./units { percent }
+import ../shares { percent }
 
 fn reading(input: Size, output: Size = 0, swing: Size = 0) -> Reading {
   Reading {

@@ -83,7 +83,8 @@ pub fn Pipeline.reading(self, position: Size) -> Reading {
   require position < @queues.size
   claim result.is_blocked() == (position + 1 < @queues.size and @queues[position + 1].is_full())
 
-  Reading { input: @level(position), output: @queues.get(position + 1).map(queue => queue.level()) }
+  output = if position + 1 < @queues.size { some(@level(position + 1)) } else { none }
+  Reading { input: @level(position), output }
 }
 
 pub fn Pipeline.level(self, position: Size) -> Level {

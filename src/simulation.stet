@@ -7,6 +7,7 @@
 import ./controller { Controller, Overcommitted, Terms }
 import ./feedback { Level, Reading }
 import ./pipeline { Pipeline }
+import ./report { Report, StageReport }
 import ./units { Capacity, Importance, Period, Share }
 
 pub data Stage {
@@ -22,9 +23,6 @@ pub data Stage {
   importance: Importance = 5,
 }
 
-// For a stage whose items are all alike, as in `cost: fixed_cost(_, 4ms)`.
-pub fn fixed_cost(_item: Int, cost: Duration) -> Duration { cost }
-
 pub data EmptyPipeline { pipeline: Size }
 
 EmptyPipeline is Shown {
@@ -33,11 +31,13 @@ EmptyPipeline is Shown {
 
 // A stage as it runs. Times are in nanoseconds, since millionths of a millisecond are whole there.
 type Worker {
+  name: Text,
   pipeline: Size,
   position: Size,
   cost: fn(Int) -> Duration,
   budget_ns: Int = 0,
   busy_ns: Int = 0,
+  blamed: Int = 0,
 
   // What's left to do of its current item, once it has started. A Duration can pass 2^63 ns.
   work_ns: i128? = none,
@@ -80,7 +80,7 @@ pub fn Simulation.new(pipelines: [List<Stage>], interval_ms: Period = 32) -> Sim
   for pipeline, stages in pipelines {
     for position, stage in stages {
       terms.push(Terms { minimum: stage.minimum, importance: stage.importance })
-      workers.push(Worker { pipeline, position, cost: stage.cost })
+      workers.push(Worker { name: stage.name, pipeline, position, cost: stage.cost })
       readings.push(Reading { input: Level { size: 0, capacity: stage.capacity } })
     }
   }
@@ -98,9 +98,63 @@ pub fn Simulation.new(pipelines: [List<Stage>], interval_ms: Period = 32) -> Sim
 pub fn Simulation.offer(edit self, pipeline: Size, item: Int) -> ignorable Bool {
   require pipeline < @pipelines.size
 
-  if not @pipelines[pipeline].offer(item) { return false }
-  @wake(@first_worker(pipeline))
-  true
+  is_accepted = @pipelines[pipeline].offer(item)
+  if is_accepted {
+    @wake(@first_worker(pipeline))
+  } else {
+    @workers[@culprit(pipeline)].blamed += 1
+  }
+
+  is_accepted
+}
+
+// The worker to blame for a drop. The backlog reaches as far as the queues are over half full. The
+// stages along it that only wait for a later one have had their requests cut, so the one that's
+// holding it up asks for the most.
+fn Simulation.culprit(self, pipeline: Size) -> Size {
+  first = @first_worker(pipeline)
+  var culprit = first
+  for position in 1..@pipelines[pipeline].stage_count() {
+    level = @pipelines[pipeline].level(position)
+    if level.size * 2 <= level.capacity { break }
+    if @controller.request(first + position) >= @controller.request(culprit) {
+      culprit = first + position
+    }
+  }
+
+  culprit
+}
+
+pub fn Simulation.report(self, pipeline: Size) -> Report {
+  require pipeline < @pipelines.size
+  claim result.entered == result.finished + result.inside + result.dropped
+  claim result.entered == @pipelines[pipeline].entered
+    and result.dropped == @pipelines[pipeline].dropped
+
+  counts = @pipelines[pipeline]
+  first = @first_worker(pipeline)
+  Report {
+    entered: counts.entered,
+    finished: counts.finished,
+    inside: counts.inside(),
+    dropped: counts.dropped,
+    stages: List.filled_by(counts.stage_count(), position => @stage_report(first + position)),
+  }
+}
+
+fn Simulation.stage_report(self, index: Size) -> StageReport {
+  worker = @workers[index]
+  level = @pipelines[worker.pipeline].level(worker.position)
+  StageReport {
+    name: worker.name,
+    share: @controller.share(index),
+    period_ms: @controller.period_ms(index),
+    need: @controller.need(index),
+    queued: level.size,
+    capacity: level.capacity,
+    busy: worker.busy_ns / 1000 * 1us,
+    blamed: worker.blamed,
+  }
 }
 
 // Lets time pass. The results don't depend on how it's divided among calls.

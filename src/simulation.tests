@@ -1,4 +1,4 @@
-import ./units { percent, whole }
+import ../shares { fixed_cost, percent }
 
 fn stage(cost: Duration, minimum: Share = 0, capacity: Capacity = 16) -> Stage {
   Stage { name: "stage", capacity, cost: fixed_cost(_, cost), minimum }
@@ -42,4 +42,21 @@ test "the last item gets through stages whose minimum is 0" {
   simulation.offer(0, 1)
   simulation.run_for(1s)
   expect simulation.pipelines[0].finished == 1
+}
+
+test "a burst that overflows the first queue isn't blamed on a stage that's keeping up" {
+  var simulation = Simulation.new([[stage(1ms)], [stage(1ms), stage(20ms)]])
+  for item in 0..100 {
+    simulation.offer(1, item)
+    simulation.run_for(40ms)
+  }
+
+  expect simulation.report(1).bottleneck() == 1
+  for item in 0..30 { simulation.offer(1, item) }
+
+  report = simulation.report(1)
+  expect report.entered == 130 and report.dropped >= 14
+  expect report.stages.map(stage => stage.blamed) == [report.dropped, 0]
+  expect report.bottleneck() == 0
+  expect simulation.report(0).entered == 0 and simulation.report(0).bottleneck() is none
 }

@@ -1,4 +1,4 @@
-import ./units { percent }
+import ../shares { percent }
 
 // What importances 1, 2 and 8 are given of what they ask for, to the nearest percent.
 fn given(low: Int, middle: Int, high: Int) -> List<Int> {

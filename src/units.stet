@@ -5,12 +5,6 @@ pub const whole = 1_000_000
 
 pub type Share = Int where 0 <= it <= whole
 
-pub fn percent(n: Int) -> Share {
-  require 0 <= n <= 100
-
-  n * (whole / 100)
-}
-
 pub const top_importance = 10
 
 // A stage's weight in overload.

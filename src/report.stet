@@ -1,0 +1,61 @@
+// What a simulation shows of one pipeline.
+
+import unicode
+import ./units { Capacity, Period, Share, whole }
+
+pub data StageReport {
+  name: Text,
+
+  // What it has now, and its average share of late.
+  share: Share,
+  period_ms: Period,
+  need: Share,
+
+  // The queue before it.
+  queued: Size,
+  capacity: Capacity,
+
+  // Since the start: the processor time that it used, and the dropped items that it's to blame for.
+  busy: Duration,
+  blamed: Int,
+}
+
+// The counts are since the start, and `entered` includes the items that were dropped.
+pub data Report {
+  entered: Int,
+  finished: Int,
+  inside: Int,
+  dropped: Int,
+  stages: List<StageReport>,
+}
+
+// The position of the stage that's to blame for the most lost input, or if that leaves a tie, as
+// when nothing was lost, of the one that used the most time. It's none until there's either.
+pub fn Report.bottleneck(self) -> Size? {
+  if @stages.all(stage => stage.blamed == 0 and stage.busy == 0s) { return none }
+  @stages.find_max_by(stage => (stage.blamed, stage.busy.micros()))
+}
+
+Report is Shown {
+  fn text(self) -> Text {
+    var rows: List<List<Text>> = [["stage", "share", "need", "period", "queue", "busy", "blamed"]]
+    bottleneck = @bottleneck()
+    for position, stage in @stages {
+      rows.push([
+        stage.name,
+        percent_text(stage.share),
+        percent_text(stage.need),
+        "{stage.period_ms}ms",
+        "{stage.queued}/{stage.capacity}",
+        "{stage.busy.float_seconds().to_fixed(2)}s",
+        "{stage.blamed}",
+        if bottleneck == position { "<- bottleneck" } else { "" },
+      ])
+    }
+
+    columns = unicode.format_table(rows, [:left, :right, :right, :right, :right, :right, :right])
+    "{columns}{@entered} entered: {@finished} finished, {@inside} inside, {@dropped} dropped"
+  }
+}
+
+fn percent_text(share: Share) -> Text { "{(F64(share) * 100.0 / F64(whole)).to_fixed(1)}%" }
