@@ -1,0 +1,107 @@
+// Tests of how well the whole loop works, on video at 25 frames a second.
+
+const frame_time = 40ms
+
+// A stage that needs a given percentage of the processor to keep up.
+fn stage(need: Int, importance: Importance = 5, capacity: Capacity = 32) -> Stage {
+  Stage { name: "stage", capacity, cost: fixed_cost(_, frame_time * need / 100), importance }
+}
+
+// Offers each pipeline the frames from `first` up to `end`.
+fn play(edit simulation: Simulation, pipelines: Size, first: Int, end: Int) {
+  for frame in first..end {
+    for pipeline in 0..pipelines { simulation.offer(pipeline, frame) }
+    simulation.run_for(frame_time)
+  }
+}
+
+fn has_found(report: Report, needs: [Int]) -> Bool {
+  needs.size == report.stages.size
+    and range(needs.size)
+      .all(at => (report.stages[at].need - percent(needs[at])).abs() < percent(2))
+}
+
+fn range(size: Size) -> List<Int> { List.filled_by(size, at => at) }
+
+type Light = Int where 0 <= it <= 28
+type Roomy = Int where 8 <= it <= 100
+
+test "stages that fit the processor lose nothing, from a cold start" (
+  stages: [(Light, Importance); 3],
+  capacity: Roomy,
+) {
+  var simulation =
+    Simulation.new([stages.map(((need, importance)) => stage(need, importance, capacity))])
+  play(edit simulation, 1, 0, 500)
+  expect simulation.report(0).dropped == 0
+}
+
+fn cleanup_cost(frame: Int) -> Duration {
+  if 1000 <= frame < 2000 { 24ms } else { 4ms }
+}
+
+test "needs are found, and found again when the footage changes" {
+  var simulation = Simulation.new([[stage(20), Stage { ..stage(0), cost: cleanup_cost }, stage(5)]])
+  play(edit simulation, 1, 0, 1000)
+  expect has_found(simulation.report(0), [20, 10, 5]) and simulation.report(0).bottleneck() == 0
+  play(edit simulation, 1, 1000, 2000)
+  expect has_found(simulation.report(0), [20, 60, 5]) and simulation.report(0).bottleneck() == 1
+  play(edit simulation, 1, 2000, 3000)
+  expect has_found(simulation.report(0), [20, 10, 5])
+
+  simulation.run_for(60s)
+  expect simulation.report(0).finished == 3000
+  expect simulation.report(0).stages.all(each => each.share < 10)
+}
+
+test "in overload the slow stage is named, and little time is wasted" {
+  slow = each(0..4)
+  var simulation = Simulation.new([range(4).map(at => stage(if at == slow { 140 } else { 20 }))])
+  play(edit simulation, 1, 0, 3000)
+
+  // The stages need twice the processor, so at best half of the frames get through.
+  report = simulation.report(0)
+  expect report.bottleneck() == slow
+  expect 1425 <= report.finished <= 1500
+}
+
+test "a cheap stage is the bottleneck if it's the one that's squeezed" {
+  var simulation = Simulation.new([
+    [stage(30, importance: 10), stage(20, importance: 1), stage(30, importance: 10)],
+    [stage(300, importance: 10)],
+  ])
+
+  play(edit simulation, 2, 0, 2000)
+  expect simulation.report(0).dropped > 0 and simulation.report(0).bottleneck() == 1
+}
+
+test "an important pipeline loses nothing beside a hopeless one, which gets the rest" {
+  var simulation = Simulation.new([
+    [stage(200, importance: 1)],
+    [stage(20, importance: 8), stage(40, importance: 8)],
+  ])
+
+  play(edit simulation, 2, 0, 3000)
+  expect simulation.report(1).dropped == 0
+  expect 590 <= simulation.report(0).finished <= 610
+}
+
+test "a stage whose queue would swing gets a shorter period" {
+  packets = Stage { name: "audio", capacity: 32, cost: fixed_cost(_, 500us) }
+  var simulation = Simulation.new([[packets, packets], [stage(20)]])
+  for packet in 0..8000 {
+    simulation.offer(0, packet)
+    if packet % 16 == 0 { simulation.offer(1, packet) }
+    simulation.run_for(2500us)
+  }
+
+  expect simulation.report(0).stages.all(each => each.period_ms <= 16)
+  expect simulation.report(0).dropped == 0
+  expect simulation.report(1).stages[0].period_ms == 32
+}
+
+test "a refusal says what was wrong" {
+  expect "{Overcommitted { total: 1_200_000 }}"
+    == "the minimums total 1200000 millionths, which is more than the processor"
+  expect "{EmptyPipeline { pipeline: 2 }}" == "pipeline 2 has no stages"
+}
