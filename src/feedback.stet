@@ -69,18 +69,16 @@ fn hold_back(pushed: Share, output: Fill, held: Share) -> Share {
 pub fn next_period(reading: Reading, period: Period, longest: Period) -> Period {
   claim if period <= longest { result <= longest }
 
-  if reading.swings_over(4) {
-    max(period / 2, 1)
-  } else if reading.swings_over(16) or period >= longest {
-    period
-  } else {
-    period * 2
-  }
+  // Swings are hard to predict, so this is written to need no branches.
+  shorter: Period = max(period / 2, 1)
+  longer: Period = min(period * 2, longest)
+  calm = if reading.swings_over(16) { period } else { longer }
+  if reading.swings_over(4) { shorter } else { calm }
 }
 
 // Whether either queue swung by more than one part in `parts`.
 fn Reading.swings_over(self, parts: u8) -> Bool {
-  @input.swings_over(parts) or (@output is some(output) and output.swings_over(parts))
+  @input.swings_over(parts) | (@output is some(output) and output.swings_over(parts))
 }
 
 // The first item doesn't count, since no period is short enough to move less than that.

@@ -43,7 +43,7 @@ pub fn squeeze(demand: Demand, spare: Share) -> Portions {
     }
 
     // Taking the smaller also keeps what rounding left over from favoring a lower rank.
-    if weight > 0 { portion = min(portion, left * (rank + 1) / weight) }
+    if demand[rank] > 0 { portion = min(portion, left * (rank + 1) / weight) }
     proof fits(demand[rank], rank + 1, weight, portion, left)
     portions[rank] = portion
     left -= demand[rank] * portion
@@ -78,6 +78,6 @@ spec fn weight_below(demand: Demand, rank: Int) -> Int {
 // A rank never takes more than is left, since its own weight is part of the total.
 proof fn fits(amount: Int, importance: Int, weight: Int, portion: Int, left: Int) {
   require amount >= 0, importance > 0, portion >= 0, left >= 0, amount * importance <= weight
-  require if weight > 0 { portion <= left * importance / weight }
+  require if amount > 0 { portion <= left * importance / weight }
   claim amount * portion <= left
 }
