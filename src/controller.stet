@@ -131,6 +131,9 @@ pub fn Controller.share(self, stage: Size) -> Share {
   require stage < @accounts.size
   claim result >= @terms(stage).minimum
 
+  // No stage holds time that it neither declared nor asked for.
+  claim result <= max(@terms(stage).minimum, @request(stage))
+
   @accounts[stage].share(@portions)
 }
 
@@ -174,6 +177,11 @@ fn Account.share(self, portions: Portions) -> Share {
 }
 
 // The rest of this file is for the proofs.
+
+// The limit on the total, in terms of the shares that callers see.
+pub proof fn shares_fit(controller: Controller) {
+  claim range_list(0, controller.stage_count()).sum(stage => controller.share(stage)) <= whole
+}
 
 spec fn minimums(accounts: [Account]) -> Int { accounts.sum(account => account.terms.minimum) }
 

@@ -97,6 +97,8 @@ pub fn Simulation.new(pipelines: [List<Stage>], interval_ms: Period = 32) -> Sim
 // Returns false if its first queue was full, and the item was dropped.
 pub fn Simulation.offer(edit self, pipeline: Size, item: Int) -> ignorable Bool {
   require pipeline < @pipelines.size
+  claim @pipelines[pipeline].entered == old @pipelines[pipeline].entered + 1
+  claim @pipelines[pipeline].dropped == old @pipelines[pipeline].dropped + Int(not result)
 
   is_accepted = @pipelines[pipeline].offer(item)
   if is_accepted {
@@ -128,6 +130,7 @@ fn Simulation.culprit(self, pipeline: Size) -> Size {
 pub fn Simulation.report(self, pipeline: Size) -> Report {
   require pipeline < @pipelines.size
   claim result.entered == result.finished + result.inside + result.dropped
+  claim result.finished == @pipelines[pipeline].finished
   claim result.entered == @pipelines[pipeline].entered
     and result.dropped == @pipelines[pipeline].dropped
 
