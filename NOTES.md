@@ -13,3 +13,17 @@
 5. An adjustment is one pass over the stages, and allocates nothing.
 6. Nobody is squeezed unless the processor is overloaded, and then a more important stage never loses a larger part of its request than a less important one.
 7. A simulated stage with work to do gets the time that its share stands for, in every period, and no more.
+
+## Other rules
+- A stage can't use another's unused budget, or time that nobody was granted. That's left for the rest of the machine.
+- Switching between stages costs nothing in the simulation.
+- Of the stages that have work and budget, the one with the shortest period runs, and on a tie the one listed first.
+- An item keeps its place in a queue until the stage that reads it has finished it. A stage doesn't work while its output queue is full.
+- Items are only dropped at a pipeline's first queue, and it's the new item that's dropped.
+- A stage's cost for an item is asked for once, when it starts on the item.
+- A drop is blamed on the stage that asks for the largest share, among those that the backlog reaches. It reaches as far as the queues are over half full.
+- The bottleneck is the stage with the most blame since the start. On a tie, as when nothing was lost, it's the one that used the most time. A pipeline that has done and lost nothing has none.
+- Every stage starts at its minimum, with the longest period. One that has work and room asks for a trickle even if its minimum is 0.
+- Shares are rounded down to a millionth, so overload may leave about a millionth for each stage unused.
+- The interval is a power of two from 1 to 1024 ms. A queue holds from 1 to 2^32 - 1 items.
+- A pipeline with no stages is refused.
