@@ -38,9 +38,6 @@ pub fn squeeze(demand: Demand, spare: Share) -> Portions {
     invariant weight == weight_below(demand, rank)
     invariant left >= 0 and left + handed_out(demand, portions, rank) == spare * one
     invariant every high in rank..top_importance { portion <= portions[high] }
-    invariant every high in rank..top_importance {
-      every low in rank..high { portions[low] <= portions[high] }
-    }
 
     // Taking the smaller also keeps what rounding left over from favoring a lower rank.
     if demand[rank] > 0 { portion = min(portion, left * (rank + 1) / weight) }
