@@ -65,6 +65,14 @@ test "in overload the slow stage is named, and little time is wasted" {
   expect 1425 <= report.finished <= 1500
 }
 
+test "little time is wasted in overload when the other stages' costs differ" {
+  stages = [5ms, 56ms, 19ms].map(cost => Stage { ..stage(0), cost: fixed_cost(_, cost) })
+  var simulation = Simulation.new([stages])
+  play(edit simulation, 1, 0, 3000)
+  expect 1425 <= simulation.report(0).finished <= 1500
+  expect simulation.report(0).bottleneck() == 1
+}
+
 test "a cheap stage is the bottleneck if it's the one that's squeezed" {
   var simulation = Simulation.new([
     [stage(30, importance: 10), stage(20, importance: 1), stage(30, importance: 10)],
@@ -84,6 +92,17 @@ test "an important pipeline loses nothing beside a hopeless one, which gets the 
   play(edit simulation, 2, 0, 3000)
   expect simulation.report(1).dropped == 0
   expect 590 <= simulation.report(0).finished <= 610
+}
+
+test "an important pipeline that needs 85% loses nothing, and leaves the rest to another" {
+  var simulation = Simulation.new([
+    [stage(10, importance: 10), stage(70, importance: 10), stage(5, importance: 10)],
+    [stage(200, importance: 1)],
+  ])
+
+  play(edit simulation, 2, 0, 3000)
+  expect simulation.report(0).dropped == 0
+  expect simulation.report(1).finished >= 200
 }
 
 test "a stage whose queue would swing gets a shorter period" {

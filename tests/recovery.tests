@@ -1,0 +1,41 @@
+// Once an overload has ended, the loss of input has to end too.
+
+import shares { Capacity, Importance }
+import ./trial { Part, Trial }
+
+// Video in which the stage at `hard` costs 60 ms for frames 250 to 499.
+fn video(stages: [(Duration, Importance)], capacity: Capacity, hard: Size) -> Trial {
+  var parts = stages.map(((cost, importance)) => Part { capacity, importance, cost })
+  parts[hard].hard_cost = 60ms
+  Trial { parts }
+}
+
+test "video recovers when its last stage is costly and unimportant" {
+  expect video([(5ms, 10), (8ms, 8), (19ms, 1)], 8, hard: 1).late_losses() == 0
+}
+
+test "video recovers when that stage was also the hard one" {
+  expect video([(9ms, 10), (6ms, 10), (21ms, 3)], 8, hard: 2).late_losses() == 0
+}
+
+test "video recovers when cheap stages come before a costly one" {
+  stages: List<(Duration, Importance)> = [
+    (1600us, 5),
+    (2400us, 5),
+    (1600us, 5),
+    (28ms, 5),
+    (2400us, 5),
+  ]
+  expect video(stages, 8, hard: 1).late_losses() == 0
+}
+
+test "video recovers with five stages and 16 places" {
+  stages: List<(Duration, Importance)> = [
+    (9200us, 10),
+    (4ms, 5),
+    (1200us, 2),
+    (18_400us, 1),
+    (3200us, 3),
+  ]
+  expect video(stages, 16, hard: 1).late_losses() == 0
+}
