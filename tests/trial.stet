@@ -1,6 +1,7 @@
 // Plays a lone pipeline through a hard stretch and then steady work, to see when it stops losing
 // input.
 
+import random
 import shares { Capacity, Importance, Period, Simulation, Stage }
 
 pub data Part {
@@ -49,3 +50,54 @@ pub fn Trial.lost_frames(self) -> List<Int> {
 }
 
 pub fn Trial.late_losses(self) -> Size { @lost_frames().count(frame => frame >= @settled_from) }
+
+// The kinds of pipeline that README.md promises recovery for. Video has queues of up to 32 places,
+// and `long` video has up to 400. Fast pipelines get from 1 to 32 frames in an interval, and slow
+// ones a frame in up to 64 intervals.
+pub type Kind = video | long | fast | slow
+
+// Draws up to five stages whose steady work is `load` percent of the processor. It leans toward
+// what's hardest: the shortest queues that are allowed, and very uneven costs and importances.
+pub fn draw(kind: Kind, seed: Int, load: Int = 90) -> Trial {
+  var rng = random.new(seed)
+  interval_ms: Period = if kind is :video | :long { 32 } else { 1 << rng.below(11) }
+  interval = interval_ms * 1ms
+  frame_time = match kind {
+    :video | :long => 40ms
+    :fast => interval * 100 / rng.between(100, pick(edit rng, [200, 400, 3200]))
+    :slow => interval * rng.between(125, pick(edit rng, [800, 6400])) / 100
+  }
+
+  shortest = max(8, (4 * interval.micros()).ceil_div(frame_time.micros()))
+  longest = shortest * if kind == :long { 50 } else { pick(edit rng, [1, 4]) }
+  count = pick(edit rng, [1, 2, 3, 3, 4, 4, 5, 5, 5, 5])
+  var parts = split(edit rng, frame_time * load / 100, count).map(cost => Part {
+    capacity: pick(edit rng, [shortest, longest, rng.between(shortest, longest)]),
+    importance: pick(edit rng, [1, 10, rng.between(1, 10)]),
+    cost,
+  })
+
+  // In the hard stretch, either one stage is too slow or all the costs are different.
+  overload = frame_time * rng.between(110, 400) / 100
+  if rng.chance(0.5) {
+    parts[rng.below(count)].hard_cost = overload
+  } else {
+    for at, cost in split(edit rng, overload, count) { parts[at].hard_cost = cost }
+  }
+
+  // Video has 40 seconds to settle. The others have longer, in proportion to their queues.
+  scale = if kind == :video { 1 } else { longest / 8 }
+  hard_from = pick(edit rng, [0, rng.below(250 * scale)])
+  steady_from = hard_from + rng.between(1, 500 * scale)
+  settled_from = steady_from + 1000 * scale
+  end = settled_from + 1500 * scale
+  Trial { parts, frame_time, interval_ms, hard_from, steady_from, settled_from, end }
+}
+
+fn pick(edit rng: random.Rng, choices: [Int]) -> Int { choices[rng.below(choices.size)] }
+
+fn split(edit rng: random.Rng, total: Duration, count: Size) -> List<Duration> {
+  unevenness = pick(edit rng, [0, 1, 1, 2, 4])
+  weights = List.filled_by(count, _ => rng.between(1, 30).pow(unevenness))
+  weights.map(weight => total * weight / weights.sum())
+}

@@ -1,0 +1,34 @@
+// Checks that drawn pipelines of every kind stop losing input after an overload. By hand, it takes
+// the number to draw of each kind, and then their steady load in percent.
+
+import ../tests/trial { Kind, draw }
+
+fn number(position: Size, default: Int) -> Int {
+  argument = Env.args().get(position) else return default
+  argument.to_int() else panic("an argument isn't a number")
+}
+
+fn main() -> u8 {
+  count = number(0, 300)
+  load = number(1, 90)
+  var has_failed = false
+  for kind in Kind.all {
+    var failures = 0, slowest = 0
+    for seed in 0..count {
+      trial = draw(kind, seed, load)
+      last = trial.lost_frames().last() else continue
+      slowest = max(slowest, last + 1 - trial.steady_from)
+      if last >= trial.settled_from {
+        if failures == 0 { Console.print("seed {seed} lost frame {last}: {trial}") }
+        failures += 1
+      }
+    }
+
+    Console.print(
+      "{kind.name}: {failures} of {count} didn't recover, and the slowest took {slowest} frames"
+    )
+    has_failed = has_failed or failures > 0
+  }
+
+  u8(has_failed)
+}
