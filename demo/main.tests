@@ -10,6 +10,6 @@ test "the demo loses frames only to damaged footage, and blames cleanup" {
   expect lines.has(
     "120s  grainy          12%       55%        7%       25%              0            246"
   )
-  expect lines.has("cleanup   10.0%  10.0%    32ms   8/32  89.37s     523  <- bottleneck")
-  expect lines.has("6000 entered: 5454 finished, 23 inside, 523 dropped")
+  expect lines.has("cleanup   10.0%  10.0%    32ms   8/32  90.04s     506  <- bottleneck")
+  expect lines.has("6000 entered: 5471 finished, 23 inside, 506 dropped")
 }

@@ -1,7 +1,7 @@
 // Gives each stage a share and a period, from readings of its queues. It knows nothing of the
 // simulation, so a real dispatcher can use it too.
 
-import ./feedback { Reading }
+import ./feedback { Fill, Reading }
 import ./squeeze { Demand, Portions, handed_out, one, squeeze }
 import ./units { Importance, Period, Share, top_importance, whole }
 
@@ -27,6 +27,7 @@ type Account {
   terms: Terms,
   request: Share = 0,
   period: Period,
+  crowding: Fill = 0,
 
   // The need times `memory`, so that small corrections aren't rounded away.
   need_sum: NeedSum = 0,
@@ -160,7 +161,8 @@ pub fn Controller.need(self, stage: Size) -> Share {
 
 fn Account.update(edit self, reading: Reading, share: Share, trickle: Share, longest: Period) {
   @need_sum += share - @need()
-  @request = feedback.request(reading, @need(), share, trickle)
+  @crowding = feedback.next_crowding(reading, @crowding)
+  @request = feedback.request(reading, @need(), share, trickle, @crowding)
   @period = feedback.next_period(reading, @period, longest)
 }
 

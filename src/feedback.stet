@@ -17,7 +17,7 @@ pub data Reading { input: Level, output: Level? = none }
 
 // A fill level, in fixed point.
 const full = 1 << 16
-type Fill = Int where 0 <= it <= full
+pub type Fill = Int where 0 <= it <= full
 
 // The input level that a stage steers toward. It's low, to leave room for footage that gets harder.
 const target = full / 4
@@ -31,12 +31,19 @@ pub spec fn Reading.is_blocked(self) -> Bool {
 // Returns the share to ask for. `need` is the stage's average share of late, and `share` is its
 // present one. With work waiting and room for it, the stage asks for at least `trickle`, so that
 // the last few items get through even if its minimum is 0.
-pub fn request(reading: Reading, need: Share, share: Share, trickle: Share) -> Share {
+pub fn request(
+  reading: Reading,
+  need: Share,
+  share: Share,
+  trickle: Share,
+  crowding: Fill = 0,
+) -> Share {
   claim if reading.is_blocked() { result <= share }
 
-  pushed = max(push(reading.input.fill(), need), if reading.input.size > 0 { trickle } else { 0 })
-  output = reading.output else return pushed
-  hold_back(pushed, output.fill(), min(share, need))
+  least = if reading.input.size > 0 { trickle } else { 0 }
+  pushed = push(reading.input.fill(), need)
+  output = reading.output?.fill() else return max(pushed, least)
+  hold_back(max(restrain(pushed, need, output, crowding), least), output, min(share, need))
 }
 
 // What the input queue calls for. Since `need` follows the shares that were granted, this is a
@@ -54,6 +61,22 @@ fn urgency(input: Fill) -> Share {
   square: Fill = excess * excess / full
   cube: Fill = square * excess / full
   cube * whole / full
+}
+
+// Crowding is how often a stage has run out of room of late. It's complete after about a second of
+// that at the default interval, and stays so if that happens in one interval out of four.
+pub fn next_crowding(reading: Reading, crowding: Fill) -> Fill {
+  // The queue may have been full at some time in the interval, even if it isn't now.
+  was_tight = reading.output is some(output) and output.size + output.swing >= output.capacity
+  min(crowding * 127 / 128 + if was_tight { full / 32 } else { 0 }, full)
+}
+
+// A crowded stage's input is full because of a later stage, so it asks for no more than its need.
+// It couldn't use more, and would take it from the stage that's holding it up, which could keep the
+// backlog going for ever. A nearly empty output shows that it's no longer waiting for that stage.
+fn restrain(pushed: Share, need: Share, output: Fill, crowding: Fill) -> Share {
+  restraint = if output > full / 8 { crowding } else { 0 }
+  pushed - max(pushed - need, 0) * restraint / full
 }
 
 // As the output queue goes from half full to full, the request falls to three quarters of `held`.

@@ -35,6 +35,34 @@ test "an idle stage asks for a trickle once it has work" {
   expect request(Reading { input: level(1), output: level(32) }, 0, 0, 500) == 0
 }
 
+// What that stage asks for if it has kept running out of room.
+fn asked_in_crowd(input: Size, output: Size) -> Share {
+  request(Reading { input: level(input), output: level(output) }, 200_000, 200_000, 0, full)
+}
+
+test asked_in_crowd {
+  32, 16 => 200_000
+  32, 24 => 175_000
+  32, 32 => 150_000
+  0, 16  => 100_000
+  32, 5  => 200_000
+  32, 4  => 1_000_000  // The next stage has caught up.
+}
+
+test "crowding builds while the output keeps filling, and then wears off" {
+  var crowding: Fill = 0
+  for _ in 0..40 {
+    crowding = next_crowding(Reading { input: level(8), output: level(30, swing: 2) }, crowding)
+  }
+
+  expect crowding == full
+  for _ in 0..1000 {
+    crowding = next_crowding(Reading { input: level(32), output: level(30, swing: 1) }, crowding)
+  }
+
+  expect crowding == 0
+}
+
 fn period_after(input_swing: Size, output_swing: Size, period: Period) -> Period {
   next_period(Reading { input: level(8, input_swing), output: level(8, output_swing) }, period, 32)
 }
