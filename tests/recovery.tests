@@ -40,6 +40,24 @@ test "video recovers with five stages and 16 places" {
   expect video(stages, 16, hard: 1).late_losses() == 0
 }
 
+// Five stages that each need 18% of the processor. The third is hard at the start.
+fn even_stages(queues: [(Capacity, Importance); 5], frame_time: Duration) -> List<Part> {
+  cost = frame_time * 18 / 100
+  var parts = queues.map(((capacity, importance)) => Part { capacity, importance, cost })
+  parts[2].hard_cost = frame_time * 3 / 2
+  parts
+}
+
+test "long queues don't keep an unimportant stage before them losing input" {
+  parts = even_stages([(8, 1), (400, 10), (400, 10), (400, 10), (400, 10)], 40ms)
+  expect Trial { parts, settled_from: 10_000, end: 16_000 }.late_losses() == 0
+}
+
+test "nor do short ones, when frames are many intervals apart" {
+  parts = even_stages([(8, 1), (32, 10), (32, 10), (32, 10), (8, 10)], 400ms)
+  expect Trial { parts, frame_time: 400ms, end: 2500 }.late_losses() == 0
+}
+
 type Load = Int where 0 <= it <= 90
 
 // test/recovery.stet draws many more, and of other kinds, but always the same ones.
