@@ -2,6 +2,7 @@
 // simulation, so a real dispatcher can use it too.
 
 import ./feedback { Fill, Reading }
+import ./need { Need }
 import ./squeeze { Demand, Portions, handed_out, one, squeeze }
 import ./units { Importance, Period, Share, top_importance, whole }
 
@@ -17,9 +18,6 @@ Overcommitted is Shown {
   }
 }
 
-// About how many adjustments a stage's need is averaged over.
-const memory = 32
-
 // The trickles of all the stages together are one part in this many of the processor.
 const trickle_parts = 32
 
@@ -28,12 +26,8 @@ type Account {
   request: Share = 0,
   period: Period,
   crowding: Fill = 0,
-
-  // The need times `memory`, so that small corrections aren't rounded away.
-  need_sum: NeedSum = 0,
+  need: Need = Need.new(),
 }
-
-type NeedSum = Int where 0 <= it <= whole * memory
 
 // Shares aren't stored. Each is worked out from its stage's request and the portions when it's
 // read, which is what saves an adjustment from a second pass.
@@ -156,17 +150,15 @@ pub fn Controller.request(self, stage: Size) -> Share {
 pub fn Controller.need(self, stage: Size) -> Share {
   require stage < @accounts.size
 
-  @accounts[stage].need()
+  @accounts[stage].need.share()
 }
 
 fn Account.update(edit self, reading: Reading, share: Share, trickle: Share, longest: Period) {
-  @need_sum += share - @need()
+  @need.update(share, reading.input)
   @crowding = feedback.next_crowding(reading, @crowding)
-  @request = feedback.request(reading, @need(), share, trickle, @crowding)
+  @request = feedback.request(reading, @need.share(), share, trickle, @crowding)
   @period = feedback.next_period(reading, @period, longest)
 }
-
-fn Account.need(self) -> Share { @need_sum / memory }
 
 fn Account.rank(self) -> Size { @terms.importance - 1 }
 
