@@ -58,6 +58,17 @@ test "nor do short ones, when frames are many intervals apart" {
   expect Trial { parts, frame_time: 400ms, end: 2500 }.late_losses() == 0
 }
 
+test "a costly last stage doesn't keep a fast pipeline's first stage losing input" {
+  stages: List<(Duration, Importance)> = [
+    (400us, 1),
+    (1100us, 1),
+    (900us, 10),
+    (500us, 10),
+    (11_500us, 10),
+  ]
+  expect Trial { ..video(stages, 8, hard: 4), frame_time: 16ms }.late_losses() == 0
+}
+
 type Load = Int where 0 <= it <= 90
 
 // test/recovery.stet draws many more, and of other kinds, but always the same ones.

@@ -53,8 +53,9 @@ pub fn Trial.late_losses(self) -> Size { @lost_frames().count(frame => frame >= 
 
 // The kinds of pipeline that README.md promises recovery for. Video has queues of up to 32 places,
 // and `long` video has up to 400. Fast pipelines get from 1 to 32 frames in an interval, and slow
-// ones a frame in up to 64 intervals.
-pub type Kind = video | long | fast | slow
+// ones a frame in up to 64 intervals. A tight one's queues hold just four intervals' worth, its
+// first stage is unimportant, and its last is important and does most of the work.
+pub type Kind = video | long | fast | slow | tight
 
 // Draws up to five stages whose steady work is `load` percent of the processor. It leans toward
 // what's hardest: the shortest queues that are allowed, and very uneven costs and importances.
@@ -66,16 +67,31 @@ pub fn draw(kind: Kind, seed: Int, load: Int = 90) -> Trial {
     :video | :long => 40ms
     :fast => interval * 100 / rng.between(100, pick(edit rng, [200, 400, 3200]))
     :slow => interval * rng.between(125, pick(edit rng, [800, 6400])) / 100
+    :tight => (4 * interval.micros()).ceil_div(rng.between(8, 16)) * 1us
   }
 
   shortest = max(8, (4 * interval.micros()).ceil_div(frame_time.micros()))
-  longest = shortest * if kind == :long { 50 } else { pick(edit rng, [1, 4]) }
+  longest = match kind {
+    :long => shortest * 50
+    :tight => shortest
+    :video | :fast | :slow => shortest * pick(edit rng, [1, 4])
+  }
+
   count = pick(edit rng, [1, 2, 3, 3, 4, 4, 5, 5, 5, 5])
-  var parts = split(edit rng, frame_time * load / 100, count).map(cost => Part {
+  work = frame_time * load / 100
+  bulk = if kind == :tight { work * rng.between(60, 95) / 100 } else { 0s }
+  var parts = split(edit rng, work - bulk, count).map(cost => Part {
     capacity: pick(edit rng, [shortest, longest, rng.between(shortest, longest)]),
     importance: pick(edit rng, [1, 10, rng.between(1, 10)]),
     cost,
   })
+
+  if kind == :tight {
+    parts[0].importance = 1
+    edit last = parts[count - 1]
+    last.importance = 10
+    last.cost += bulk
+  }
 
   // In the hard stretch, either one stage is too slow or all the costs are different.
   overload = frame_time * rng.between(110, 400) / 100
