@@ -49,18 +49,24 @@ pub fn request(
 // What the input queue calls for. Since `need` follows the shares that were granted, this is a
 // proportional-integral controller whose integral can't wind up in overload.
 fn push(input: Fill, need: Share) -> Share {
-  // This runs from half of the need, at an empty queue, through all of it at the target.
-  steady = need * (full + 2 * (input - target)) / full
-  min(steady + urgency(input), whole)
+  // This runs from half of the need, at an empty queue, to all of it at the target.
+  if input <= target { return need * (full + 2 * (input - target)) / full }
+
+  // Above that, each term takes a part of what's left of the processor. If they were simply added,
+  // a costly stage would ask for all of it after a small rise, and starve the less important ones.
+  excess: Fill = (input - target) * full / (full - target)
+  steady = raise(need, need * excess / whole)
+  raise(steady, urgency(excess))
 }
 
+// Takes a share part of the way to the whole processor.
+fn raise(share: Share, part: Fill) -> Share { share + (whole - share) * part / full }
+
 // Scaling the need is too slow for a stage that has been idle. This term is next to nothing near
-// the target, and grows as a cube to the whole processor at a full queue.
-fn urgency(input: Fill) -> Share {
-  excess: Fill = max(input - target, 0) * full / (full - target)
+// the target, and grows as a cube to all that's left at a full queue.
+fn urgency(excess: Fill) -> Fill {
   square: Fill = excess * excess / full
-  cube: Fill = square * excess / full
-  cube * whole / full
+  square * excess / full
 }
 
 // Crowding is how often a stage has run out of room of late. It's complete after about a second of

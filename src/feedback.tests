@@ -8,7 +8,7 @@ fn asked(input: Size, output: Size) -> Share {
 test asked {
   8, 8   => 200_000  // At the target, nothing changes.
   0, 8   => 100_000
-  16, 8  => 337_017
+  16, 8  => 280_972
   32, 8  => 1_000_000
   32, 16 => 1_000_000  // The output queue only matters once it's over half full.
   32, 24 => 575_000
@@ -27,6 +27,12 @@ test "a fuller input never asks for less, and a fuller output never for more" {
 
 test "a full input with nothing in the way asks for everything" (capacity: Capacity, need: Share) {
   expect request(Reading { input: Level { size: capacity, capacity } }, need, need, 0) == whole
+}
+
+test "a costly stage leaves some of the processor until its input is full" {
+  for size in 0..32 {
+    expect request(Reading { input: level(size) }, 900_000, 900_000, 0) < whole
+  }
 }
 
 test "an idle stage asks for a trickle once it has work" {
