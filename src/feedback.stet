@@ -50,12 +50,12 @@ pub fn request(
 // proportional-integral controller whose integral can't wind up in overload.
 fn push(input: Fill, need: Share) -> Share {
   // This runs from half of the need, at an empty queue, to all of it at the target.
-  if input <= target { return need * (full + 2 * (input - target)) / full }
+  base: Share = need * (full + 2 * (min(input, target) - target)) / full
 
-  // Above that, each term takes a part of what's left of the processor. If they were simply added,
-  // a costly stage would ask for all of it after a small rise, and starve the less important ones.
-  excess: Fill = (input - target) * full / (full - target)
-  steady = raise(need, need * excess / whole)
+  // Above that, each term takes a part of what's left of the processor. If they were added up, a
+  // costly stage would ask for all of it after a small rise, and starve the less important ones.
+  excess: Fill = max(input - target, 0) * full / (full - target)
+  steady = raise(base, need * excess / whole)
   raise(steady, urgency(excess))
 }
 
