@@ -69,6 +69,14 @@ test "a costly last stage doesn't keep a fast pipeline's first stage losing inpu
   expect Trial { ..video(stages, 8, hard: 4), frame_time: 16ms }.late_losses() == 0
 }
 
+test "video recovers after one frame has held it up for five minutes" {
+  var trial = video([(9ms, 10), (6ms, 10), (21ms, 1)], each(8, 32), hard: 1)
+  trial.parts[1].hard_cost = 5m
+
+  // That frame takes as long as 7,500 others.
+  expect Trial { ..trial, steady_from: 251, settled_from: 8750, end: 10_000 }.late_losses() == 0
+}
+
 type Load = Int where 0 <= it <= 90
 
 // test/recovery.stet draws many more, and of other kinds, but always the same ones.

@@ -23,6 +23,9 @@ pub data Trial {
   hard_from: Int = 250,
   steady_from: Int = 500,
 
+  // The time between its frames, if that's different.
+  hard_frame_time: Duration? = none,
+
   // None of the frames from `settled_from` up to `end` should be lost.
   settled_from: Int = 1500,
   end: Int = 4500,
@@ -43,7 +46,8 @@ pub fn Trial.lost_frames(self) -> List<Int> {
   var simulation = Simulation.new([stages], @interval_ms), lost = List<Int>()
   for frame in 0..@end {
     if not simulation.offer(0, frame) { lost.push(frame) }
-    simulation.run_for(@frame_time)
+    is_hard = @hard_from <= frame < @steady_from
+    simulation.run_for(if is_hard { @hard_frame_time else @frame_time } else { @frame_time })
   }
 
   lost
@@ -107,7 +111,19 @@ pub fn draw(kind: Kind, seed: Int, load: Int = 90) -> Trial {
   steady_from = hard_from + rng.between(1, 500 * scale)
   settled_from = steady_from + 1000 * scale
   end = settled_from + 1500 * scale
-  Trial { parts, frame_time, interval_ms, hard_from, steady_from, settled_from, end }
+
+  // The hard frames may also come all at once, or with long pauses.
+  hard_frame_time = frame_time * pick(edit rng, [1, 1, 1, 0, 5])
+  Trial {
+    parts,
+    frame_time,
+    interval_ms,
+    hard_from,
+    steady_from,
+    hard_frame_time,
+    settled_from,
+    end,
+  }
 }
 
 fn pick(edit rng: random.Rng, choices: [Int]) -> Int { choices[rng.below(choices.size)] }
