@@ -69,6 +69,25 @@ test "a costly last stage doesn't keep a fast pipeline's first stage losing inpu
   expect Trial { ..video(stages, 8, hard: 4), frame_time: 16ms }.late_losses() == 0
 }
 
+// A pipeline that gets two frames in each interval, so that 8 places are only just enough. The
+// stage at `hard` costs 24 ms for frames 250 to 499.
+fn fast(stages: [(Duration, Importance, Capacity)], hard: Size) -> Trial {
+  var parts = stages.map(((cost, importance, capacity)) => Part { capacity, importance, cost })
+  parts[hard].hard_cost = 24ms
+  Trial { parts, frame_time: 16ms }
+}
+
+test "a cheap stage's bursts don't keep a costly one before it losing input" {
+  stages: List<(Duration, Importance, Capacity)> = [
+    (11_600us, 10, 8),
+    (240us, 1, 19),
+    (1380us, 10, 8),
+    (610us, 8, 9),
+    (570us, 10, 8),
+  ]
+  expect fast(stages, hard: 2).late_losses() == 0
+}
+
 test "video recovers after one frame has held it up for five minutes" {
   var trial = video([(9ms, 10), (6ms, 10), (21ms, 1)], each(8, 32), hard: 1)
   trial.parts[1].hard_cost = 5m
