@@ -58,8 +58,9 @@ pub fn Trial.late_losses(self) -> Size { @lost_frames().count(frame => frame >= 
 // The kinds of pipeline that README.md promises recovery for. Video has queues of up to 32 places,
 // and `long` video has up to 400. Fast pipelines get from 1 to 32 frames in an interval, and slow
 // ones a frame in up to 64 intervals. A tight one's queues hold just four intervals' worth, its
-// first stage is unimportant, and its last is important and does most of the work.
-pub type Kind = video | long | fast | slow | tight
+// first stage is unimportant, and its last is important and does most of the work. A bursty one has
+// such queues too, apart from a longer one before a cheap stage.
+pub type Kind = video | long | fast | slow | tight | bursty
 
 // Draws up to five stages whose steady work is `load` percent of the processor. It leans toward
 // what's hardest: the shortest queues that are allowed, and very uneven costs and importances.
@@ -71,13 +72,14 @@ pub fn draw(kind: Kind, seed: Int, load: Int = 90) -> Trial {
     :video | :long => 40ms
     :fast => interval * 100 / rng.between(100, pick(edit rng, [200, 400, 3200]))
     :slow => interval * rng.between(125, pick(edit rng, [800, 6400])) / 100
-    :tight => (4 * interval.micros()).ceil_div(rng.between(8, 16)) * 1us
+    :tight | :bursty => (4 * interval.micros()).ceil_div(rng.between(8, 16)) * 1us
   }
 
   shortest = max(8, (4 * interval.micros()).ceil_div(frame_time.micros()))
   longest = match kind {
     :long => shortest * 50
     :tight => shortest
+    :bursty => rng.between(2 * shortest, 4 * shortest)
     :video | :fast | :slow => shortest * pick(edit rng, [1, 4])
   }
 
@@ -97,12 +99,14 @@ pub fn draw(kind: Kind, seed: Int, load: Int = 90) -> Trial {
     last.cost += bulk
   }
 
+  if kind == :bursty { parts = bursty_parts(edit rng, work, shortest, longest) }
+
   // In the hard stretch, either one stage is too slow or all the costs are different.
   overload = frame_time * rng.between(110, 400) / 100
   if rng.chance(0.5) {
-    parts[rng.below(count)].hard_cost = overload
+    parts[rng.below(parts.size)].hard_cost = overload
   } else {
-    for at, cost in split(edit rng, overload, count) { parts[at].hard_cost = cost }
+    for at, cost in split(edit rng, overload, parts.size) { parts[at].hard_cost = cost }
   }
 
   // Video has 40 seconds to settle. The others have longer, in proportion to their queues.
@@ -124,6 +128,22 @@ pub fn draw(kind: Kind, seed: Int, load: Int = 90) -> Trial {
     settled_from,
     end,
   }
+}
+
+// The second stage is cheap and unimportant, so it saves up its items and passes them on together.
+fn bursty_parts(
+  edit rng: random.Rng,
+  work: Duration,
+  short: Capacity,
+  long: Capacity,
+) -> List<Part> {
+  cheap = work * rng.between(2, 20) / 1000
+  bulk = work * rng.between(70, 95) / 100
+  var parts = split(edit rng, work - cheap - bulk, 4)
+    .map(cost => Part { capacity: short, importance: 10, cost })
+  parts.insert(1, Part { capacity: long, importance: 1, cost: cheap })
+  parts[0].cost += bulk
+  parts
 }
 
 fn pick(edit rng: random.Rng, choices: [Int]) -> Int { choices[rng.below(choices.size)] }
