@@ -24,6 +24,14 @@ const target = full / 4
 
 fn Level.fill(self) -> Fill { @size * full / @capacity }
 
+// The fill, but with a burst counted as no more than half of the queue. A burst doesn't show that
+// its reader is slow, and a cheap one would waste nearly all that a full queue calls for. If the
+// items are still there at the next adjustment, they count.
+fn Level.backlog(self) -> Fill {
+  burst = max(@swing - (@capacity + 1) / 2, 0)
+  max(@size - burst, 0) * full / @capacity
+}
+
 pub spec fn Reading.is_blocked(self) -> Bool {
   @output is some(output) and output.size == output.capacity
 }
@@ -41,7 +49,7 @@ pub fn request(
   claim if reading.is_blocked() { result <= share }
 
   least = if reading.input.size > 0 { trickle } else { 0 }
-  pushed = push(reading.input.fill(), need)
+  pushed = push(reading.input.backlog(), need)
   output = reading.output?.fill() else return max(pushed, least)
   hold_back(max(restrain(pushed, need, output, crowding), least), output, min(share, need))
 }

@@ -35,6 +35,18 @@ test "a costly stage leaves some of the processor until its input is full" {
   }
 }
 
+fn asked_after_swing(size: Size, capacity: Capacity, swing: Size) -> Share {
+  request(Reading { input: Level { size, capacity, swing } }, 200_000, 200_000, 0)
+}
+
+test "a burst counts as half of the queue at most" {
+  expect asked_after_swing(32, 32, swing: 32) == asked_after_swing(16, 32, swing: 0)
+  expect asked_after_swing(32, 32, swing: 24) == asked_after_swing(24, 32, swing: 0)
+  expect asked_after_swing(0, 32, swing: 32) == asked_after_swing(0, 32, swing: 0)
+  expect asked_after_swing(32, 32, swing: 16) == whole
+  expect asked_after_swing(1, 1, swing: 1) == whole
+}
+
 test "an idle stage asks for a trickle once it has work" {
   expect request(Reading { input: level(0) }, 0, 0, 500) == 0
   expect request(Reading { input: level(1) }, 0, 0, 500) == 500
