@@ -88,6 +88,28 @@ test "a cheap stage's bursts don't keep a costly one before it losing input" {
   expect fast(stages, hard: 2).late_losses() == 0
 }
 
+test "nor do they cause endless loss when the costly stages come after it" {
+  stages: List<(Duration, Importance, Capacity)> = [
+    (1630us, 1, 8),
+    (60us, 1, 24),
+    (1370us, 10, 12),
+    (6910us, 10, 8),
+    (4430us, 10, 8),
+  ]
+  expect fast(stages, hard: 2).late_losses() == 0
+}
+
+test "two costly stages don't keep starving an unimportant one when their queues rise together" {
+  stages: List<(Duration, Importance, Capacity)> = [
+    (1930us, 1, 8),
+    (50us, 1, 32),
+    (370us, 10, 16),
+    (7310us, 10, 8),
+    (4740us, 10, 8),
+  ]
+  expect fast(stages, hard: 4).late_losses() == 0
+}
+
 test "video recovers after one frame has held it up for five minutes" {
   var trial = video([(9ms, 10), (6ms, 10), (21ms, 1)], each(8, 32), hard: 1)
   trial.parts[1].hard_cost = 5m
