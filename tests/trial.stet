@@ -59,8 +59,9 @@ pub fn Trial.late_losses(self) -> Size { @lost_frames().count(frame => frame >= 
 // and `long` video has up to 400. Fast pipelines get from 1 to 32 frames in an interval, and slow
 // ones a frame in up to 64 intervals. A tight one's queues hold just four intervals' worth, its
 // first stage is unimportant, and its last is important and does most of the work. A bursty one has
-// such queues too, apart from a longer one before a cheap stage.
-pub type Kind = video | long | fast | slow | tight | bursty
+// such queues too, apart from a longer one before a cheap stage. So does a paired one, whose last
+// two stages do most of the work.
+pub type Kind = video | long | fast | slow | tight | bursty | paired
 
 // Draws up to five stages whose steady work is `load` percent of the processor. It leans toward
 // what's hardest: the shortest queues that are allowed, and very uneven costs and importances.
@@ -72,14 +73,14 @@ pub fn draw(kind: Kind, seed: Int, load: Int = 90) -> Trial {
     :video | :long => 40ms
     :fast => interval * 100 / rng.between(100, pick(edit rng, [200, 400, 3200]))
     :slow => interval * rng.between(125, pick(edit rng, [800, 6400])) / 100
-    :tight | :bursty => (4 * interval.micros()).ceil_div(rng.between(8, 16)) * 1us
+    :tight | :bursty | :paired => (4 * interval.micros()).ceil_div(rng.between(8, 16)) * 1us
   }
 
   shortest = max(8, (4 * interval.micros()).ceil_div(frame_time.micros()))
   longest = match kind {
     :long => shortest * 50
     :tight => shortest
-    :bursty => rng.between(2 * shortest, 4 * shortest)
+    :bursty | :paired => rng.between(2 * shortest, 4 * shortest)
     :video | :fast | :slow => shortest * pick(edit rng, [1, 4])
   }
 
@@ -100,6 +101,7 @@ pub fn draw(kind: Kind, seed: Int, load: Int = 90) -> Trial {
   }
 
   if kind == :bursty { parts = bursty_parts(edit rng, work, shortest, longest) }
+  if kind == :paired { parts = paired_parts(edit rng, work, shortest, longest) }
 
   // In the hard stretch, either one stage is too slow or all the costs are different.
   overload = frame_time * rng.between(110, 400) / 100
@@ -144,6 +146,24 @@ fn bursty_parts(
   parts.insert(1, Part { capacity: long, importance: 1, cost: cheap })
   parts[0].cost += bulk
   parts
+}
+
+// Between them, the last two stages can ask for enough to starve the unimportant first one.
+fn paired_parts(
+  edit rng: random.Rng,
+  work: Duration,
+  short: Capacity,
+  long: Capacity,
+) -> List<Part> {
+  weights = [120, 4, 30, 500, 350].map(weight => weight * rng.between(70, 130))
+  costs = weights.map(weight => work * weight / weights.sum())
+  [
+    Part { capacity: short, importance: 1, cost: costs[0] },
+    Part { capacity: long, importance: 1, cost: costs[1] },
+    Part { capacity: 2 * short, importance: 10, cost: costs[2] },
+    Part { capacity: short, importance: 10, cost: costs[3] },
+    Part { capacity: short, importance: 10, cost: costs[4] },
+  ]
 }
 
 fn pick(edit rng: random.Rng, choices: [Int]) -> Int { choices[rng.below(choices.size)] }
