@@ -63,19 +63,16 @@ fn push(input: Fill, need: Share) -> Share {
   // Above that, each term takes a part of what's left of the processor. If they were added up, a
   // costly stage would ask for all of it after a small rise, and starve the less important ones.
   excess: Fill = max(input - target, 0) * full / (full - target)
-  steady = raise(base, need * excess / whole)
-  raise(steady, urgency(excess))
+  square: Fill = excess * excess / full
+  cube: Fill = square * excess / full
+
+  // The first term starts gently, or two costly stages would do the same between them. It scales
+  // with the need, which is too slow for a stage that has been idle, so the second one doesn't.
+  raise(raise(base, need * square / whole), cube)
 }
 
 // Takes a share part of the way to the whole processor.
 fn raise(share: Share, part: Fill) -> Share { share + (whole - share) * part / full }
-
-// Scaling the need is too slow for a stage that has been idle. This term is next to nothing near
-// the target, and grows as a cube to all that's left at a full queue.
-fn urgency(excess: Fill) -> Fill {
-  square: Fill = excess * excess / full
-  square * excess / full
-}
 
 // Crowding is how often a stage has run out of room of late. It's complete after about a second of
 // that at the default interval, and stays so if that happens in one interval out of four.

@@ -8,7 +8,7 @@ fn asked(input: Size, output: Size) -> Share {
 test asked {
   8, 8   => 200_000  // At the target, nothing changes.
   0, 8   => 100_000
-  16, 8  => 280_972
+  16, 8  => 246_729
   32, 8  => 1_000_000
   32, 16 => 1_000_000  // The output queue only matters once it's over half full.
   32, 24 => 575_000
