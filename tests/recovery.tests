@@ -110,6 +110,15 @@ test "two costly stages don't keep starving an unimportant one when their queues
   expect fast(stages, hard: 4).late_losses() == 0
 }
 
+test "a stage that has emptied a long queue soon gives back what it needed for the hard stretch" {
+  parts: List<Part> = [
+    Part { capacity: 460, importance: 1, cost: 860us },
+    Part { capacity: 512, importance: 5, cost: 1us, hard_cost: 1500us },
+    Part { capacity: 128, importance: 10, cost: 38us },
+  ]
+  expect Trial { parts, frame_time: 1ms, settled_from: 4000, end: 15_000 }.late_losses() == 0
+}
+
 test "video recovers after one frame has held it up for five minutes" {
   var trial = video([(9ms, 10), (6ms, 10), (21ms, 1)], each(8, 32), hard: 1)
   trial.parts[1].hard_cost = 5m
