@@ -14,7 +14,12 @@ test "video recovers when its last stage is costly and unimportant" {
   expect video([(5ms, 10), (8ms, 8), (19ms, 1)], 8, hard: 1).late_losses() == 0
 }
 
-test "video recovers when that stage was also the hard one" {
+test "that video loses nothing in the rest of the hour" {
+  trial = video([(5ms, 10), (8ms, 8), (19ms, 1)], 8, hard: 1)
+  expect Trial { ..trial, end: 90_000 }.late_losses() == 0
+}
+
+test "video recovers when its costly last stage was also the hard one" {
   expect video([(9ms, 10), (6ms, 10), (21ms, 3)], 8, hard: 2).late_losses() == 0
 }
 

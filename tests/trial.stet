@@ -55,12 +55,13 @@ pub fn Trial.lost_frames(self) -> List<Int> {
 
 pub fn Trial.late_losses(self) -> Size { @lost_frames().count(frame => frame >= @settled_from) }
 
-// The kinds of pipeline that README.md promises recovery for. Video has queues of up to 32 places,
-// and `long` video has up to 400. Fast pipelines get from 1 to 32 frames in an interval, and slow
-// ones a frame in up to 64 intervals. A tight one's queues hold just four intervals' worth, its
-// first stage is unimportant, and its last is important and does most of the work. A bursty one has
-// such queues too, apart from a longer one before a cheap stage. So does a paired one, whose last
-// two stages do most of the work.
+// The kinds of pipeline that README.md promises recovery for.
+// - Video has queues of up to 32 places, and `long` video has up to 400.
+// - Fast pipelines get from 1 to 32 frames in an interval, and slow ones a frame in up to 64.
+// - A tight one's queues hold just four intervals' worth. Its first stage is unimportant, and its
+//   last is important and does most of the work.
+// - Bursty and paired ones mix such queues with longer ones, in two shapes that are hard to steer
+//   and that chance would seldom hit.
 pub type Kind = video | long | fast | slow | tight | bursty | paired
 
 // Draws up to five stages whose steady work is `load` percent of the processor. It leans toward
