@@ -1,0 +1,74 @@
+// Lost input has to be blamed on the stage that the user should look at.
+
+import shares { Capacity, Importance, Report, Simulation, Stage, fixed_cost }
+
+fn pipeline(stages: [(Duration, Importance)], capacity: Capacity) -> List<Stage> {
+  stages.map(((cost, importance)) => Stage {
+    name: "stage",
+    capacity,
+    cost: fixed_cost(_, cost),
+    importance,
+  })
+}
+
+// Offers each pipeline two minutes of video.
+fn play_video(pipelines: [List<Stage>]) -> Simulation {
+  var simulation = Simulation.new(pipelines)
+  for frame in 0..3000 {
+    for at in 0..pipelines.size { simulation.offer(at, frame) }
+    simulation.run_for(40ms)
+  }
+
+  simulation
+}
+
+fn blame(report: Report) -> List<Int> { report.stages.map(stage => stage.blamed) }
+
+fn expect_named(report: Report, position: Size, dropped: Int) {
+  expect report.dropped == dropped and blame(report).sum() == dropped
+  expect report.bottleneck() == position
+  expect blame(report)[position] * 10 >= dropped * 9
+}
+
+test "a costly last stage is named, and not an unimportant one before it" {
+  report = play_video([pipeline([(2ms, 10), (13ms, 2), (48ms, 5)], 8)]).report(0)
+  expect_named(report, 2, dropped: 1089)
+}
+
+test "a costly stage is named, and not an unimportant one after it" {
+  report = play_video([pipeline([(7ms, 10), (50ms, 5), (19ms, 1)], 32)]).report(0)
+  expect_named(report, 1, dropped: 1378)
+}
+
+test "the costliest of five stages is named" {
+  stages = pipeline([(5ms, 4), (6ms, 2), (6ms, 4), (6ms, 5), (61ms, 10)], 8)
+  expect_named(play_video([stages]).report(0), 4, dropped: 1557)
+}
+
+test "a costly stage is named when it keeps up by starving the first" {
+  report = play_video([pipeline([(12ms, 1), (4ms, 5), (34ms, 10)], 16)]).report(0)
+  expect_named(report, 2, dropped: 599)
+}
+
+fn indexing_cost(frame: Int) -> Duration {
+  if 2000 <= frame < 2500 { 55ms } else { 4ms }
+}
+
+test "the stage that was costliest at the time is named, and not the busiest in all" {
+  var stages = pipeline([(2ms, 10), (19ms, 2), (4ms, 5)], 8)
+  stages[2].cost = indexing_cost
+  report = play_video([stages]).report(0)
+  expect_named(report, 2, dropped: 241)
+  expect report.stages[1].busy > report.stages[2].busy
+}
+
+test "a stage that another pipeline starves is named, if its own pipeline would fit" {
+  starved = pipeline([(12ms, 10), (8ms, 1), (12ms, 10)], 32)
+  expect_named(play_video([starved, pipeline([(120ms, 10)], 32)]).report(0), 1, dropped: 2037)
+}
+
+test "a burst after two minutes of video is blamed on the first stage" {
+  var simulation = play_video([pipeline([(1ms, 5), (20ms, 5)], 16)])
+  for frame in 3000..3030 { simulation.offer(0, frame) }
+  expect simulation.report(0).dropped == 17 and blame(simulation.report(0)) == [17, 0]
+}
