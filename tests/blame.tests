@@ -1,6 +1,8 @@
 // Lost input has to be blamed on the stage that the user should look at.
 
 import shares { Capacity, Importance, Report, Simulation, Stage, fixed_cost }
+import ./overload { Start, draw_overload }
+import ./trial { draw }
 
 fn pipeline(stages: [(Duration, Importance)], capacity: Capacity) -> List<Stage> {
   stages.map(((cost, importance)) => Stage {
@@ -71,4 +73,44 @@ test "a burst after two minutes of video is blamed on the first stage" {
   var simulation = play_video([pipeline([(1ms, 5), (20ms, 5)], 16)])
   for frame in 3000..3030 { simulation.offer(0, frame) }
   expect simulation.report(0).dropped == 17 and blame(simulation.report(0)) == [17, 0]
+}
+
+type TooMuch = Int where 110 <= it <= 400
+type Fitting = Int where 0 <= it <= 100
+
+// test/blame.stet draws many more, and of other kinds, but always the same ones.
+test "any video that's too much blames its clearly costliest stage" (
+  seed: u32,
+  load: TooMuch,
+  start: Start,
+) {
+  drawn = draw_overload(:video, start, seed, load)
+  outcome = drawn.play()
+  expect outcome.judged > 0 and outcome.elsewhere <= drawn.allowance()
+  if start == :cold { expect outcome.report.bottleneck() == drawn.costliest }
+}
+
+type Burst = Int where 0 <= it <= 1000
+
+test "in any video that fits, a burst isn't blamed on a later stage that's keeping up" (
+  seed: u32,
+  load: Fitting,
+  frames: u8,
+  burst: Burst,
+) {
+  var video = draw(:video, seed, load)
+  video.steady_from = 0
+  var simulation = video.start()
+  for frame in 0..frames { video.play(edit simulation, frame) }
+
+  // The burst may also cause the loss of some of the frames after it.
+  for sent in 0..burst + 50 {
+    before = simulation.report(0).stages
+    simulation.offer(0, frames + sent)
+    for at, stage in simulation.report(0).stages {
+      if at > 0 and stage.queued * 2 <= stage.capacity { expect stage.blamed == before[at].blamed }
+    }
+
+    if sent >= burst { simulation.run_for(40ms) }
+  }
 }

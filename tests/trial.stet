@@ -1,5 +1,4 @@
-// Plays a lone pipeline through a hard stretch and then steady work, to see when it stops losing
-// input.
+// Plays a lone pipeline through a hard stretch and then steady work, to see what input it loses.
 
 import random
 import shares { Capacity, Importance, Period, Simulation, Stage }
@@ -35,7 +34,7 @@ fn cost(frame: Int, part: Part, hard_from: Int, steady_from: Int) -> Duration {
   if hard_from <= frame < steady_from { part.hard_cost else part.cost } else { part.cost }
 }
 
-pub fn Trial.lost_frames(self) -> List<Int> {
+pub fn Trial.start(self) -> Simulation {
   stages = @parts.map(part => Stage {
     name: "stage",
     capacity: part.capacity,
@@ -43,11 +42,21 @@ pub fn Trial.lost_frames(self) -> List<Int> {
     cost: cost(_, part, @hard_from, @steady_from),
   })
 
-  var simulation = Simulation.new([stages], @interval_ms), lost = List<Int>()
+  Simulation.new([stages], @interval_ms)
+}
+
+// Offers a frame, and waits until the next is due. Returns false if it was dropped.
+pub fn Trial.play(self, edit simulation: Simulation, frame: Int) -> ignorable Bool {
+  is_accepted = simulation.offer(0, frame)
+  is_hard = @hard_from <= frame < @steady_from
+  simulation.run_for(if is_hard { @hard_frame_time else @frame_time } else { @frame_time })
+  is_accepted
+}
+
+pub fn Trial.lost_frames(self) -> List<Int> {
+  var simulation = @start(), lost = List<Int>()
   for frame in 0..@end {
-    if not simulation.offer(0, frame) { lost.push(frame) }
-    is_hard = @hard_from <= frame < @steady_from
-    simulation.run_for(if is_hard { @hard_frame_time else @frame_time } else { @frame_time })
+    if not @play(edit simulation, frame) { lost.push(frame) }
   }
 
   lost
@@ -77,7 +86,7 @@ pub fn draw(kind: Kind, seed: Int, load: Int = 90) -> Trial {
     :tight | :bursty | :paired => (4 * interval.micros()).ceil_div(rng.between(8, 16)) * 1us
   }
 
-  shortest = max(8, (4 * interval.micros()).ceil_div(frame_time.micros()))
+  shortest = advised_capacity(interval_ms, frame_time)
   longest = match kind {
     :long => shortest * 50
     :tight => shortest
@@ -131,6 +140,10 @@ pub fn draw(kind: Kind, seed: Int, load: Int = 90) -> Trial {
     settled_from,
     end,
   }
+}
+
+pub fn advised_capacity(interval_ms: Period, frame_time: Duration) -> Capacity {
+  max(8, (4000 * interval_ms).ceil_div(frame_time.micros()))
 }
 
 // The second stage is cheap and unimportant, so it saves up its items and passes them on together.

@@ -1,0 +1,34 @@
+// Checks that overloaded pipelines of every kind blame their costliest stage. By hand, it takes the
+// number to draw of each kind, for each start and load.
+
+import ../tests/overload { Start, draw_overload }
+import ../tests/trial { Kind }
+
+const loads = [110, 125, 200, 400]
+
+fn main() -> u8 {
+  count =
+    Env.args().first().map(argument => argument.to_int() else panic("it isn't a number")) else 25
+  var has_failed = false
+  for kind in Kind.all {
+    for start in Start.all {
+      var failures = 0, most = 0
+      for seed in 0..count * loads.size {
+        drawn = draw_overload(kind, start, seed, loads[seed % loads.size])
+        outcome = drawn.play()
+        most = max(most, outcome.elsewhere)
+        if outcome.judged == 0 or outcome.elsewhere > drawn.allowance() {
+          if failures == 0 { Console.print("seed {seed}: {drawn}\n{outcome.report}") }
+          failures += 1
+        }
+      }
+
+      Console.print(
+        "{kind.name}, {start.name}: {failures} of {count * loads.size} failed, with at most {most} drops blamed elsewhere"
+      )
+      has_failed = has_failed or failures > 0
+    }
+  }
+
+  u8(has_failed)
+}

@@ -1,0 +1,67 @@
+// Plays a lone pipeline whose steady work is too much for the processor, to see what's blamed.
+
+import random
+import shares { Report }
+import ./trial { Kind, Trial, advised_capacity, draw }
+
+pub data Overload { trial: Trial, start: Start, costliest: Size }
+
+// The steady footage comes first, or after some with other costs, which may have another pace too.
+pub type Start = cold | after_easy | after_hard
+
+// Draws a pipeline whose steady work is `load` percent of the processor. One stage costs at least a
+// quarter more than any other, and often only just that.
+pub fn draw_overload(kind: Kind, start: Start, seed: Int, load: Int) -> Overload {
+  var drawn = draw(kind, seed, load), rng = random.new(~seed)
+  costliest = rng.below(drawn.parts.size)
+  var weights = drawn.parts.map(part => 4 * part.cost.micros())
+  weights[costliest] = max(weights[costliest], largest_other(weights, costliest) * 5 / 4)
+
+  work = (drawn.frame_time.micros() * load).ceil_div(100) * 1us
+  for at, weight in weights { drawn.parts[at].cost = work * weight / weights.sum() }
+  left_over = work - drawn.parts.sum(part => part.cost.micros()) * 1us
+  drawn.parts[costliest].cost += left_over
+
+  if start == :cold {
+    drawn.end -= drawn.steady_from
+    drawn.steady_from = 0
+  } else if start == :after_easy {
+    for edit part in drawn.parts { part.hard_cost = drawn.frame_time * rng.below(19) / 100 }
+  }
+
+  Overload { trial: drawn, start, costliest }
+}
+
+fn largest_other(weights: [Int], at: Size) -> Int {
+  (weights[..at] + weights[at + 1..]).max() else 0
+}
+
+// `judged` counts the drops while the work was steady, and `elsewhere` those of them that weren't
+// blamed on the costliest stage.
+pub data Outcome { judged: Int, elsewhere: Int, report: Report }
+
+pub fn Overload.play(self) -> Outcome {
+  var simulation = @trial.start()
+  for frame in 0..@trial.steady_from { @trial.play(edit simulation, frame) }
+
+  // The work isn't steady until the hard frames that were accepted are finished.
+  var before = simulation.report(0), next = @trial.steady_from
+  accepted = before.entered - before.dropped
+  while @start == :after_hard and before.finished < accepted {
+    @trial.play(edit simulation, next)
+    before = simulation.report(0)
+    next += 1
+  }
+
+  for frame in next..next + @trial.end - @trial.steady_from { @trial.play(edit simulation, frame) }
+
+  report = simulation.report(0)
+  judged = report.dropped - before.dropped
+  blamed = report.stages[@costliest].blamed - before.stages[@costliest].blamed
+  Outcome { judged, elsewhere: judged - blamed, report }
+}
+
+// How many drops count as a few. It's 24 for video.
+pub fn Overload.allowance(self) -> Int {
+  3 * advised_capacity(@trial.interval_ms, @trial.frame_time)
+}
