@@ -1,0 +1,49 @@
+// Each batch is a number of items that come at once, and the time until the next.
+fn pace_of(batches: [(Int, Duration)]) -> Pace {
+  var pace = Pace.new(), now = 1h
+  for (items, gap) in batches {
+    for _ in 0..items { _ = pace.count(now, 32) }
+    now += gap
+  }
+
+  pace
+}
+
+fn video(frames: Size) -> List<(Int, Duration)> { List.filled(frames, (1, 40ms)) }
+
+fn Pace.is_one_in(self, gap_ns: Int) -> Bool { @outruns(gap_ns + 1) and not @outruns(gap_ns) }
+
+type Batch = Int where 1 <= it <= 20
+type Micros = Int where 1000 <= it <= 2_000_000
+
+test "regular input is measured exactly, in batches or not" (batch: Batch, gap_us: Micros) {
+  expect pace_of(List.filled(300, (batch, batch * gap_us * 1us))).is_one_in(gap_us * 1000)
+}
+
+test "video's pace is known after 16 frames" {
+  expect not pace_of(video(16)).outruns(1_000_000_000)
+  expect pace_of(video(17)).is_one_in(40_000_000)
+}
+
+test "a burst doesn't raise the pace, whenever it comes" {
+  before = each(0..20)
+  for after in 0..70 {
+    expect not pace_of(video(before) + [(100, 40ms)] + video(after)).outruns(40_000_000)
+  }
+}
+
+test "nor does one that's spread over a quarter of a second, once the pace is established" {
+  start = video(each(56..64)) + List.filled(250, (1, 1ms))
+  for after in 0..70 { expect pace_of(start + video(after)).is_one_in(40_000_000) }
+}
+
+test "a new pace takes over" {
+  expect pace_of(video(100) + List.filled(70, (1, 10ms))).is_one_in(10_000_000)
+  expect pace_of(video(100) + List.filled(40, (1, 100ms))).is_one_in(100_000_000)
+}
+
+test "the pace is forgotten in a pause, but not in a short gap" {
+  expect not pace_of(video(100) + [(1, 2s), (100, 0s)]).outruns(1_000_000_000)
+  expect pace_of(video(100) + [(1, 2s)] + video(17)).is_one_in(40_000_000)
+  expect pace_of(video(100) + [(1, 1s)] + video(each(1..20))).is_one_in(40_000_000)
+}
