@@ -9,6 +9,7 @@ import ./feedback { Level, Reading }
 import ./pipeline { Pipeline }
 import ./report { Report, StageReport }
 import ./units { Capacity, Importance, Period, Share }
+import ./workload { Workload }
 
 pub data Stage {
   name: Text,
@@ -55,6 +56,9 @@ pub type Simulation {
   controller: Controller,
   pipelines: List<Pipeline>,
 
+  // One for each pipeline.
+  workloads: List<Workload>,
+
   // The stages of all the pipelines, in order. The controller numbers them the same way.
   workers: List<Worker>,
 
@@ -88,6 +92,7 @@ pub fn Simulation.new(pipelines: [List<Stage>], interval_ms: Period = 32) -> Sim
   Simulation {
     controller: Controller.new(terms, interval_ms),
     pipelines: pipelines.map(stages => Pipeline.new(stages.map(stage => stage.capacity))),
+    workloads: pipelines.map(stages => Workload.new(stages.size)),
     workers,
     readings,
   }
@@ -100,27 +105,29 @@ pub fn Simulation.offer(edit self, pipeline: Size, item: Int) -> ignorable Bool 
   claim @pipelines[pipeline].entered == old @pipelines[pipeline].entered + 1
   claim @pipelines[pipeline].dropped == old @pipelines[pipeline].dropped + Int(not result)
 
+  @workloads[pipeline].note_offered(@now, @controller.interval_ms)
   is_accepted = @pipelines[pipeline].offer(item)
   if is_accepted {
     @wake(@first_worker(pipeline))
   } else {
-    @workers[@culprit(pipeline)].blamed += 1
+    culprit = @workloads[pipeline].overloaded_by else @holding_up(pipeline)
+    @workers[@first_worker(pipeline) + culprit].blamed += 1
   }
 
   is_accepted
 }
 
-// The worker to blame for a drop. The backlog reaches as far as the queues are over half full. The
-// stages along it that only wait for a later one have had their requests cut, so the one that's
-// holding it up asks for the most.
-fn Simulation.culprit(self, pipeline: Size) -> Size {
+// The position of the stage that's holding up the backlog, which reaches as far as the queues are
+// over half full. The stages along it that only wait for a later one have had their requests cut,
+// so it's the one that asks for the most.
+fn Simulation.holding_up(self, pipeline: Size) -> Size {
   first = @first_worker(pipeline)
-  var culprit = first
+  var culprit: Size = 0
   for position in 1..@pipelines[pipeline].stage_count() {
     level = @pipelines[pipeline].level(position)
     if level.size * 2 <= level.capacity { break }
-    if @controller.request(first + position) >= @controller.request(culprit) {
-      culprit = first + position
+    if @controller.request(first + position) >= @controller.request(first + culprit) {
+      culprit = position
     }
   }
 
@@ -233,7 +240,7 @@ fn Simulation.dispatch(edit self, time_ns: Int) {
     index = @ready.peek()?.worker else return
     edit worker = @workers[index]
     edit pipeline = @pipelines[worker.pipeline]
-    left_ns -= worker.work(edit pipeline, left_ns)
+    left_ns -= worker.work(edit pipeline, edit @workloads[worker.pipeline], left_ns)
 
     has_finished = worker.work_ns is none
     has_previous = worker.position > 0
@@ -250,8 +257,10 @@ fn Simulation.dispatch(edit self, time_ns: Int) {
 }
 
 // Works until the item is done, or the budget or the time runs out. Returns the time that it used.
-fn Worker.work(edit self, edit pipeline: Pipeline, time_ns: Int) -> Int {
+fn Worker.work(edit self, edit pipeline: Pipeline, edit workload: Workload, time_ns: Int) -> Int {
   needed_ns = @work_ns else @cost_ns(pipeline.current_item(@position))
+  if @work_ns is none { workload.note_started(@position, needed_ns) }
+
   used_ns = Int(min(needed_ns, i128(min(time_ns, @budget_ns))))
   @budget_ns -= used_ns
   @busy_ns += used_ns
