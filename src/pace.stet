@@ -3,7 +3,7 @@
 // The input is cut into stretches, and most of the recent ones have to agree. Items that come at
 // once stay in one stretch, so regular input is measured exactly, even if it comes in batches.
 
-import ./units { Period }
+import ./units { Period, nanoseconds }
 
 // A stretch is at least this long both ways, which makes it as long as the shortest advised queue.
 const stretch_items = 8
@@ -49,8 +49,15 @@ pub fn Pace.count(edit self, now: Duration, interval_ms: Period) -> Bool {
 
 // Whether the input has kept coming faster than the whole processor could do this much for each.
 pub fn Pace.outruns(self, work_ns: i128) -> Bool {
-  too_fast = @recent.count(stretch => work_ns * stretch.items > i128(stretch.time.micros()) * 1000)
+  too_fast = @recent.count(stretch => stretch.outruns(work_ns))
 
   // One stretch alone may be a burst, even if it's the only one.
   too_fast > max(@recent.size / 2, 1)
 }
+
+// The same of the last stretch alone, which may be a burst or the start of an overload.
+pub fn Pace.has_just_outrun(self, work_ns: i128) -> Bool {
+  @recent.last() is some(stretch) and stretch.outruns(work_ns)
+}
+
+fn Stretch.outruns(self, work_ns: i128) -> Bool { work_ns * @items > nanoseconds(@time) }

@@ -8,7 +8,7 @@ import ./controller { Controller, Overcommitted, Terms }
 import ./feedback { Level, Reading }
 import ./pipeline { Pipeline }
 import ./report { Report, StageReport }
-import ./units { Capacity, Importance, Period, Share }
+import ./units { Capacity, Importance, Period, Share, nanoseconds }
 import ./workload { Workload }
 
 pub data Stage {
@@ -18,7 +18,7 @@ pub data Stage {
   capacity: Capacity,
 
   // The processor time that it takes for an item, which mustn't be negative. The controller never
-  // sees this.
+  // sees this. It's called twice for an item that's accepted, and never for one that's dropped.
   cost: fn(Int) -> Duration,
   minimum: Share = 0,
   importance: Importance = 5,
@@ -105,13 +105,18 @@ pub fn Simulation.offer(edit self, pipeline: Size, item: Int) -> ignorable Bool 
   claim @pipelines[pipeline].entered == old @pipelines[pipeline].entered + 1
   claim @pipelines[pipeline].dropped == old @pipelines[pipeline].dropped + Int(not result)
 
+  first = @first_worker(pipeline)
   @workloads[pipeline].note_offered(@now, @controller.interval_ms)
   is_accepted = @pipelines[pipeline].offer(item)
   if is_accepted {
-    @wake(@first_worker(pipeline))
+    for position in 0..@pipelines[pipeline].stage_count() {
+      @workloads[pipeline].note_accepted(position, @workers[first + position].cost(item))
+    }
+
+    @wake(first)
   } else {
     culprit = @workloads[pipeline].overloaded_by else @holding_up(pipeline)
-    @workers[@first_worker(pipeline) + culprit].blamed += 1
+    @workers[first + culprit].blamed += 1
   }
 
   is_accepted
@@ -258,9 +263,7 @@ fn Simulation.dispatch(edit self, time_ns: Int) {
 
 // Works until the item is done, or the budget or the time runs out. Returns the time that it used.
 fn Worker.work(edit self, edit pipeline: Pipeline, edit workload: Workload, time_ns: Int) -> Int {
-  needed_ns = @work_ns else @cost_ns(pipeline.current_item(@position))
-  if @work_ns is none { workload.note_started(@position, needed_ns) }
-
+  needed_ns = @work_ns else @start(pipeline.current_item(@position), edit workload)
   used_ns = Int(min(needed_ns, i128(min(time_ns, @budget_ns))))
   @budget_ns -= used_ns
   @busy_ns += used_ns
@@ -274,8 +277,10 @@ fn Worker.work(edit self, edit pipeline: Pipeline, edit workload: Workload, time
   used_ns
 }
 
-fn Worker.cost_ns(self, item: Int) -> i128 {
+// Returns the nanoseconds that the item will take.
+fn Worker.start(self, item: Int, edit workload: Workload) -> i128 {
   cost = @cost(item)
   if cost < 0s { panic("a stage's cost is negative") }
-  i128(cost.micros()) * 1000
+  workload.note_started(@position, cost)
+  nanoseconds(cost)
 }

@@ -16,3 +16,5 @@ pub type Period = Int where 1 <= it <= 1024 and it.is_power_of_two()
 
 // How many items a queue can hold.
 pub type Capacity = Int where 1 <= it < 1 << 32
+
+pub fn nanoseconds(time: Duration) -> i128 { i128(time.micros()) * 1000 }

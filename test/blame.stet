@@ -4,11 +4,11 @@
 import ../tests/overload { Start, draw_overload }
 import ../tests/trial { Kind }
 
-const loads = [110, 125, 200, 400]
+const loads = [110, 125, 200, 400, 5000]
 
 fn main() -> u8 {
   count =
-    Env.args().first().map(argument => argument.to_int() else panic("it isn't a number")) else 25
+    Env.args().first().map(argument => argument.to_int() else panic("it isn't a number")) else 20
   var has_failed = false
   for kind in Kind.all {
     for start in Start.all {

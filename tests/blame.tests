@@ -75,6 +75,24 @@ test "a burst after two minutes of video is blamed on the first stage" {
   expect simulation.report(0).dropped == 17 and blame(simulation.report(0)) == [17, 0]
 }
 
+test "the costliest stage is named before any frame has reached it" {
+  stages = pipeline([(2s, 10), (2s, 10), (2s, 10), (2s, 10), (2500ms, 10)], 32)
+  report = play_video([stages]).report(0)
+  expect report.stages[4].busy == 0s
+  expect blame(report) == [0, 0, 0, 0, report.dropped] and report.bottleneck() == 4
+}
+
+// It averages 12 ms.
+fn keyframe_cost(frame: Int) -> Duration {
+  if frame % 25 == 0 { 156ms } else { 6ms }
+}
+
+test "costly keyframes don't take the blame from a starved stage" {
+  var starved = pipeline([(12ms, 10), (8ms, 1), (12ms, 10)], 32)
+  starved[0].cost = keyframe_cost
+  expect_named(play_video([starved, pipeline([(120ms, 10)], 32)]).report(0), 1, dropped: 2092)
+}
+
 type TooMuch = Int where 110 <= it <= 400
 type Fitting = Int where 0 <= it <= 100
 

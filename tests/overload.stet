@@ -41,13 +41,15 @@ fn largest_other(weights: [Int], at: Size) -> Int {
 pub data Outcome { judged: Int, elsewhere: Int, report: Report }
 
 pub fn Overload.play(self) -> Outcome {
+  // Even easy footage follows some that's too much.
+  hard_end = if @start == :after_easy { @trial.hard_from } else { @trial.steady_from }
   var simulation = @trial.start()
-  for frame in 0..@trial.steady_from { @trial.play(edit simulation, frame) }
+  for frame in 0..hard_end { @trial.play(edit simulation, frame) }
 
   // The work isn't steady until the hard frames that were accepted are finished.
-  var before = simulation.report(0), next = @trial.steady_from
+  var before = simulation.report(0), next = hard_end
   accepted = before.entered - before.dropped
-  while @start == :after_hard and before.finished < accepted {
+  while next < @trial.steady_from or before.finished < accepted {
     @trial.play(edit simulation, next)
     before = simulation.report(0)
     next += 1
