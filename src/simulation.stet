@@ -8,7 +8,7 @@ import ./controller { Controller, Overcommitted, Terms }
 import ./feedback { Level, Reading }
 import ./pipeline { Pipeline }
 import ./report { Report, StageReport }
-import ./units { Capacity, Importance, Period, Share, nanoseconds }
+import ./units { Capacity, Importance, Period, Share, nanoseconds, whole }
 import ./workload { Workload }
 
 pub data Stage {
@@ -106,13 +106,13 @@ pub fn Simulation.offer(edit self, pipeline: Size, item: Int) -> ignorable Bool 
   claim @pipelines[pipeline].dropped == old @pipelines[pipeline].dropped + Int(not result)
 
   first = @first_worker(pipeline)
-  @workloads[pipeline].note_offered(@now, @controller.interval_ms)
+  if @workloads[pipeline].note_offered(@now, @controller.interval_ms) {
+    @workloads[pipeline].review(@pipelines[pipeline], @is_starved(pipeline))
+  }
+
   is_accepted = @pipelines[pipeline].offer(item)
   if is_accepted {
-    for position in 0..@pipelines[pipeline].stage_count() {
-      @workloads[pipeline].note_accepted(position, @workers[first + position].cost(item))
-    }
-
+    @workloads[pipeline].note_accepted(position => @workers[first + position].cost(item))
     @wake(first)
   } else {
     culprit = @workloads[pipeline].overloaded_by else @holding_up(pipeline)
@@ -120,6 +120,17 @@ pub fn Simulation.offer(edit self, pipeline: Size, item: Int) -> ignorable Bool 
   }
 
   is_accepted
+}
+
+// Whether its stages hold less than half of the processor between them.
+fn Simulation.is_starved(self, pipeline: Size) -> Bool {
+  first = @first_worker(pipeline)
+  var held = 0
+  for index in first..first + @pipelines[pipeline].stage_count() {
+    held += @controller.share(index)
+  }
+
+  held * 2 < whole
 }
 
 // The position of the stage that's holding up the backlog, which reaches as far as the queues are
@@ -245,7 +256,7 @@ fn Simulation.dispatch(edit self, time_ns: Int) {
     index = @ready.peek()?.worker else return
     edit worker = @workers[index]
     edit pipeline = @pipelines[worker.pipeline]
-    left_ns -= worker.work(edit pipeline, edit @workloads[worker.pipeline], left_ns)
+    left_ns -= worker.work(edit pipeline, left_ns)
 
     has_finished = worker.work_ns is none
     has_previous = worker.position > 0
@@ -262,8 +273,8 @@ fn Simulation.dispatch(edit self, time_ns: Int) {
 }
 
 // Works until the item is done, or the budget or the time runs out. Returns the time that it used.
-fn Worker.work(edit self, edit pipeline: Pipeline, edit workload: Workload, time_ns: Int) -> Int {
-  needed_ns = @work_ns else @start(pipeline.current_item(@position), edit workload)
+fn Worker.work(edit self, edit pipeline: Pipeline, time_ns: Int) -> Int {
+  needed_ns = @work_ns else @cost_ns(pipeline.current_item(@position))
   used_ns = Int(min(needed_ns, i128(min(time_ns, @budget_ns))))
   @budget_ns -= used_ns
   @busy_ns += used_ns
@@ -277,10 +288,8 @@ fn Worker.work(edit self, edit pipeline: Pipeline, edit workload: Workload, time
   used_ns
 }
 
-// Returns the nanoseconds that the item will take.
-fn Worker.start(self, item: Int, edit workload: Workload) -> i128 {
+fn Worker.cost_ns(self, item: Int) -> i128 {
   cost = @cost(item)
   if cost < 0s { panic("a stage's cost is negative") }
-  workload.note_started(@position, cost)
   nanoseconds(cost)
 }

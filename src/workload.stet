@@ -3,69 +3,94 @@
 // as a costly one does. This is only for blame, and the controller never sees it.
 
 import ./pace { Pace }
+import ./pipeline { Pipeline }
 import ./units { Period, nanoseconds }
 
 // An average gives its earlier stretches no more weight than this many items.
 const longest_memory = 32
 
-// What one stage's items have cost of late.
+// What one stage costs for the items that were accepted of late.
 type Cost { average_ns: i128 = 0, sum_ns: i128 = 0, items: Size = 0 }
+
+// The items that were accepted in one stretch.
+type Footage {
+  // For one item, in all the stages.
+  work_ns: i128,
+  costliest: Size,
+
+  // They've all left once the pipeline has finished this many items.
+  end: Int,
+}
 
 pub type Workload {
   pace: Pace = Pace.new(),
+  costs: List<Cost>,
 
-  // What each stage costs for the footage that's coming in, and for what it's working on. They
-  // differ for a long time after a change, since footage is slow to get through a backlog.
-  accepted: List<Cost>,
-  started: List<Cost>,
+  // How many items were accepted before this stretch, and all the work of those accepted since.
+  reviewed: Int = 0,
+  fresh_ns: i128 = 0,
+
+  // The footage that's still inside, oldest first, but only if it's harder than all that came after
+  // it. So the first is the hardest.
+  inside: Deque<Footage> = Deque(),
 
   // The position of the costliest stage, while the work is too much for the processor.
   pub readonly overloaded_by: Size? = none,
-}
+} where costs.size > 0
 
 pub fn Workload.new(stages: Size) -> Workload {
-  costs = List.filled(stages, Cost {})
-  Workload { accepted: costs, started: costs }
+  require stages > 0
+
+  Workload { costs: List.filled(stages, Cost {}) }
 }
 
-// Call this for every item that's offered, whether or not it's dropped.
-pub fn Workload.note_offered(edit self, now: Duration, interval_ms: Period) {
-  if @pace.count(now, interval_ms) { @review() }
+// Call this for each item that's offered. Returns true if a stretch has ended, and a review is due.
+pub fn Workload.note_offered(edit self, now: Duration, interval_ms: Period) -> Bool {
+  @pace.count(now, interval_ms)
 }
 
-pub fn Workload.note_accepted(edit self, position: Size, cost: Duration) {
-  @accepted[position].add(cost)
+// `cost_at` gives the item's cost for the stage at a position. Waiting for the stages to start on
+// it wouldn't do, since it can take minutes to get through a backlog.
+pub fn Workload.note_accepted(edit self, cost_at: fn(Size) -> Duration) {
+  for position in 0..@costs.size {
+    cost_ns = nanoseconds(cost_at(position))
+    @costs[position].add(cost_ns)
+    @fresh_ns += cost_ns
+  }
 }
 
-pub fn Workload.note_started(edit self, position: Size, cost: Duration) {
-  @started[position].add(cost)
-}
-
-fn Workload.review(edit self) {
-  for edit cost in @accepted { cost.update_average() }
-  for edit cost in @started { cost.update_average() }
-
-  costs = if total_ns(@started) > total_ns(@accepted) { @started[..] } else { @accepted[..] }
-  work_ns = total_ns(costs)
-  @overloaded_by = if @pace.outruns(work_ns) {
-    costs.find_max_by(cost => cost.average_ns)
-  } else {
-    none
+// Hard footage holds a pipeline up until it has left. But it's slow to leave a starved pipeline,
+// which would be losing input anyway, so there only the newest footage counts.
+pub fn Workload.review(edit self, pipeline: Pipeline, is_starved: Bool) {
+  var work_ns: i128 = 0
+  for edit cost in @costs {
+    cost.update_average()
+    work_ns += cost.average_ns
   }
 
+  costliest = @costs.find_max_by(cost => cost.average_ns) else never
+  newest = Footage { work_ns, costliest, end: pipeline.entered - pipeline.dropped }
+  if newest.end > @reviewed { @remember(newest) }
+  while @inside.first() is some(oldest) and oldest.end <= pipeline.finished { @inside.pop_front() }
+
+  footage = if is_starved or @inside.is_empty() { newest } else { @inside[0] }
+  @overloaded_by = if @pace.outruns(footage.work_ns) { footage.costliest } else { none }
+
   is_behind = @pace.has_just_outrun(work_ns)
-  for edit cost in @accepted { cost.fade(is_behind) }
-  for edit cost in @started { cost.fade(is_behind) }
+  for edit cost in @costs { cost.fade(is_behind) }
 }
 
-fn total_ns(costs: [Cost]) -> i128 {
-  var total: i128 = 0
-  for cost in costs { total += cost.average_ns }
-  total
+fn Workload.remember(edit self, newest: Footage) {
+  // The averages lag, which mustn't make the easy items that follow hard ones count as hard too.
+  work_ns = min(newest.work_ns, @fresh_ns / (newest.end - @reviewed))
+  while @inside.last() is some(last) and last.work_ns <= work_ns { @inside.pop_back() }
+  @inside.push_back(Footage { ..newest, work_ns })
+  @reviewed = newest.end
+  @fresh_ns = 0
 }
 
-fn Cost.add(edit self, cost: Duration) {
-  @sum_ns += nanoseconds(cost)
+fn Cost.add(edit self, cost_ns: i128) {
+  @sum_ns += cost_ns
   @items += 1
 }
 
@@ -73,9 +98,9 @@ fn Cost.update_average(edit self) {
   if @items > 0 { @average_ns = @sum_ns / @items }
 }
 
-// While the work fits, the memory is long, so that a costly item now and then doesn't make a
-// starved pipeline look overloaded. Otherwise it halves with each stretch, since a great many items
-// may be dropped for each one of some new footage that gets in.
+// While the work fits, the memory is long, so that a costly item now and then doesn't look like an
+// overload. Otherwise it halves with each stretch, since a great many items may be dropped for each
+// one of some new footage that gets in.
 fn Cost.fade(edit self, is_behind: Bool) {
   @items = min(@items, longest_memory)
   if is_behind { @items /= 2 }

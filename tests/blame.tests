@@ -1,8 +1,8 @@
 // Lost input has to be blamed on the stage that the user should look at.
 
-import shares { Capacity, Importance, Report, Simulation, Stage, fixed_cost }
+import shares { Capacity, Importance, Report, Simulation, Stage, fixed_cost, percent }
 import ./overload { Start, draw_overload }
-import ./trial { draw }
+import ./trial { Part, Trial, draw }
 
 fn pipeline(stages: [(Duration, Importance)], capacity: Capacity) -> List<Stage> {
   stages.map(((cost, importance)) => Stage {
@@ -13,14 +13,17 @@ fn pipeline(stages: [(Duration, Importance)], capacity: Capacity) -> List<Stage>
   })
 }
 
-// Offers each pipeline two minutes of video.
-fn play_video(pipelines: [List<Stage>]) -> Simulation {
-  var simulation = Simulation.new(pipelines)
-  for frame in 0..3000 {
-    for at in 0..pipelines.size { simulation.offer(at, frame) }
+// Offers each pipeline the frames from `first` up to `end`.
+fn play(edit simulation: Simulation, first: Int, end: Int, pipelines: Size = 1) {
+  for frame in first..end {
+    for at in 0..pipelines { simulation.offer(at, frame) }
     simulation.run_for(40ms)
   }
+}
 
+fn play_video(pipelines: [List<Stage>]) -> Simulation {
+  var simulation = Simulation.new(pipelines)
+  play(edit simulation, 0, 3000, pipelines.size)
   simulation
 }
 
@@ -82,6 +85,25 @@ test "the costliest stage is named before any frame has reached it" {
   expect blame(report) == [0, 0, 0, 0, report.dropped] and report.bottleneck() == 4
 }
 
+fn changing_cost(frame: Int, first: Duration, rest: Duration) -> Duration {
+  if frame == 0 { first } else { rest }
+}
+
+test "a stage that has finished a hard frame isn't blamed while it waits for the next" {
+  var stages = pipeline([(0s, 1), (0s, 10)], 8)
+  stages[0].cost = changing_cost(_, 1ms, 5s)
+  stages[1].cost = changing_cost(_, 6s, 1ms)
+  stages[1].minimum = percent(90)
+
+  var simulation = Simulation.new([stages])
+  play(edit simulation, 0, 180)
+  before = simulation.report(0)
+  expect before.finished == 1
+
+  play(edit simulation, 180, 1000)
+  expect blame(simulation.report(0))[1] == blame(before)[1]
+}
+
 // It averages 12 ms.
 fn keyframe_cost(frame: Int) -> Duration {
   if frame % 25 == 0 { 156ms } else { 6ms }
@@ -91,6 +113,12 @@ test "costly keyframes don't take the blame from a starved stage" {
   var starved = pipeline([(12ms, 10), (8ms, 1), (12ms, 10)], 32)
   starved[0].cost = keyframe_cost
   expect_named(play_video([starved, pipeline([(120ms, 10)], 32)]).report(0), 1, dropped: 2092)
+}
+
+test "nor do they when the starved pipeline needs 90% of the processor" {
+  var starved = pipeline([(12ms, 10), (8ms, 1), (16ms, 10)], 32)
+  starved[0].cost = keyframe_cost
+  expect play_video([starved, pipeline([(120ms, 10)], 32)]).report(0).bottleneck() == 1
 }
 
 type TooMuch = Int where 110 <= it <= 400
@@ -106,6 +134,29 @@ test "any video that's too much blames its clearly costliest stage" (
   outcome = drawn.play()
   expect outcome.judged > 0 and outcome.elsewhere <= drawn.allowance()
   if start == :cold { expect outcome.report.bottleneck() == drawn.costliest }
+}
+
+type Length = Int where 24 <= it <= 500
+
+test "hard footage keeps its costliest stage to blame until it has left" (
+  seed: u32,
+  load: TooMuch,
+  length: Length,
+) {
+  drawn = draw_overload(:video, :cold, seed, load)
+  parts = drawn.trial.parts.map(part => Part { ..part, hard_cost: part.cost, cost: 5ms })
+  video = Trial { parts, hard_from: 0, steady_from: length }
+  var simulation = video.start(), next: Int = length
+  for frame in 0..length { video.play(edit simulation, frame) }
+
+  accepted = length - simulation.report(0).dropped
+  while simulation.report(0).finished < accepted {
+    video.play(edit simulation, next)
+    next += 1
+  }
+
+  report = simulation.report(0)
+  expect report.dropped - blame(report)[drawn.costliest] <= drawn.allowance()
 }
 
 type Burst = Int where 0 <= it <= 1000

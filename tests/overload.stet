@@ -41,8 +41,14 @@ fn largest_other(weights: [Int], at: Size) -> Int {
 pub data Outcome { judged: Int, elsewhere: Int, report: Report }
 
 pub fn Overload.play(self) -> Outcome {
-  // Even easy footage follows some that's too much.
-  hard_end = if @start == :after_easy { @trial.hard_from } else { @trial.steady_from }
+  // Even easy footage follows some that's too much. Footage is judged a stretch at a time, so the
+  // rest of the last hard frame's stretch may count as hard too.
+  hard_end = match @start {
+    :cold => 0
+    :after_easy => @trial.hard_from
+    :after_hard => @trial.steady_from + @stretch() - 1
+  }
+
   var simulation = @trial.start()
   for frame in 0..hard_end { @trial.play(edit simulation, frame) }
 
@@ -63,7 +69,7 @@ pub fn Overload.play(self) -> Outcome {
   Outcome { judged, elsewhere: judged - blamed, report }
 }
 
+fn Overload.stretch(self) -> Int { advised_capacity(@trial.interval_ms, @trial.frame_time) }
+
 // How many drops count as a few. It's 24 for video.
-pub fn Overload.allowance(self) -> Int {
-  3 * advised_capacity(@trial.interval_ms, @trial.frame_time)
-}
+pub fn Overload.allowance(self) -> Int { 3 * @stretch() }
