@@ -121,6 +121,47 @@ test "nor do they when the starved pipeline needs 90% of the processor" {
   expect play_video([starved, pipeline([(120ms, 10)], 32)]).report(0).bottleneck() == 1
 }
 
+test "a starved stage is blamed until its pipeline's own work is more than the processor" {
+  (extra, named) = each((0us, 1), (1us, 2))
+  starved = pipeline([(12ms, 10), (8ms, 1), (20ms + extra, 10)], 32)
+  report = play_video([pipeline([(120ms, 10)], 32), starved]).report(1)
+  expect report.dropped > 0 and blame(report)[named] == report.dropped
+}
+
+test "frames that keep coming in batches are an overload, and not a burst" {
+  var simulation = Simulation.new([pipeline([(12ms, 1), (4ms, 5), (34ms, 10)], 16)])
+  for frame in 0..3000 {
+    simulation.offer(0, frame)
+    if frame % 10 == 9 { simulation.run_for(400ms) }
+  }
+
+  report = simulation.report(0)
+  expect report.dropped > 0 and blame(report)[2] * 10 >= report.dropped * 9
+}
+
+test "a burst is still blamed on the first stage after an overload has ended" {
+  var simulation = play_video([pipeline([(2ms, 10), (13ms, 2), (48ms, 5)], 8)])
+
+  // The input either stops, or slows down until it fits.
+  has_stopped = each(true, false)
+  for frame in 0..50 {
+    if not has_stopped { simulation.offer(0, frame) }
+    simulation.run_for(100ms)
+  }
+
+  before = simulation.report(0)
+  for frame in 0..30 { simulation.offer(0, frame) }
+  after = simulation.report(0)
+  expect after.dropped >= before.dropped + 22 and blame(after)[1..] == blame(before)[1..]
+}
+
+fn listed_cost(frame: Int) -> Duration { [1h, 2h][frame] }
+
+test "a dropped item's cost isn't asked for" {
+  report = play_video([[Stage { name: "stage", capacity: 2, cost: listed_cost }]]).report(0)
+  expect blame(report) == [2998]
+}
+
 type TooMuch = Int where 110 <= it <= 400
 type Fitting = Int where 0 <= it <= 100
 
