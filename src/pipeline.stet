@@ -21,14 +21,21 @@ pub type Pipeline {
   pub readonly entered: Int = 0,
   pub readonly finished: Int = 0,
   pub readonly dropped: Int = 0,
-} where queues.size > 0
+
+  // For each stage, the dropped items that it's to blame for.
+  pub readonly blamed: List<Int>,
+} where queues.size > 0 and blamed.size == queues.size
+  claim @blamed.sum() == @dropped
   claim @entered == @finished + @queues.sum(queue => queue.items.size) + @dropped
 
 pub fn Pipeline.new(capacities: [Capacity]) -> Pipeline {
   require capacities.size > 0
   claim result.entered == 0 and result.finished == 0 and result.dropped == 0
 
-  Pipeline { queues: capacities.map(capacity => Queue { capacity }) }
+  Pipeline {
+    queues: capacities.map(capacity => Queue { capacity }),
+    blamed: List.filled(capacities.size, 0),
+  }
 }
 
 pub fn Pipeline.stage_count(self) -> Size { @queues.size }
@@ -39,20 +46,31 @@ pub fn Pipeline.inside(self) -> Int {
   @queues.sum(queue => queue.items.size)
 }
 
-// Returns false if the item was dropped.
-pub fn Pipeline.offer(edit self, item: Int) -> Bool {
-  claim result == (old @queues[0].items.size < old @queues[0].capacity)
+pub fn Pipeline.has_room(self) -> Bool {
+  claim result == (@queues[0].items.size < @queues[0].capacity)
+
+  not @queues[0].is_full()
+}
+
+pub fn Pipeline.accept(edit self, item: Int) {
+  require @has_room()
   claim @entered == old @entered + 1 and @finished == old @finished
-  claim @dropped == old @dropped + Int(not result)
+  claim @dropped == old @dropped and @blamed == old @blamed
 
   @entered += 1
-  if @queues[0].is_full() {
-    @dropped += 1
-    return false
-  }
-
   @queues[0].push(item)
-  true
+}
+
+// Drops an item, and blames the stage at `culprit`.
+pub fn Pipeline.refuse(edit self, culprit: Size) {
+  require not @has_room(), culprit < @queues.size
+  claim @entered == old @entered + 1 and @finished == old @finished
+  claim @dropped == old @dropped + 1
+  claim @blamed == (old @blamed).with_item_at(culprit, (old @blamed)[culprit] + 1)
+
+  @entered += 1
+  @dropped += 1
+  @blamed[culprit] += 1
 }
 
 // Whether a stage has an item to work on, and somewhere to put it.

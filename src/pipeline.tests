@@ -1,5 +1,11 @@
 fn Pipeline.counts(self) -> (Int, Int, Int, Int) { (@entered, @finished, @inside(), @dropped) }
 
+fn Pipeline.offer(edit self, item: Int) -> Bool {
+  has_room = @has_room()
+  if has_room { @accept(item) } else { @refuse(0) }
+  has_room
+}
+
 test "an item that finds the first queue full is dropped" {
   var pipeline = Pipeline.new([2])
   expect pipeline.offer(10) and pipeline.offer(11) and not pipeline.offer(12)

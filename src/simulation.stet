@@ -38,7 +38,6 @@ type Worker {
   cost: fn(Int) -> Duration,
   budget_ns: Int = 0,
   busy_ns: Int = 0,
-  blamed: Int = 0,
 
   // What's left to do of its current item, once it has started. A Duration can pass 2^63 ns.
   work_ns: i128? = none,
@@ -105,18 +104,33 @@ pub fn Simulation.offer(edit self, pipeline: Size, item: Int) -> ignorable Bool 
   claim @pipelines[pipeline].entered == old @pipelines[pipeline].entered + 1
   claim @pipelines[pipeline].dropped == old @pipelines[pipeline].dropped + Int(not result)
 
+  // A drop is blamed on exactly one stage of its own pipeline, and no other blame changes.
+  spec before = old @pipelines[pipeline].blamed
+  claim if result {
+    @pipelines[pipeline].blamed == before
+  } else {
+    any at in 0..before.size {
+      @pipelines[pipeline].blamed == before.with_item_at(at, before[at] + 1)
+    }
+  }
+
+  claim every other in 0..@pipelines.size {
+    other == pipeline or @pipelines[other].blamed == (old @pipelines)[other].blamed
+  }
+
   first = @first_worker(pipeline)
   if @workloads[pipeline].note_offered(@now, @controller.interval_ms) {
     @workloads[pipeline].review(@pipelines[pipeline], @is_starved(pipeline))
   }
 
-  is_accepted = @pipelines[pipeline].offer(item)
+  is_accepted = @pipelines[pipeline].has_room()
   if is_accepted {
+    @pipelines[pipeline].accept(item)
     @workloads[pipeline].note_accepted(position => @workers[first + position].cost(item))
     @wake(first)
   } else {
     culprit = @workloads[pipeline].overloaded_by else @holding_up(pipeline)
-    @workers[first + culprit].blamed += 1
+    @pipelines[pipeline].refuse(culprit)
   }
 
   is_accepted
@@ -153,6 +167,8 @@ fn Simulation.holding_up(self, pipeline: Size) -> Size {
 pub fn Simulation.report(self, pipeline: Size) -> Report {
   require pipeline < @pipelines.size
   claim result.entered == result.finished + result.inside + result.dropped
+  claim result.stages.sum(stage => stage.blamed) == result.dropped
+  claim result.stages.map(stage => stage.blamed) == @pipelines[pipeline].blamed
   claim result.finished == @pipelines[pipeline].finished
   claim result.entered == @pipelines[pipeline].entered
     and result.dropped == @pipelines[pipeline].dropped
@@ -164,13 +180,16 @@ pub fn Simulation.report(self, pipeline: Size) -> Report {
     finished: counts.finished,
     inside: counts.inside(),
     dropped: counts.dropped,
-    stages: List.filled_by(counts.stage_count(), position => @stage_report(first + position)),
+    stages: List.filled_by(
+      counts.stage_count(),
+      position => @stage_report(counts, position, first + position),
+    ),
   }
 }
 
-fn Simulation.stage_report(self, index: Size) -> StageReport {
+fn Simulation.stage_report(self, pipeline: Pipeline, position: Size, index: Size) -> StageReport {
   worker = @workers[index]
-  level = @pipelines[worker.pipeline].level(worker.position)
+  level = pipeline.level(position)
   StageReport {
     name: worker.name,
     share: @controller.share(index),
@@ -179,7 +198,7 @@ fn Simulation.stage_report(self, index: Size) -> StageReport {
     queued: level.size,
     capacity: level.capacity,
     busy: worker.busy_ns / 1000 * 1us,
-    blamed: worker.blamed,
+    blamed: pipeline.blamed[position],
   }
 }
 
