@@ -1,7 +1,8 @@
 # Notes
 
 ## Open questions
-- **When do video's 40 seconds start?** Here, work isn't steady until the hard frames that were accepted have been finished, since they alone can take longer than that. The drawn tests are stricter, and count from the last hard frame's arrival.
+- **May a stage's cost be asked for before it starts on the item?** Here it is, for accepted items only. Otherwise the costliest stage couldn't be named until a frame had reached it, which can take minutes.
+- **Which is "the footage of that time" when the queues hold several kinds?** Here it's the hardest that's still inside, since that's what holds the pipeline up. For a pipeline that has less than half of the processor, it's the newest.
 
 ## Rules that must always hold
 1. The shares that are granted never total more than the processor.
@@ -11,7 +12,9 @@
 5. An adjustment is one pass over the stages, and allocates nothing.
 6. Nobody is squeezed unless the processor is overloaded, and then a more important stage never loses a larger part of its request than a less important one.
 7. A simulated stage with work to do gets the time that its share stands for, in every period, and no more.
-8. When an overload ends and the work fits again, the loss of input ends too, whatever came before. That's for a lone pipeline of up to five stages, with no minimums, queues as large as README.md advises, and steady work of at most 90% of the processor. Video with queues of up to 32 places takes at most 40 seconds.
+8. When an overload ends and the work fits again, the loss of input ends too, whatever came before. That's for a lone pipeline of up to five stages, with no minimums, queues as large as README.md advises, and steady work of at most 90% of the processor. Video with queues of up to 32 places takes at most 40 seconds, from when the hard frames that were accepted are finished.
+9. When a pipeline is too much for the processor, its clearly costliest stage is named, whatever the importances. That's at least for a lone pipeline of up to five stages, with no minimums, queues as large as README.md advises, steady work of 110% or more, and one stage that costs at least a quarter more than any other. A few drops may be blamed elsewhere at the start, or just after the footage changes.
+10. Every dropped item is blamed on exactly one stage of its own pipeline.
 
 ## Other rules
 - Importance is a weight, and not a rank, so even the most important stage can be squeezed. Only a minimum is safe from that.
@@ -21,8 +24,8 @@
 - Of the stages that have work and budget, the one with the shortest period runs, and on a tie the one listed first.
 - An item keeps its place in a queue until the stage that reads it has finished it. A stage doesn't work while its output queue is full.
 - Items are only dropped at a pipeline's first queue, and it's the new item that's dropped.
-- A stage's cost for an item is asked for once, when it starts on the item.
-- A drop is blamed on the stage that asks for the largest share, among those that the backlog reaches. It reaches as far as the queues are over half full.
+- A stage's cost for an item is asked for when the pipeline accepts the item, and again when the stage starts on it, which is when a negative one panics. It's never asked for a dropped item.
+- Of stages that cost the same in an overload, the first is blamed. Of those that ask for the same share in a backlog, the last is.
 - The bottleneck is the stage with the most blame since the start. On a tie, as when nothing was lost, it's the one that used the most time. A pipeline that has done and lost nothing has none.
 - Every stage starts at its minimum, with the longest period. One that has work and room asks for a trickle even if its minimum is 0.
 - Shares are rounded down to a millionth, so overload may leave about a millionth for each stage unused.
