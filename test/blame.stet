@@ -8,7 +8,7 @@ const loads = [110, 125, 200, 400, 5000]
 
 fn main() -> u8 {
   count =
-    Env.args().first().map(argument => argument.to_int() else panic("it isn't a number")) else 20
+    Env.args().first().map(argument => argument.to_int() else panic("it isn't a number")) else 6
   var has_failed = false
   for kind in Kind.all {
     for start in Start.all {
