@@ -9,7 +9,7 @@ fn number(position: Size, default: Int) -> Int {
 }
 
 fn main() -> u8 {
-  count = number(0, 300)
+  count = number(0, 150)
   load = number(1, 90)
   var has_failed = false
   for kind in Kind.all {
