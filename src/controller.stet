@@ -3,7 +3,7 @@
 
 import ./feedback { Fill, Reading }
 import ./need { Need }
-import ./squeeze { Demand, Portions, handed_out, one, squeeze }
+import ./squeeze { Demand, Portions, favors_importance, handed_out, one, squeeze }
 import ./units { Importance, Period, Share, top_importance, whole }
 
 // All that anyone has to say about a stage. What it costs is discovered.
@@ -44,6 +44,10 @@ pub type Controller {
   claim @spare == whole - minimums(@accounts)
   claim granted(@accounts, @portions) <= whole
   claim every account in @accounts { account.period <= @interval_ms }
+  claim if extras(@accounts) <= @spare {
+    every portion in @portions { portion == one }
+  }
+  claim favors_importance(@portions)
 
 // Stages are numbered as they are in `stages`. Each starts at its minimum.
 pub fn Controller.new(stages: [Terms], interval_ms: Period = 32) -> Controller fails Overcommitted {
@@ -89,6 +93,7 @@ fn update_all(
 ) -> Demand {
   require readings.size == accounts.size
   claim is_demand_of(result, accounts)
+  claim result.sum() == extras(accounts)
   claim minimums(accounts) == minimums(old accounts)
   claim every stage, account in accounts {
     account.follows((old accounts)[stage], readings[stage], portions, longest)
@@ -98,6 +103,7 @@ fn update_all(
   var demand: Demand = [0; top_importance]
   for stage, reading in readings {
     invariant is_demand_of(demand, accounts[..stage])
+    invariant demand.sum() == extras(accounts[..stage])
     invariant every done in 0..stage {
       accounts[done].follows((old accounts)[done], readings[done], portions, longest)
     }
@@ -176,6 +182,51 @@ pub proof fn shares_fit(controller: Controller) {
   claim range_list(0, controller.stage_count()).sum(stage => controller.share(stage)) <= whole
 }
 
+// Nobody is squeezed unless the processor is overloaded.
+pub proof fn fitting_requests_are_granted(controller: Controller, stage: Size) {
+  require stage < controller.stage_count()
+  require range_list(0, controller.stage_count()).sum(each => controller.wanted(each)) <= whole
+  claim controller.share(stage) == controller.wanted(stage)
+
+  accounts = controller.accounts
+  prove range_list(0, accounts.size).sum(each => controller.wanted(each))
+    == accounts.sum(account => account.terms.minimum + account.extra())
+  prove minimums(accounts) + extras(accounts) <= whole
+  prove controller.portions[accounts[stage].rank()] == one
+}
+
+// A stage keeps at least as large a part of what it asked for beyond its minimum as one that's no
+// more important. The 1 is the millionth that rounding may take.
+pub proof fn importance_is_favored(controller: Controller, high: Size, low: Size) {
+  require high < controller.stage_count(), low < controller.stage_count()
+  require controller.terms(high).importance >= controller.terms(low).importance
+
+  spec high_minimum = controller.terms(high).minimum
+  spec low_minimum = controller.terms(low).minimum
+  claim (controller.share(high) - high_minimum + 1) * (controller.wanted(low) - low_minimum)
+    >= (controller.share(low) - low_minimum) * (controller.wanted(high) - high_minimum)
+
+  a = controller.accounts[high]
+  b = controller.accounts[low]
+  prove controller.wanted(high) - high_minimum == a.extra()
+  prove controller.wanted(low) - low_minimum == b.extra()
+  larger_portion_keeps_more(
+    a.extra(),
+    controller.portions[a.rank()],
+    b.extra(),
+    controller.portions[b.rank()],
+  )
+}
+
+// What a stage would have if it were alone.
+pub spec fn Controller.wanted(self, stage: Int) -> Int {
+  require 0 <= stage < @stage_count()
+
+  max(@request(stage), @terms(stage).minimum)
+}
+
+spec fn extras(accounts: [Account]) -> Int { accounts.sum(account => account.extra()) }
+
 spec fn minimums(accounts: [Account]) -> Int { accounts.sum(account => account.terms.minimum) }
 
 spec fn granted(accounts: [Account], portions: Portions) -> Int {
@@ -210,4 +261,15 @@ proof fn shares_are_covered(accounts: [Account], demand: Demand, portions: Porti
     before = demand.with_item_at(last.rank(), demand[last.rank()] - last.extra())
     shares_are_covered(accounts[..accounts.size - 1], before, portions)
   }
+}
+
+proof fn larger_portion_keeps_more(high: Int, high_portion: Int, low: Int, low_portion: Int) {
+  require high >= 0, low >= 0, high_portion >= low_portion >= 0
+  claim (high * high_portion / one + 1) * low >= low * low_portion / one * high
+
+  high_kept = high * high_portion / one
+  low_kept = low * low_portion / one
+  prove (high_kept + 1) * one * low >= high * high_portion * low
+  prove high * high_portion * low >= high * low_portion * low
+  prove low * low_portion * high >= low_kept * one * high
 }

@@ -1,0 +1,8 @@
+#!/bin/sh
+# Draws 7,000 pipelines at 90% load, where the gate has time for 1,050, and as many again at 92%,
+# which shows that there's a margin. It takes about two minutes.
+set -e
+cd "$(dirname "$0")/.."
+stet build test/recovery.stet -o tmp/recovery
+tmp/recovery 1000 90
+tmp/recovery 1000 92
