@@ -27,9 +27,11 @@ pub type Pipeline {
 } where queues.size > 0 and blamed.size == queues.size
   claim @blamed.sum() == @dropped
   claim @entered == @finished + @queues.sum(queue => queue.items.size) + @dropped
+  claim every method { @stage_count() == (old self).stage_count() }
 
 pub fn Pipeline.new(capacities: [Capacity]) -> Pipeline {
   require capacities.size > 0
+  claim result.stage_count() == capacities.size
   claim result.entered == 0 and result.finished == 0 and result.dropped == 0
 
   Pipeline {

@@ -61,6 +61,12 @@ pub type Simulation {
   // The stages of all the pipelines, in order. The controller numbers them the same way.
   workers: List<Worker>,
 
+  // Where each pipeline's stages begin among the workers.
+  first_workers: List<Size>,
+
+  // What each stage of each pipeline was set up with.
+  declared: ProofOnly<List<List<Stage>>>,
+
   // This is only kept so that an adjustment needn't allocate it.
   readings: List<Reading>,
 
@@ -71,17 +77,55 @@ pub type Simulation {
   // The time that has been simulated.
   pub readonly now: Duration = 0s,
 }
+  claim @first_workers.size == @declared.size and @pipelines.size == @declared.size
+  claim every at, pipeline in @pipelines { pipeline.stage_count() == @declared[at].size }
+  claim @controller.stage_count() == @workers.size and @readings.size == @workers.size
+  claim stages_have_workers(@declared, @first_workers, @workers)
+  claim workers_have_stages(@declared, @first_workers, @workers)
+
+  // The controller holds each stage's own minimum and importance.
+  claim every index, worker in @workers {
+    @controller.terms(index) == @declared[worker.pipeline][worker.position].terms()
+  }
 
 // Each pipeline is a list of stages, in the order that items go through them.
 pub fn Simulation.new(pipelines: [List<Stage>], interval_ms: Period = 32) -> Simulation
     fails EmptyPipeline | Overcommitted {
+  claim if succeeds { identical(result.declared, pipelines) }
+  claim fails == (pipelines.any(stages => stages.is_empty()) or minimums(pipelines) > whole)
+
   if pipelines.find_where(stages => stages.is_empty()) is some(pipeline) {
     fail EmptyPipeline { pipeline }
   }
 
   var terms = List<Terms>(), workers = List<Worker>(), readings = List<Reading>()
+  var first_workers = List<Size>()
   for pipeline, stages in pipelines {
+    invariant first_workers.size == pipeline
+    invariant terms.size == workers.size and readings.size == workers.size
+    invariant terms.sum(each => each.minimum) == minimums(pipelines[..pipeline])
+    invariant stages_have_workers(pipelines[..pipeline], first_workers, workers)
+    invariant workers_have_stages(pipelines, first_workers, workers)
+    invariant every index, worker in workers {
+      terms[index] == pipelines[worker.pipeline][worker.position].terms()
+    }
+
+    first_workers.push(workers.size)
     for position, stage in stages {
+      invariant terms.size == workers.size and readings.size == workers.size
+      invariant terms.sum(each => each.minimum)
+        == minimums(pipelines[..pipeline]) + stages[..position].sum(each => each.minimum)
+      invariant workers.size == first_workers[pipeline] + position
+      invariant every index in first_workers[pipeline]..workers.size {
+        workers[index].pipeline == pipeline
+      }
+
+      invariant stages_have_workers(pipelines[..pipeline], first_workers, workers)
+      invariant workers_have_stages(pipelines, first_workers, workers)
+      invariant every index, worker in workers {
+        terms[index] == pipelines[worker.pipeline][worker.position].terms()
+      }
+
       terms.push(Terms { minimum: stage.minimum, importance: stage.importance })
       workers.push(Worker { name: stage.name, pipeline, position, cost: stage.cost })
       readings.push(Reading { input: Level { size: 0, capacity: stage.capacity } })
@@ -93,6 +137,8 @@ pub fn Simulation.new(pipelines: [List<Stage>], interval_ms: Period = 32) -> Sim
     pipelines: pipelines.map(stages => Pipeline.new(stages.map(stage => stage.capacity))),
     workloads: pipelines.map(stages => Workload.new(stages.size)),
     workers,
+    first_workers,
+    declared: proof_only(pipelines),
     readings,
   }
 }
@@ -118,7 +164,7 @@ pub fn Simulation.offer(edit self, pipeline: Size, item: Int) -> ignorable Bool 
     other == pipeline or @pipelines[other].blamed == (old @pipelines)[other].blamed
   }
 
-  first = @first_worker(pipeline)
+  first = @first_workers[pipeline]
   if @workloads[pipeline].note_offered(@now, @controller.interval_ms) {
     @workloads[pipeline].review(@pipelines[pipeline], @is_starved(pipeline))
   }
@@ -138,7 +184,7 @@ pub fn Simulation.offer(edit self, pipeline: Size, item: Int) -> ignorable Bool 
 
 // Whether its stages hold less than half of the processor between them.
 fn Simulation.is_starved(self, pipeline: Size) -> Bool {
-  first = @first_worker(pipeline)
+  first = @first_workers[pipeline]
   var held = 0
   for index in first..first + @pipelines[pipeline].stage_count() {
     held += @controller.share(index)
@@ -151,7 +197,7 @@ fn Simulation.is_starved(self, pipeline: Size) -> Bool {
 // over half full. The stages along it that only wait for a later one have had their requests cut,
 // so it's the one that asks for the most.
 fn Simulation.holding_up(self, pipeline: Size) -> Size {
-  first = @first_worker(pipeline)
+  first = @first_workers[pipeline]
   var culprit: Size = 0
   for position in 1..@pipelines[pipeline].stage_count() {
     level = @pipelines[pipeline].level(position)
@@ -173,8 +219,17 @@ pub fn Simulation.report(self, pipeline: Size) -> Report {
   claim result.entered == @pipelines[pipeline].entered
     and result.dropped == @pipelines[pipeline].dropped
 
+  claim result.stages.size == @declared[pipeline].size
+  claim every position, stage in result.stages {
+    stage.share == @controller.share(@first_workers[pipeline] + position)
+  }
+
+  claim every position, stage in result.stages {
+    stage.share >= @declared[pipeline][position].minimum
+  }
+
   counts = @pipelines[pipeline]
-  first = @first_worker(pipeline)
+  first = @first_workers[pipeline]
   Report {
     entered: counts.entered,
     finished: counts.finished,
@@ -223,10 +278,6 @@ fn since_boundary(now: Duration, period: Period) -> Duration {
 }
 
 fn is_boundary(now: Duration, period: Period) -> Bool { since_boundary(now, period) == 0s }
-
-fn Simulation.first_worker(self, pipeline: Size) -> Size {
-  @workers.partition_point(worker => worker.pipeline < pipeline)
-}
 
 fn Simulation.adjust(edit self) {
   claim never allocates
@@ -311,4 +362,31 @@ fn Worker.cost_ns(self, item: Int) -> i128 {
   cost = @cost(item)
   if cost < 0s { panic("a stage's cost is negative") }
   nanoseconds(cost)
+}
+
+// The rest of this file is for the proofs.
+
+spec fn Stage.terms(self) -> Terms { Terms { minimum: @minimum, importance: @importance } }
+
+spec fn minimums(pipelines: [List<Stage>]) -> Int {
+  pipelines.sum(stages => stages.sum(stage => stage.minimum))
+}
+
+// Each pipeline has a row of workers that's as long as it is.
+spec fn stages_have_workers(pipelines: [List<Stage>], firsts: [Size], workers: [Worker]) -> Bool {
+  pipelines.size <= firsts.size and every pipeline, stages in pipelines {
+    firsts[pipeline] + stages.size <= workers.size
+      and every index in firsts[pipeline]..firsts[pipeline] + stages.size {
+        workers[index].pipeline == pipeline
+      }
+  }
+}
+
+// Each worker stands for a stage that exists, and is at that stage's place in the row.
+spec fn workers_have_stages(pipelines: [List<Stage>], firsts: [Size], workers: [Worker]) -> Bool {
+  firsts.size <= pipelines.size and every index, worker in workers {
+    worker.pipeline < firsts.size
+      and worker.position < pipelines[worker.pipeline].size
+      and index == firsts[worker.pipeline] + worker.position
+  }
 }
