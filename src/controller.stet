@@ -182,6 +182,19 @@ pub proof fn shares_fit(controller: Controller) {
   claim range_list(0, controller.stage_count()).sum(stage => controller.share(stage)) <= whole
 }
 
+pub proof fn first_shares_fit(controller: Controller, count: Int) {
+  require 0 <= count <= controller.stage_count()
+  claim controller.granted_shares()[..count].sum() <= whole
+
+  shares_fit(controller)
+  prove controller.granted_shares().sum() <= whole
+  prove controller.granted_shares()[count..].sum() >= 0
+}
+
+pub spec fn Controller.granted_shares(self) -> [Int] {
+  range_list(0, @stage_count()).map(stage => Int(@share(stage)))
+}
+
 // Nobody is squeezed unless the processor is overloaded.
 pub proof fn fitting_requests_are_granted(controller: Controller, stage: Size) {
   require stage < controller.stage_count()

@@ -28,10 +28,11 @@ pub type Pipeline {
   claim @blamed.sum() == @dropped
   claim @entered == @finished + @queues.sum(queue => queue.items.size) + @dropped
   claim every method { @stage_count() == (old self).stage_count() }
+  claim every method { @capacities() == (old self).capacities() }
 
 pub fn Pipeline.new(capacities: [Capacity]) -> Pipeline {
   require capacities.size > 0
-  claim result.stage_count() == capacities.size
+  claim result.stage_count() == capacities.size and result.capacities() == capacities
   claim result.entered == 0 and result.finished == 0 and result.dropped == 0
 
   Pipeline {
@@ -102,6 +103,7 @@ pub fn Pipeline.pass_on(edit self, position: Size) {
 pub fn Pipeline.reading(self, position: Size) -> Reading {
   require position < @queues.size
   claim result.is_blocked() == (position + 1 < @queues.size and @queues[position + 1].is_full())
+  claim @is_reading_of(position, result)
 
   output = if position + 1 < @queues.size { some(@level(position + 1)) } else { none }
   Reading { input: @level(position), output }
@@ -109,6 +111,9 @@ pub fn Pipeline.reading(self, position: Size) -> Reading {
 
 pub fn Pipeline.level(self, position: Size) -> Level {
   require position < @queues.size
+  claim result.size == @queues[position].items.size
+  claim result.capacity == @capacities()[position]
+  claim result.swing == @queues[position].highest - @queues[position].lowest
 
   @queues[position].level()
 }
@@ -138,4 +143,20 @@ fn Queue.pop(edit self) -> Int {
 
   @lowest = min(@lowest, @items.size - 1)
   @items.pop_front() else never
+}
+
+// The rest of this file is for the proofs.
+
+pub spec fn Pipeline.capacities(self) -> [Int] { @queues.map(queue => Int(queue.capacity)) }
+
+// A stage's reading is of its own queue and the next one, if there is one.
+pub spec fn Pipeline.is_reading_of(self, position: Size, reading: Reading) -> Bool {
+  position < @queues.size
+    and reading.input == @level(position)
+    and (reading.output is none) == (position + 1 == @queues.size)
+    and (if reading.output is some(output) { output == @level(position + 1) })
+}
+
+pub spec fn Pipeline.is_blocked(self, position: Size) -> Bool {
+  @queues.get(position + 1) is some(output) and output.items.size == output.capacity
 }

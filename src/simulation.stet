@@ -4,7 +4,7 @@
 // processor goes to the stage with the shortest period that has both work and budget, or on a tie
 // to the one that was listed first. The clock jumps from one event to the next.
 
-import ./controller { Controller, Overcommitted, Terms }
+import ./controller { Controller, Overcommitted, Terms, first_shares_fit }
 import ./feedback { Level, Reading }
 import ./pipeline { Pipeline }
 import ./report { Report, StageReport }
@@ -79,7 +79,9 @@ pub type Simulation {
 }
   claim @first_workers.size == @declared.size and @pipelines.size == @declared.size
   claim every at, pipeline in @pipelines { pipeline.stage_count() == @declared[at].size }
+  claim every at, pipeline in @pipelines { pipeline.capacities() == capacities(@declared[at]) }
   claim @controller.stage_count() == @workers.size and @readings.size == @workers.size
+  claim every at, first in @first_workers { first == stage_count(@declared[..at]) }
   claim stages_have_workers(@declared, @first_workers, @workers)
   claim workers_have_stages(@declared, @first_workers, @workers)
 
@@ -87,6 +89,11 @@ pub type Simulation {
   claim every index, worker in @workers {
     @controller.terms(index) == @declared[worker.pipeline][worker.position].terms()
   }
+
+  claim every method { identical(@declared, old @declared) }
+
+  // Only an adjustment changes a share.
+  claim every method except [adjust, run_for] { @controller == old @controller }
 
 // Each pipeline is a list of stages, in the order that items go through them.
 pub fn Simulation.new(pipelines: [List<Stage>], interval_ms: Period = 32) -> Simulation
@@ -101,7 +108,8 @@ pub fn Simulation.new(pipelines: [List<Stage>], interval_ms: Period = 32) -> Sim
   var terms = List<Terms>(), workers = List<Worker>(), readings = List<Reading>()
   var first_workers = List<Size>()
   for pipeline, stages in pipelines {
-    invariant first_workers.size == pipeline
+    invariant first_workers.size == pipeline and workers.size == stage_count(pipelines[..pipeline])
+    invariant every at, first in first_workers { first == stage_count(pipelines[..at]) }
     invariant terms.size == workers.size and readings.size == workers.size
     invariant terms.sum(each => each.minimum) == minimums(pipelines[..pipeline])
     invariant stages_have_workers(pipelines[..pipeline], first_workers, workers)
@@ -282,7 +290,25 @@ fn is_boundary(now: Duration, period: Period) -> Bool { since_boundary(now, peri
 fn Simulation.adjust(edit self) {
   claim never allocates
 
+  // The controller is adjusted once, with each stage's own queues as they are now.
+  claim Controller.adjust.calls.size == 1
+  claim before Controller.adjust(_, readings) {
+    readings.size == (old @workers).size and every index, worker in old @workers {
+      (old @pipelines)[worker.pipeline].is_reading_of(worker.position, readings[index])
+    }
+  }
+
+  claim every index, worker in old @workers {
+    if (old @pipelines)[worker.pipeline].is_blocked(worker.position) {
+      @controller.share(index) <= (old @controller).share(index)
+    }
+  }
+
   for index, worker in @workers {
+    invariant every done in 0..index {
+      @pipelines[@workers[done].pipeline].is_reading_of(@workers[done].position, @readings[done])
+    }
+
     @readings[index] = @pipelines[worker.pipeline].reading(worker.position)
   }
 
@@ -366,6 +392,49 @@ fn Worker.cost_ns(self, item: Int) -> i128 {
 
 // The rest of this file is for the proofs.
 
+// The shares in the reports of all the pipelines together fit the processor.
+pub proof fn reported_shares_fit(simulation: Simulation, reports: [Report]) {
+  require reports.size == simulation.declared.size
+  require every pipeline, report in reports {
+    simulation.report(pipeline) returns _ and simulation.report(pipeline) == report
+  }
+
+  claim reports.sum(report => total_share(report)) <= whole
+
+  reports_cover_workers(simulation, reports, reports.size)
+  first_shares_fit(simulation.controller, stage_count(simulation.declared))
+}
+
+spec fn total_share(report: Report) -> Int { report.stages.sum(stage => stage.share) }
+
+spec fn Simulation.shows_shares(self, pipeline: Int, report: Report) -> Bool {
+  0 <= pipeline < @declared.size
+    and report.stages.size == @declared[pipeline].size
+    and every position, stage in report.stages {
+      stage.share == @controller.share(@first_workers[pipeline] + position)
+    }
+}
+
+proof fn reports_cover_workers(simulation: Simulation, reports: [Report], count: Int) {
+  require 0 <= count <= reports.size, reports.size == simulation.declared.size
+  require every pipeline, report in reports { simulation.shows_shares(pipeline, report) }
+
+  spec end = stage_count(simulation.declared[..count])
+  spec shares = simulation.controller.granted_shares()
+  claim end <= shares.size
+    and reports[..count].sum(report => total_share(report)) == shares[..end].sum()
+
+  if count > 0 {
+    reports_cover_workers(simulation, reports, count - 1)
+    first = simulation.first_workers[count - 1]
+    prove end == first + reports[count - 1].stages.size
+    prove reports[count - 1].stages.map(stage => Int(stage.share)) == shares[first..end]
+    prove total_share(reports[count - 1]) == shares[first..end].sum()
+  }
+}
+
+spec fn stage_count(pipelines: [List<Stage>]) -> Int { pipelines.sum(stages => stages.size) }
+
 spec fn Stage.terms(self) -> Terms { Terms { minimum: @minimum, importance: @importance } }
 
 spec fn minimums(pipelines: [List<Stage>]) -> Int {
@@ -390,3 +459,5 @@ spec fn workers_have_stages(pipelines: [List<Stage>], firsts: [Size], workers: [
       and index == firsts[worker.pipeline] + worker.position
   }
 }
+
+spec fn capacities(stages: [Stage]) -> [Int] { stages.map(stage => Int(stage.capacity)) }
