@@ -29,6 +29,8 @@ pub type Pipeline {
   claim @entered == @finished + @queues.sum(queue => queue.items.size) + @dropped
   claim every method { @stage_count() == (old self).stage_count() }
   claim every method { @capacities() == (old self).capacities() }
+  claim every method except [accept, refuse] { @has_same_input(old self) }
+  claim every method except [pass_on] { @finished == old @finished }
 
 pub fn Pipeline.new(capacities: [Capacity]) -> Pipeline {
   require capacities.size > 0
@@ -146,6 +148,11 @@ fn Queue.pop(edit self) -> Int {
 }
 
 // The rest of this file is for the proofs.
+
+// Nothing has entered, been dropped or been blamed since `before`.
+pub spec fn Pipeline.has_same_input(self, before: Pipeline) -> Bool {
+  @entered == before.entered and @dropped == before.dropped and @blamed == before.blamed
+}
 
 pub spec fn Pipeline.capacities(self) -> [Int] { @queues.map(queue => Int(queue.capacity)) }
 

@@ -95,6 +95,9 @@ pub type Simulation {
   // Only an adjustment changes a share.
   claim every method except [adjust, run_for] { @controller == old @controller }
 
+  // Only an offer changes what has entered, what was dropped or who is blamed.
+  claim every method except [offer] { has_only_worked(@pipelines, old @pipelines) }
+
 // Each pipeline is a list of stages, in the order that items go through them.
 pub fn Simulation.new(pipelines: [List<Stage>], interval_ms: Period = 32) -> Simulation
     fails EmptyPipeline | Overcommitted {
@@ -155,6 +158,8 @@ pub fn Simulation.new(pipelines: [List<Stage>], interval_ms: Period = 32) -> Sim
 // Returns false if its first queue was full, and the item was dropped.
 pub fn Simulation.offer(edit self, pipeline: Size, item: Int) -> ignorable Bool {
   require pipeline < @pipelines.size
+  claim result == (old @pipelines)[pipeline].has_room()
+  claim @pipelines[pipeline].finished == old @pipelines[pipeline].finished
   claim @pipelines[pipeline].entered == old @pipelines[pipeline].entered + 1
   claim @pipelines[pipeline].dropped == old @pipelines[pipeline].dropped + Int(not result)
 
@@ -169,7 +174,7 @@ pub fn Simulation.offer(edit self, pipeline: Size, item: Int) -> ignorable Bool 
   }
 
   claim every other in 0..@pipelines.size {
-    other == pipeline or @pipelines[other].blamed == (old @pipelines)[other].blamed
+    other == pipeline or identical(@pipelines[other], (old @pipelines)[other])
   }
 
   first = @first_workers[pipeline]
@@ -268,9 +273,13 @@ fn Simulation.stage_report(self, pipeline: Pipeline, position: Size, index: Size
 // Lets time pass. The results don't depend on how it's divided among calls.
 pub fn Simulation.run_for(edit self, time: Duration) {
   require time >= 0s
+  claim @now == old @now + time
+  claim never uses Controller.adjust except [Simulation.adjust]
 
   end = @now + time
   while @now < end {
+    invariant @now <= end and has_only_worked(@pipelines, old @pipelines)
+
     if is_boundary(@now, @controller.interval_ms) { @adjust() }
     if is_boundary(@now, @shortest_period) { @renew_budgets() }
 
@@ -349,6 +358,8 @@ fn Simulation.wake(edit self, index: Size) {
 fn Simulation.dispatch(edit self, time_ns: Int) {
   var left_ns = time_ns
   while left_ns > 0 {
+    invariant has_only_worked(@pipelines, old @pipelines)
+
     index = @ready.peek()?.worker else return
     edit worker = @workers[index]
     edit pipeline = @pipelines[worker.pipeline]
@@ -461,3 +472,9 @@ spec fn workers_have_stages(pipelines: [List<Stage>], firsts: [Size], workers: [
 }
 
 spec fn capacities(stages: [Stage]) -> [Int] { stages.map(stage => Int(stage.capacity)) }
+
+spec fn has_only_worked(pipelines: [Pipeline], before: [Pipeline]) -> Bool {
+  pipelines.size == before.size and every at, pipeline in pipelines {
+    pipeline.has_same_input(before[at]) and pipeline.finished >= before[at].finished
+  }
+}
