@@ -98,6 +98,11 @@ pub fn Pipeline.pass_on(edit self, position: Size) {
   claim @entered == old @entered and @dropped == old @dropped
   claim @finished == old @finished + Int(position + 1 == @queues.size)
 
+  // No stage can take away another's work, or its room.
+  claim every other in 0..@queues.size {
+    if other != position and (old self).can_work(other) { @can_work(other) }
+  }
+
   item = @queues[position].pop()
   if position + 1 < @queues.size { @queues[position + 1].push(item) } else { @finished += 1 }
 }
@@ -121,6 +126,8 @@ pub fn Pipeline.level(self, position: Size) -> Level {
 }
 
 pub fn Pipeline.forget_swings(edit self) {
+  claim every position in 0..@queues.size { @can_work(position) == (old self).can_work(position) }
+
   for edit queue in @queues {
     queue.lowest = queue.items.size
     queue.highest = queue.items.size

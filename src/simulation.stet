@@ -4,6 +4,8 @@
 // processor goes to the stage with the shortest period that has both work and budget, or on a tie
 // to the one that was listed first. The clock jumps from one event to the next.
 
+must only panic explicitly
+
 import ./controller { Controller, Overcommitted, Terms, first_shares_fit }
 import ./feedback { Level, Reading }
 import ./pipeline { Pipeline }
@@ -45,6 +47,7 @@ type Worker {
   // Whether it's in `ready`.
   is_listed: Bool = false,
 }
+  claim if @work_ns is some(left_ns) { left_ns > 0 }
 
 // A worker's place in the line for the processor.
 type Turn { period: Period, worker: Size }
@@ -80,6 +83,8 @@ pub type Simulation {
   claim @first_workers.size == @declared.size and @pipelines.size == @declared.size
   claim every at, pipeline in @pipelines { pipeline.stage_count() == @declared[at].size }
   claim every at, pipeline in @pipelines { pipeline.capacities() == capacities(@declared[at]) }
+  claim @workloads.size == @declared.size
+  claim every at, workload in @workloads { workload.stage_count() == @declared[at].size }
   claim @controller.stage_count() == @workers.size and @readings.size == @workers.size
   claim every at, first in @first_workers { first == stage_count(@declared[..at]) }
   claim stages_have_workers(@declared, @first_workers, @workers)
@@ -88,6 +93,16 @@ pub type Simulation {
   // The controller holds each stage's own minimum and importance.
   claim every index, worker in @workers {
     @controller.terms(index) == @declared[worker.pipeline][worker.position].terms()
+  }
+
+  // A worker is in line at most once, and only while it has work, room and budget.
+  claim is_line_of(@ready.items(), @workers)
+  claim every worker in @workers {
+    if worker.is_listed { worker.can_run(@pipelines[worker.pipeline]) }
+  }
+
+  claim every index, worker in @workers {
+    0 <= worker.budget_ns <= @controller.share(index) * @controller.period_ms(index)
   }
 
   claim every method { identical(@declared, old @declared) }
@@ -114,6 +129,7 @@ pub fn Simulation.new(pipelines: [List<Stage>], interval_ms: Period = 32) -> Sim
     invariant first_workers.size == pipeline and workers.size == stage_count(pipelines[..pipeline])
     invariant every at, first in first_workers { first == stage_count(pipelines[..at]) }
     invariant terms.size == workers.size and readings.size == workers.size
+    invariant every worker in workers { worker.budget_ns == 0 and not worker.is_listed }
     invariant terms.sum(each => each.minimum) == minimums(pipelines[..pipeline])
     invariant stages_have_workers(pipelines[..pipeline], first_workers, workers)
     invariant workers_have_stages(pipelines, first_workers, workers)
@@ -124,6 +140,7 @@ pub fn Simulation.new(pipelines: [List<Stage>], interval_ms: Period = 32) -> Sim
     first_workers.push(workers.size)
     for position, stage in stages {
       invariant terms.size == workers.size and readings.size == workers.size
+      invariant every worker in workers { worker.budget_ns == 0 and not worker.is_listed }
       invariant terms.sum(each => each.minimum)
         == minimums(pipelines[..pipeline]) + stages[..position].sum(each => each.minimum)
       invariant workers.size == first_workers[pipeline] + position
@@ -185,7 +202,10 @@ pub fn Simulation.offer(edit self, pipeline: Size, item: Int) -> ignorable Bool 
   is_accepted = @pipelines[pipeline].has_room()
   if is_accepted {
     @pipelines[pipeline].accept(item)
-    @workloads[pipeline].note_accepted(position => @workers[first + position].cost(item))
+    for position in 0..@pipelines[pipeline].stage_count() {
+      @workloads[pipeline].note_cost(position, @workers[first + position].cost(item))
+    }
+
     @wake(first)
   } else {
     culprit = @workloads[pipeline].overloaded_by else @holding_up(pipeline)
@@ -197,19 +217,25 @@ pub fn Simulation.offer(edit self, pipeline: Size, item: Int) -> ignorable Bool 
 
 // Whether its stages hold less than half of the processor between them.
 fn Simulation.is_starved(self, pipeline: Size) -> Bool {
+  require pipeline < @pipelines.size
+
   first = @first_workers[pipeline]
   var held = 0
   for index in first..first + @pipelines[pipeline].stage_count() {
     held += @controller.share(index)
+    if held * 2 >= whole { return false }
   }
 
-  held * 2 < whole
+  true
 }
 
 // The position of the stage that's holding up the backlog, which reaches as far as the queues are
 // over half full. The stages along it that only wait for a later one have had their requests cut,
 // so it's the one that asks for the most.
 fn Simulation.holding_up(self, pipeline: Size) -> Size {
+  require pipeline < @pipelines.size
+  claim result < @pipelines[pipeline].stage_count()
+
   first = @first_workers[pipeline]
   var culprit: Size = 0
   for position in 1..@pipelines[pipeline].stage_count() {
@@ -256,6 +282,8 @@ pub fn Simulation.report(self, pipeline: Size) -> Report {
 }
 
 fn Simulation.stage_report(self, pipeline: Pipeline, position: Size, index: Size) -> StageReport {
+  require position < pipeline.stage_count(), index < @workers.size
+
   worker = @workers[index]
   level = pipeline.level(position)
   StageReport {
@@ -329,6 +357,7 @@ fn Simulation.adjust(edit self) {
   @shortest_period = @controller.interval_ms
   for index in 0..@workers.size {
     @workers[index].is_listed = false
+    @workers[index].budget_ns = 0
     @shortest_period = min(@shortest_period, @controller.period_ms(index))
   }
 }
@@ -343,14 +372,18 @@ fn Simulation.renew_budgets(edit self) {
   }
 }
 
-fn Simulation.can_run(self, index: Size) -> Bool {
-  worker = @workers[index]
-  worker.budget_ns > 0 and @pipelines[worker.pipeline].can_work(worker.position)
+fn Worker.can_run(self, pipeline: Pipeline) -> Bool {
+  require @position < pipeline.stage_count()
+
+  @budget_ns > 0 and pipeline.can_work(@position)
 }
 
 fn Simulation.wake(edit self, index: Size) {
-  if @workers[index].is_listed or not @can_run(index) { return }
-  @workers[index].is_listed = true
+  require index < @workers.size
+
+  edit worker = @workers[index]
+  if worker.is_listed or not worker.can_run(@pipelines[worker.pipeline]) { return }
+  worker.is_listed = true
   @ready.push(Turn { period: @controller.period_ms(index), worker: index }, goes_first)
 }
 
@@ -368,8 +401,8 @@ fn Simulation.dispatch(edit self, time_ns: Int) {
     has_finished = worker.work_ns is none
     has_previous = worker.position > 0
     has_next = worker.position + 1 < pipeline.stage_count()
-    if not @can_run(index) {
-      @workers[index].is_listed = false
+    if not worker.can_run(pipeline) {
+      worker.is_listed = false
       @ready.pop(goes_first)
     }
 
@@ -381,10 +414,12 @@ fn Simulation.dispatch(edit self, time_ns: Int) {
 
 // Works until the item is done, or the budget or the time runs out. Returns the time that it used.
 fn Worker.work(edit self, edit pipeline: Pipeline, time_ns: Int) -> Int {
+  require time_ns > 0, @position < pipeline.stage_count(), @can_run(pipeline)
+
   needed_ns = @work_ns else @cost_ns(pipeline.current_item(@position))
   used_ns = Int(min(needed_ns, i128(min(time_ns, @budget_ns))))
   @budget_ns -= used_ns
-  @busy_ns += used_ns
+  @busy_ns = @busy_ns.checked_add(used_ns) else panic("a stage has been busy for 292 years")
   if used_ns < needed_ns {
     @work_ns = needed_ns - used_ns
   } else {
@@ -476,5 +511,11 @@ spec fn capacities(stages: [Stage]) -> [Int] { stages.map(stage => Int(stage.cap
 spec fn has_only_worked(pipelines: [Pipeline], before: [Pipeline]) -> Bool {
   pipelines.size == before.size and every at, pipeline in pipelines {
     pipeline.has_same_input(before[at]) and pipeline.finished >= before[at].finished
+  }
+}
+
+spec fn is_line_of(turns: [Turn], workers: [Worker]) -> Bool {
+  (every turn in turns { turn.worker < workers.size }) and every index, worker in workers {
+    turns.count(turn => turn.worker == index) == Int(worker.is_listed)
   }
 }

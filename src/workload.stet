@@ -37,9 +37,15 @@ pub type Workload {
   // The position of the costliest stage, while the work is too much for the processor.
   pub readonly overloaded_by: Size? = none,
 } where costs.size > 0
+  claim if @overloaded_by is some(position) { position < @costs.size }
+  claim every footage in @inside { footage.costliest < @costs.size }
+  claim every method { @stage_count() == (old self).stage_count() }
+
+pub spec fn Workload.stage_count(self) -> Int { @costs.size }
 
 pub fn Workload.new(stages: Size) -> Workload {
   require stages > 0
+  claim result.stage_count() == stages
 
   Workload { costs: List.filled(stages, Cost {}) }
 }
@@ -49,14 +55,14 @@ pub fn Workload.note_offered(edit self, now: Duration, interval_ms: Period) -> B
   @pace.count(now, interval_ms)
 }
 
-// `cost_at` gives the item's cost for the stage at a position. Waiting for the stages to start on
-// it wouldn't do, since it can take minutes to get through a backlog.
-pub fn Workload.note_accepted(edit self, cost_at: fn(Size) -> Duration) {
-  for position in 0..@costs.size {
-    cost_ns = nanoseconds(cost_at(position))
-    @costs[position].add(cost_ns)
-    @fresh_ns += cost_ns
-  }
+// Call this for each stage when an item is accepted. Waiting for the stages to start on it wouldn't
+// do, since it can take minutes to get through a backlog.
+pub fn Workload.note_cost(edit self, position: Size, cost: Duration) {
+  require position < @costs.size
+
+  cost_ns = nanoseconds(cost)
+  @costs[position].add(cost_ns)
+  @fresh_ns += cost_ns
 }
 
 // Hard footage holds a pipeline up until it has left. But it's slow to leave a starved pipeline,
@@ -81,6 +87,8 @@ pub fn Workload.review(edit self, pipeline: Pipeline, is_starved: Bool) {
 }
 
 fn Workload.remember(edit self, newest: Footage) {
+  proved require newest.costliest < @costs.size
+
   // The averages lag, which mustn't make the easy items that follow hard ones count as hard too.
   work_ns = min(newest.work_ns, @fresh_ns / (newest.end - @reviewed))
   while @inside.last() is some(last) and last.work_ns <= work_ns { @inside.pop_back() }
