@@ -97,6 +97,7 @@ pub fn Pipeline.pass_on(edit self, position: Size) {
   require position < @queues.size, @can_work(position)
   claim @entered == old @entered and @dropped == old @dropped
   claim @finished == old @finished + Int(position + 1 == @queues.size)
+  claim @moves_left() == (old self).moves_left() - 1
 
   // No stage can take away another's work, or its room.
   claim every other in 0..@queues.size {
@@ -104,7 +105,14 @@ pub fn Pipeline.pass_on(edit self, position: Size) {
   }
 
   item = @queues[position].pop()
-  if position + 1 < @queues.size { @queues[position + 1].push(item) } else { @finished += 1 }
+  spec without = @queues
+  proof moves_of_item(without, old @queues, position)
+  if position + 1 < @queues.size {
+    @queues[position + 1].push(item)
+    proof moves_of_item(without, @queues, position + 1)
+  } else {
+    @finished += 1
+  }
 }
 
 pub fn Pipeline.reading(self, position: Size) -> Reading {
@@ -173,4 +181,38 @@ pub spec fn Pipeline.is_reading_of(self, position: Size, reading: Reading) -> Bo
 
 pub spec fn Pipeline.is_blocked(self, position: Size) -> Bool {
   @queues.get(position + 1) is some(output) and output.items.size == output.capacity
+}
+
+// How many more times items can be passed on, if no more come.
+pub spec fn Pipeline.moves_left(self) -> Int {
+  claim result >= 0
+
+  moves_left(@queues)
+}
+
+spec fn moves_left(queues: [Queue]) -> Int {
+  claim result >= 0
+
+  first = queues.first() else return 0
+  first.items.size * queues.size + moves_left(queues[1..])
+}
+
+// An item has a move left for its own queue, and one for each after it.
+proof fn moves_of_item(fewer: [Queue], more: [Queue], at: Int) {
+  require fewer.size == more.size, 0 <= at < more.size
+  require every each, queue in more { queue.items.size == fewer[each].items.size + Int(each == at) }
+  claim moves_left(more) == moves_left(fewer) + more.size - at
+
+  if at > 0 {
+    moves_of_item(fewer[1..], more[1..], at - 1)
+  } else {
+    same_moves(fewer[1..], more[1..])
+  }
+}
+
+proof fn same_moves(a: [Queue], b: [Queue]) {
+  require a.size == b.size, every at, queue in a { queue.items.size == b[at].items.size }
+  claim moves_left(a) == moves_left(b)
+
+  if a.size > 0 { same_moves(a[1..], b[1..]) }
 }

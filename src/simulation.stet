@@ -80,6 +80,7 @@ pub type Simulation {
   // The time that has been simulated.
   pub readonly now: Duration = 0s,
 }
+  claim @now >= 0s
   claim @first_workers.size == @declared.size and @pipelines.size == @declared.size
   claim every at, pipeline in @pipelines { pipeline.stage_count() == @declared[at].size }
   claim every at, pipeline in @pipelines { pipeline.capacities() == capacities(@declared[at]) }
@@ -301,23 +302,28 @@ fn Simulation.stage_report(self, pipeline: Pipeline, position: Size, index: Size
 // Lets time pass. The results don't depend on how it's divided among calls.
 pub fn Simulation.run_for(edit self, time: Duration) {
   require time >= 0s
+  claim terminates
   claim @now == old @now + time
   claim never uses Controller.adjust except [Simulation.adjust]
 
   end = @now + time
   while @now < end {
+    decreases end.micros() - @now.micros()
     invariant @now <= end and has_only_worked(@pipelines, old @pipelines)
 
     if is_boundary(@now, @controller.interval_ms) { @adjust() }
     if is_boundary(@now, @shortest_period) { @renew_budgets() }
 
-    next = min(end, @now + @shortest_period * 1ms - since_boundary(@now, @shortest_period))
+    until_boundary = @shortest_period * 1ms - since_boundary(@now, @shortest_period)
+    next = min(end, @now + until_boundary)
     @dispatch((next - @now).micros() * 1000)
     @now = next
   }
 }
 
 fn since_boundary(now: Duration, period: Period) -> Duration {
+  claim if now >= 0s { 0s <= result < period * 1ms }
+
   // A period is a power of two, so a mask saves a division.
   now - (now.ms() & ~(period - 1)) * 1ms
 }
@@ -389,8 +395,12 @@ fn Simulation.wake(edit self, index: Size) {
 
 // Hands out a stretch of time in which no period ends.
 fn Simulation.dispatch(edit self, time_ns: Int) {
+  claim terminates
+
   var left_ns = time_ns
   while left_ns > 0 {
+    // An item may cost nothing, but then it moves on.
+    decreases (left_ns, @pipelines.sum(pipeline => pipeline.moves_left()))
     invariant has_only_worked(@pipelines, old @pipelines)
 
     index = @ready.peek()?.worker else return
@@ -415,6 +425,8 @@ fn Simulation.dispatch(edit self, time_ns: Int) {
 // Works until the item is done, or the budget or the time runs out. Returns the time that it used.
 fn Worker.work(edit self, edit pipeline: Pipeline, time_ns: Int) -> Int {
   require time_ns > 0, @position < pipeline.stage_count(), @can_run(pipeline)
+  claim 0 <= result <= time_ns
+  claim result > 0 or pipeline.moves_left() < (old pipeline).moves_left()
 
   needed_ns = @work_ns else @cost_ns(pipeline.current_item(@position))
   used_ns = Int(min(needed_ns, i128(min(time_ns, @budget_ns))))

@@ -60,3 +60,14 @@ test "a burst that overflows the first queue isn't blamed on a stage that's keep
   expect report.bottleneck() == 0
   expect simulation.report(0).entered == 0 and simulation.report(0).bottleneck() is none
 }
+
+test "time stops at the longest Duration, and its last period isn't run twice" {
+  last = Duration.from_ms(1 << 62)
+  var simulation = Simulation.new([[stage(1h, whole)]])
+  simulation.now = last - 100ms
+  simulation.offer(0, 1)
+  simulation.run_for(99ms)
+  before = simulation.report(0).stages[0].busy
+  simulation.run_for(1s)
+  expect simulation.now == last and simulation.report(0).stages[0].busy == before + 1ms
+}
