@@ -114,6 +114,8 @@ pub type Simulation {
   // Only an offer changes what has entered, what was dropped or who is blamed.
   claim every method except [offer] { has_only_worked(@pipelines, old @pipelines) }
 
+  claim every method except [dispatch, run_for] { busy_ns(@workers) == busy_ns(old @workers) }
+
 // Each pipeline is a list of stages, in the order that items go through them.
 pub fn Simulation.new(pipelines: [List<Stage>], interval_ms: Period = 32) -> Simulation
     fails EmptyPipeline | Overcommitted {
@@ -268,6 +270,14 @@ pub fn Simulation.report(self, pipeline: Size) -> Report {
     stage.share >= @declared[pipeline][position].minimum
   }
 
+  claim every position, stage in result.stages {
+    stage.busy.micros() == @workers[@first_workers[pipeline] + position].busy_ns / 1000
+  }
+
+  claim every position, stage in result.stages {
+    stage.queued <= stage.capacity and stage.capacity == @declared[pipeline][position].capacity
+  }
+
   counts = @pipelines[pipeline]
   first = @first_workers[pipeline]
   Report {
@@ -304,12 +314,15 @@ pub fn Simulation.run_for(edit self, time: Duration) {
   require time >= 0s
   claim terminates
   claim @now == old @now + time
+  claim busy_ns(@workers) <= busy_ns(old @workers) + time.micros() * 1000
   claim never uses Controller.adjust except [Simulation.adjust]
 
   end = @now + time
   while @now < end {
     decreases end.micros() - @now.micros()
     invariant @now <= end and has_only_worked(@pipelines, old @pipelines)
+    invariant busy_ns(@workers) - busy_ns(old @workers)
+      <= (@now.micros() - (old @now).micros()) * 1000
 
     if is_boundary(@now, @controller.interval_ms) { @adjust() }
     if is_boundary(@now, @shortest_period) { @renew_budgets() }
@@ -395,12 +408,17 @@ fn Simulation.wake(edit self, index: Size) {
 
 // Hands out a stretch of time in which no period ends.
 fn Simulation.dispatch(edit self, time_ns: Int) {
+  proved require time_ns >= 0
+  claim has_only_spent(@workers, old @workers)
+  claim busy_ns(@workers) <= busy_ns(old @workers) + time_ns
   claim terminates
 
   var left_ns = time_ns
   while left_ns > 0 {
     // An item may cost nothing, but then it moves on.
     decreases (left_ns, @pipelines.sum(pipeline => pipeline.moves_left()))
+    invariant 0 <= left_ns and busy_ns(@workers) + left_ns == busy_ns(old @workers) + time_ns
+    invariant has_only_spent(@workers, old @workers)
     invariant has_only_worked(@pipelines, old @pipelines)
 
     index = @ready.peek()?.worker else return
@@ -529,5 +547,14 @@ spec fn has_only_worked(pipelines: [Pipeline], before: [Pipeline]) -> Bool {
 spec fn is_line_of(turns: [Turn], workers: [Worker]) -> Bool {
   (every turn in turns { turn.worker < workers.size }) and every index, worker in workers {
     turns.count(turn => turn.worker == index) == Int(worker.is_listed)
+  }
+}
+
+spec fn busy_ns(workers: [Worker]) -> Int { workers.sum(worker => worker.busy_ns) }
+
+// All the time that each worker has used since `before` came out of its own budget.
+spec fn has_only_spent(workers: [Worker], before: [Worker]) -> Bool {
+  workers.size == before.size and every index, worker in workers {
+    worker.busy_ns + worker.budget_ns == before[index].busy_ns + before[index].budget_ns
   }
 }
