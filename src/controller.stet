@@ -1,6 +1,7 @@
 // Gives each stage a share and a period, from readings of its queues. It knows nothing of the
 // simulation, so a real dispatcher can use it too.
 
+import cost
 import ./feedback { Fill, Reading }
 import ./need { Need }
 import ./squeeze { Demand, Portions, favors_importance, handed_out, one, squeeze }
@@ -71,6 +72,12 @@ pub fn Controller.adjust(edit self, readings: [Reading]) {
   require readings.size == @accounts.size
   claim never allocates
   claim never frees
+
+  // The total of the requests could only overflow with over 70 billion stages.
+  claim never panics except [update_all]
+
+  // It's one pass: a step for each stage, and a few for each importance.
+  claim cost.steps() <= readings.size + 10 * top_importance
   claim terminates
 
   claim @stage_count() == (old self).stage_count()
