@@ -3,6 +3,7 @@
 ## Open questions
 - **May a stage's cost be asked for before it starts on the item?** Here it is, for accepted items only. Otherwise the costliest stage couldn't be named until a frame had reached it, which can take minutes.
 - **Which is "the footage of that time" when the queues hold several kinds?** Here it's the hardest that's still inside, since that's what holds the pipeline up. For a pipeline that has less than half of the processor, it's the newest.
+- **Is a keyframe hard footage by itself?** Here only the first is. Later ones are averaged with the frames between them, or a stage that averages 12 ms would be named ahead of one that costs 32.
 
 ## Rules that must always hold
 1. The shares that are granted never total more than the processor.

@@ -2,6 +2,7 @@
 // costs the most. The queues can't show that, since a cheap stage that's squeezed falls behind just
 // as a costly one does. This is only for blame, and the controller never sees it.
 
+import ./keyframes { Keyframes }
 import ./pace { Pace }
 import ./pipeline { Pipeline }
 import ./units { Period, nanoseconds }
@@ -10,7 +11,15 @@ import ./units { Period, nanoseconds }
 const longest_memory = 32
 
 // What one stage costs for the items that were accepted of late.
-type Cost { average_ns: i128 = 0, sum_ns: i128 = 0, items: Size = 0 }
+type Cost {
+  keyframes: Keyframes = Keyframes.new(),
+  average_ns: i128 = 0,
+  sum_ns: i128 = 0,
+  items: Size = 0,
+
+  // What a keyframe in this stretch adds to the average.
+  spread_ns: i128 = 0,
+}
 
 // The items that were accepted in one stretch.
 type Footage {
@@ -26,7 +35,7 @@ pub type Workload {
   pace: Pace = Pace.new(),
   costs: List<Cost>,
 
-  // How many items were accepted before this stretch, and all the work of those accepted since.
+  // How many items were accepted before this stretch, and the work counted for those since.
   reviewed: Int = 0,
   fresh_ns: i128 = 0,
 
@@ -60,9 +69,7 @@ pub fn Workload.note_offered(edit self, now: Duration, interval_ms: Period) -> B
 pub fn Workload.note_cost(edit self, position: Size, cost: Duration) {
   require position < @costs.size
 
-  cost_ns = nanoseconds(cost)
-  @costs[position].add(cost_ns)
-  @fresh_ns += cost_ns
+  @fresh_ns += @costs[position].add(nanoseconds(cost))
 }
 
 // Hard footage holds a pipeline up until it has left. But it's slow to leave a starved pipeline,
@@ -71,10 +78,10 @@ pub fn Workload.review(edit self, pipeline: Pipeline, is_starved: Bool) {
   var work_ns: i128 = 0
   for edit cost in @costs {
     cost.update_average()
-    work_ns += cost.average_ns
+    work_ns += cost.each_ns()
   }
 
-  costliest = @costs.find_max_by(cost => cost.average_ns) else never
+  costliest = @costs.find_max_by(cost => cost.each_ns()) else never
   newest = Footage { work_ns, costliest, end: pipeline.entered - pipeline.dropped }
   if newest.end > @reviewed { @remember(newest) }
   while @inside.first() is some(oldest) and oldest.end <= pipeline.finished { @inside.pop_front() }
@@ -90,17 +97,24 @@ fn Workload.remember(edit self, newest: Footage) {
   proved require newest.costliest < @costs.size
 
   // The averages lag, which mustn't make the easy items that follow hard ones count as hard too.
-  work_ns = min(newest.work_ns, @fresh_ns / (newest.end - @reviewed))
+  spread_ns = @costs.sum(cost => cost.spread_ns)
+  work_ns = min(newest.work_ns, @fresh_ns / (newest.end - @reviewed) + spread_ns)
   while @inside.last() is some(last) and last.work_ns <= work_ns { @inside.pop_back() }
   @inside.push_back(Footage { ..newest, work_ns })
   @reviewed = newest.end
   @fresh_ns = 0
 }
 
-fn Cost.add(edit self, cost_ns: i128) {
-  @sum_ns += cost_ns
+// Returns what the item counts for, which leaves out a keyframe's extra cost.
+fn Cost.add(edit self, cost_ns: i128) -> i128 {
+  counted = @keyframes.count(cost_ns, @average_ns)
+  @sum_ns += counted.own_ns
   @items += 1
+  @spread_ns = max(@spread_ns, counted.spread_ns)
+  counted.own_ns
 }
+
+fn Cost.each_ns(self) -> i128 { @average_ns + @spread_ns }
 
 fn Cost.update_average(edit self) {
   if @items > 0 { @average_ns = @sum_ns / @items }
@@ -113,4 +127,5 @@ fn Cost.fade(edit self, is_behind: Bool) {
   @items = min(@items, longest_memory)
   if is_behind { @items /= 2 }
   @sum_ns = @average_ns * @items
+  @spread_ns = 0
 }

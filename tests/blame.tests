@@ -121,6 +121,33 @@ test "nor do they when the starved pipeline needs 90% of the processor" {
   expect play_video([starved, pipeline([(120ms, 10)], 32)]).report(0).bottleneck() == 1
 }
 
+fn cost_with_keyframes(frame: Int, gap: Int, keyframe: Duration) -> Duration {
+  if frame % gap == 0 { keyframe } else { 4ms }
+}
+
+// Four minutes of video, whose second stage costs 4 ms except for its keyframes.
+fn play_keyframes(gap: Int, keyframe: Duration, last_cost: Duration) -> Report {
+  var stages = pipeline([(4ms, 5), (4ms, 5), (last_cost, 5)], 32)
+  stages[1].cost = cost_with_keyframes(_, gap, keyframe)
+  var simulation = Simulation.new([stages])
+  play(edit simulation, 0, 6000)
+  simulation.report(0)
+}
+
+test "keyframes don't put a stage that averages 12 ms ahead of one that costs 32" {
+  expect_named(play_keyframes(50, 400ms, last_cost: 32ms), 2, dropped: 1155)
+}
+
+test "a stage is named if its keyframes make it the costliest" {
+  report = play_keyframes(50, 1804ms, last_cost: 32ms)
+  expect report.dropped > 0 and blame(report)[1] * 10 >= report.dropped * 9
+}
+
+test "or if they stall a pipeline whose work would fit" {
+  report = play_keyframes(each(500, 1000), 5s, last_cost: 20ms)
+  expect report.dropped > 0 and blame(report)[1] * 10 >= report.dropped * 9
+}
+
 test "a starved stage is blamed until its pipeline's own work is more than the processor" {
   (extra, named) = each((0us, 1), (1us, 2))
   starved = pipeline([(12ms, 10), (8ms, 1), (20ms + extra, 10)], 32)

@@ -10,7 +10,11 @@ pub data Part {
 
   // What a frame of the hard stretch costs instead.
   hard_cost: Duration? = none,
+  keyframes: Keyframes? = none,
 }
+
+// One frame in every `gap` costs `extra` more.
+pub data Keyframes { gap: Size, first: Size, extra: Duration } where first < gap
 
 // Frames are numbered from 0. The defaults are for video.
 pub data Trial {
@@ -31,7 +35,16 @@ pub data Trial {
 }
 
 fn cost(frame: Int, part: Part, hard_from: Int, steady_from: Int) -> Duration {
-  if hard_from <= frame < steady_from { part.hard_cost else part.cost } else { part.cost }
+  usual = if hard_from <= frame < steady_from { part.hard_cost else part.cost } else { part.cost }
+  if part.keyframes is some(key) and frame % key.gap == key.first {
+    usual + key.extra
+  } else {
+    usual
+  }
+}
+
+pub fn Trial.cost(self, stage: Size, frame: Int) -> Duration {
+  cost(frame, @parts[stage], @hard_from, @steady_from)
 }
 
 pub fn Trial.start(self) -> Simulation {
