@@ -1,7 +1,8 @@
 // Compares the simulation with a plain dispatcher, which steps a millisecond at a time and searches
-// all the stages at each event. The two share only the controller.
+// all the stages at each event, and gives blame as README.md says. The two share only the
+// controller.
 
-import shares { Controller, Importance, Level, Reading, Simulation, Stage, Terms }
+import shares { Controller, Importance, Level, Period, Reading, Report, Simulation, Stage, Terms }
 
 type SmallCapacity = Int where 1 <= it <= 12
 type SmallMinimum = Int where 0 <= it <= 160_000
@@ -14,10 +15,13 @@ data Plan {
   importance: Importance,
 }
 
-fn cost(item: Int, base_us: Int) -> Duration { base_us * (item % 4) * 1us }
+fn cost(item: Int, base_us: Int, is_even: Bool) -> Duration {
+  base_us * (if is_even { 1 } else { item % 4 }) * 1us
+}
 
 data PlainStage {
   plan: Plan,
+  cost_us: Int,
   is_last: Bool,
   queue: List<Int> = [],
 
@@ -30,7 +34,7 @@ data PlainStage {
   has_waited: Bool = false,
 }
 
-type Plain { controller: Controller, stages: List<PlainStage>, now_ms: Int = 0 }
+type Plain { controller: Controller, stages: List<PlainStage>, is_even: Bool, now_ms: Int = 0 }
 
 fn PlainStage.level(self) -> Level {
   sorted = @sizes.sorted()
@@ -90,7 +94,7 @@ fn Plain.run_one_ms(edit self) {
 fn Plain.work(edit self, at: Size, time_ns: Int) -> Int {
   edit stage = @stages[at]
   item = stage.queue[0]
-  cost_ns = cost(item, stage.plan.cost_us).micros() * 1000
+  cost_ns = cost(item, stage.cost_us, @is_even).micros() * 1000
   used_ns = min(cost_ns - stage.progress_ns, min(stage.budget_ns, time_ns))
   stage.progress_ns += used_ns
   stage.busy_ns += used_ns
@@ -106,60 +110,163 @@ fn Plain.work(edit self, at: Size, time_ns: Int) -> Int {
   used_ns
 }
 
+// A pipeline is the stages from `first` up to `end`.
+data PlainPipeline {
+  first: Size,
+  end: Size,
+  entered: Int = 0,
+  dropped: Int = 0,
+
+  // When each item has come since the last pause, in stretches. The last of them is under way.
+  stretches: List<List<Int>> = [],
+}
+
+fn PlainPipeline.length_ms(self, stretch: Int) -> Int {
+  @stretches[stretch + 1][0] - @stretches[stretch][0]
+}
+
+fn PlainPipeline.arrive(edit self, now_ms: Int, interval_ms: Int) {
+  @entered += 1
+  latest = @stretches.size - 1
+  times = @stretches.last() else []
+  silence_ms = now_ms - (times.last() else now_ms)
+  if times.is_empty() or (latest > 0 and silence_ms > 4 * @length_ms(latest - 1)) {
+    @stretches = [[now_ms]]
+  } else if times.size >= 8 and now_ms - times[0] >= 4 * interval_ms and silence_ms > 0 {
+    @stretches.push([now_ms])
+  } else {
+    @stretches[latest].push(now_ms)
+  }
+}
+
+fn PlainPipeline.is_overloaded(self, work_us: Int) -> Bool {
+  verdicts =
+    List.filled_by(@stretches.size - 1, at => @stretches[at].size * work_us > @length_ms(at) * 1000)
+  recent = verdicts.last_items(7)
+  too_fast = recent.count(is_too_fast => is_too_fast)
+  too_fast >= 2 and too_fast * 2 > recent.size
+}
+
+// The positions that may be blamed for a drop. There's just one, unless costs are so uneven that it
+// depends on how they're averaged.
+fn Plain.suspects(self, pipeline: PlainPipeline) -> List<Int> {
+  stages = @stages[pipeline.first..pipeline.end]
+  backlog = stages[1..].find_where(stage => stage.queue.size * 2 <= stage.plan.capacity)
+    else (stages.size - 1)
+  holding_up = List
+      .filled_by(backlog + 1, at => at)
+      .max_by(at => (@controller.request(pipeline.first + at), at))
+    else never
+  costliest = stages.find_max_by(stage => stage.cost_us) else never
+  work_us = stages.sum(stage => stage.cost_us)
+  if @is_even {
+    [if pipeline.is_overloaded(work_us) { costliest } else { holding_up }]
+  } else if pipeline.is_overloaded(3 * work_us) {
+    [costliest, holding_up]
+  } else {
+    [holding_up]
+  }
+}
+
+fn blame(simulation: Simulation, at: Size) -> List<Int> {
+  simulation.report(at).stages.map(stage => stage.blamed)
+}
+
+fn Plain.offer_to_both(
+  edit self,
+  edit pipeline: PlainPipeline,
+  edit simulation: Simulation,
+  at: Size,
+) {
+  item = pipeline.entered
+  pipeline.arrive(@now_ms, @controller.interval_ms)
+  var expected = blame(simulation, at)
+  is_accepted = @stages[pipeline.first].accept(item)
+  expect simulation.offer(at, item) == is_accepted
+
+  blamed = blame(simulation, at)
+  if not is_accepted {
+    pipeline.dropped += 1
+    suspects = @suspects(pipeline)
+    culprit = suspects.first_where(suspect => blamed[suspect] > expected[suspect]) else suspects[0]
+    expected[culprit] += 1
+  }
+
+  expect blamed == expected
+}
+
+fn Plain.expect_report(self, pipeline: PlainPipeline, report: Report) {
+  stages = @stages[pipeline.first..pipeline.end]
+  expect report.entered == pipeline.entered and report.dropped == pipeline.dropped
+  expect report.finished == stages[stages.size - 1].finished
+  expect report.inside == stages.sum(stage => stage.queue.size)
+  expect report.stages.sum(stage => stage.blamed) == report.dropped
+  expect report.stages.size == stages.size
+  for position, stage in report.stages {
+    at = pipeline.first + position
+    expect stage.name == "stage {at}"
+    expect stage.queued == @stages[at].queue.size
+    expect stage.busy.micros() == @stages[at].busy_ns / 1000
+    expect stage.share == @controller.share(at) and stage.need == @controller.need(at)
+    expect stage.period_ms == @controller.period_ms(at)
+  }
+}
+
 // Some items arrive at each pipeline, and then time passes. The simulation is stopped on the way,
 // at a time that needn't be a whole millisecond.
 type Few = Int where 0 <= it <= 8
 data Step { arrivals: [Few; 2], run_ms: Few, pause_us: Micros }
 type Steps = List<Step> where 1 <= it.size <= 10
 
-test "the simulation agrees with a plain dispatcher" (plans: [Plan; 6], steps: Steps) {
-  // The first four stages are one pipeline, and the last two another.
-  spans = [(0, 4), (4, 6)]
-  stages = plans.map(plan => Stage {
-    name: "stage",
-    capacity: plan.capacity,
-    cost: cost(_, plan.cost_us),
-    minimum: plan.minimum,
-    importance: plan.importance,
+// How many of the six stages are in the first pipeline.
+type Split = Int where 1 <= it <= 5
+
+fn compare(plans: [Plan; 6], steps: Steps, split: Split, is_even: Bool, interval_ms: Period) {
+  // Costs and times grow with a long interval, so that there are as many adjustments.
+  scale = max(interval_ms / 8, 1)
+  stages = List.filled_by(6, at => Stage {
+    name: "stage {at}",
+    capacity: plans[at].capacity,
+    cost: cost(_, plans[at].cost_us * scale, is_even),
+    minimum: plans[at].minimum,
+    importance: plans[at].importance,
   })
 
-  var simulation = Simulation.new([stages[..4], stages[4..]], interval_ms: 8)
+  var simulation = Simulation.new([stages[..split], stages[split..]], interval_ms)
   terms = plans.map(plan => Terms { minimum: plan.minimum, importance: plan.importance })
   var plain = Plain {
-    controller: Controller.new(terms, interval_ms: 8),
-    stages: List.filled_by(6, at => PlainStage { plan: plans[at], is_last: at == 3 or at == 5 }),
+    controller: Controller.new(terms, interval_ms),
+    stages: List.filled_by(6, at => PlainStage {
+      plan: plans[at],
+      cost_us: plans[at].cost_us * scale,
+      is_last: at + 1 == split or at == 5,
+    }),
+    is_even,
   }
 
-  var entered = [0, 0], dropped = [0, 0]
+  var pipelines = [PlainPipeline { first: 0, end: split }, PlainPipeline { first: split, end: 6 }]
   for round in 0..60 {
     step = steps[round % steps.size]
-    for pipeline, (first, _) in spans {
-      for _ in 0..step.arrivals[pipeline] {
-        is_accepted = plain.stages[first].accept(entered[pipeline])
-        expect simulation.offer(pipeline, entered[pipeline]) == is_accepted
-        entered[pipeline] += 1
-        dropped[pipeline] += Int(not is_accepted)
-      }
+    for at, arrivals in step.arrivals {
+      for _ in 0..arrivals { plain.offer_to_both(edit pipelines[at], edit simulation, at) }
     }
 
-    pause = min(step.pause_us * 1us, step.run_ms * 1ms)
+    run_ms = step.run_ms * scale
+    pause = min(step.pause_us * 1us, run_ms * 1ms)
     simulation.run_for(pause)
-    simulation.run_for(step.run_ms * 1ms - pause)
-    for _ in 0..step.run_ms { plain.run_one_ms() }
+    simulation.run_for(run_ms * 1ms - pause)
+    for _ in 0..run_ms { plain.run_one_ms() }
+    for at, pipeline in pipelines { plain.expect_report(pipeline, simulation.report(at)) }
+  }
+}
 
-    for pipeline, (first, end) in spans {
-      report = simulation.report(pipeline)
-      expect report.entered == entered[pipeline] and report.dropped == dropped[pipeline]
-      expect report.finished == plain.stages[end - 1].finished
-      expect report.inside == plain.stages[first..end].sum(stage => stage.queue.size)
-      expect report.stages.sum(stage => stage.blamed) == report.dropped
-      for position, stage in report.stages {
-        at = first + position
-        expect stage.queued == plain.stages[at].queue.size
-        expect stage.busy.micros() == plain.stages[at].busy_ns / 1000
-        expect stage.share == plain.controller.share(at)
-        expect stage.period_ms == plain.controller.period_ms(at)
-      }
-    }
+test "the simulation agrees with a plain dispatcher, at every interval" (
+  plans: [Plan; 6],
+  steps: Steps,
+  split: Split,
+) {
+  set_time_limit(120s)
+  for power in 0..=10 {
+    for is_even in [true, false] { compare(plans, steps, split, is_even, 1 << power) }
   }
 }
