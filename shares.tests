@@ -36,6 +36,43 @@ test "stages that fit the processor lose nothing, from a cold start" (
   expect simulation.report(0).dropped == 0
 }
 
+// Whether every queue stays from a fifth to a third full, while those frames are offered.
+fn stays_near_a_quarter(edit simulation: Simulation, first: Int, end: Int) -> Bool {
+  for frame in first..end {
+    play(edit simulation, 1, frame, frame + 1)
+    for each in simulation.report(0).stages {
+      if not (each.queued * 3 <= each.capacity <= each.queued * 5) { return false }
+    }
+  }
+
+  true
+}
+
+test "long queues overshoot from a cold start, and then stay about a quarter full" {
+  var simulation = Simulation.new([[10, 50, 10].map(need => stage(need, capacity: 1000))])
+  play(edit simulation, 1, 0, 3000)
+  expect simulation.report(0).inside == 1624
+
+  play(edit simulation, 1, 3000, 16_000)
+  expect stays_near_a_quarter(edit simulation, 16_000, 90_000)
+  expect simulation.report(0).dropped == 0
+}
+
+// A stage that needs less than this can empty its queue on a trickle.
+type Moderate = Int where 2 <= it <= 28
+type Long = Int where 100 <= it <= 1000
+
+test "any long queues settle once 32 times their length has come" (
+  stages: [(Moderate, Importance); 3],
+  capacity: Long,
+) {
+  var simulation =
+    Simulation.new([stages.map(((need, importance)) => stage(need, importance, capacity))])
+  play(edit simulation, 1, 0, 32 * capacity)
+  expect stays_near_a_quarter(edit simulation, 32 * capacity, 48 * capacity)
+  expect simulation.report(0).dropped == 0
+}
+
 fn cleanup_cost(frame: Int) -> Duration {
   if 1000 <= frame < 2000 { 24ms } else { 4ms }
 }
