@@ -1,3 +1,5 @@
+import sim
+import tasks
 import ../shares { fixed_cost, percent }
 
 fn stage(cost: Duration, minimum: Share = 0, capacity: Capacity = 16) -> Stage {
@@ -70,4 +72,14 @@ test "time stops at the longest Duration, and its last period isn't run twice" {
   before = simulation.report(0).stages[0].busy
   simulation.run_for(1s)
   expect simulation.now == last and simulation.report(0).stages[0].busy == before + 1ms
+}
+
+test "a negative cost panics when its stage starts on the item" {
+  sim.allow_panics(1)
+  var simulation = Simulation.new([[stage(-1us)]])
+  expect simulation.offer(0, 1)
+  expect tasks.isolated(() => {
+    var started = copy simulation
+    started.run_for(1ms)
+  }) fails tasks.StopReport { .. }
 }

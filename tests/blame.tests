@@ -148,6 +148,17 @@ test "or if they stall a pipeline whose work would fit" {
   expect report.dropped > 0 and blame(report)[1] * 10 >= report.dropped * 9
 }
 
+fn hard_start_cost(frame: Int) -> Duration {
+  if frame < 24 { 100ms } else { 4ms }
+}
+
+test "a starved stage is blamed even while old, hard footage is stuck behind it" {
+  var starved = pipeline([(30ms, 1), (4ms, 10)], 32)
+  starved[1].cost = hard_start_cost
+  hog = Stage { name: "hog", capacity: 32, cost: fixed_cost(_, 120ms), minimum: percent(90) }
+  expect_named(play_video([starved, [hog]]).report(0), 0, dropped: 2774)
+}
+
 test "a starved stage is blamed until its pipeline's own work is more than the processor" {
   (extra, named) = each((0us, 1), (1us, 2))
   starved = pipeline([(12ms, 10), (8ms, 1), (20ms + extra, 10)], 32)
