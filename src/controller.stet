@@ -110,7 +110,6 @@ fn update_all(
   var demand: Demand = [0; top_importance]
   for stage, reading in readings {
     invariant is_demand_of(demand, accounts[..stage])
-    invariant demand.sum() == extras(accounts[..stage])
     invariant every done in 0..stage {
       accounts[done].follows((old accounts)[done], readings[done], portions, longest)
     }
@@ -194,8 +193,6 @@ pub proof fn first_shares_fit(controller: Controller, count: Int) {
   claim controller.granted_shares()[..count].sum() <= whole
 
   shares_fit(controller)
-  prove controller.granted_shares().sum() <= whole
-  prove controller.granted_shares()[count..].sum() >= 0
 }
 
 pub spec fn Controller.granted_shares(self) -> [Int] {
@@ -211,8 +208,6 @@ pub proof fn fitting_requests_are_granted(controller: Controller, stage: Size) {
   accounts = controller.accounts
   prove range_list(0, accounts.size).sum(each => controller.wanted(each))
     == accounts.sum(account => account.terms.minimum + account.extra())
-  prove minimums(accounts) + extras(accounts) <= whole
-  prove controller.portions[accounts[stage].rank()] == one
 }
 
 // A stage keeps at least as large a part of what it asked for beyond its minimum as one that's no
@@ -228,8 +223,6 @@ pub proof fn importance_is_favored(controller: Controller, high: Size, low: Size
 
   a = controller.accounts[high]
   b = controller.accounts[low]
-  prove controller.wanted(high) - high_minimum == a.extra()
-  prove controller.wanted(low) - low_minimum == b.extra()
   larger_portion_keeps_more(
     a.extra(),
     controller.portions[a.rank()],
@@ -288,8 +281,5 @@ proof fn larger_portion_keeps_more(high: Int, high_portion: Int, low: Int, low_p
   claim (high * high_portion / one + 1) * low >= low * low_portion / one * high
 
   high_kept = high * high_portion / one
-  low_kept = low * low_portion / one
   prove (high_kept + 1) * one * low >= high * high_portion * low
-  prove high * high_portion * low >= high * low_portion * low
-  prove low * low_portion * high >= low_kept * one * high
 }

@@ -325,7 +325,6 @@ pub fn Simulation.run_for(edit self, time: Duration) {
   end = @now + time
   while @now < end {
     decreases end.micros() - @now.micros()
-    invariant @now <= end and has_only_worked(@pipelines, old @pipelines)
     invariant busy_ns(@workers) - busy_ns(old @workers)
       <= (@now.micros() - (old @now).micros()) * 1000
 
@@ -366,10 +365,6 @@ fn Simulation.adjust(edit self) {
   }
 
   for index, worker in @workers {
-    invariant every done in 0..index {
-      @pipelines[@workers[done].pipeline].is_reading_of(@workers[done].position, @readings[done])
-    }
-
     @readings[index] = @pipelines[worker.pipeline].reading(worker.position)
   }
 

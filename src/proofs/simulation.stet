@@ -38,9 +38,7 @@ proof fn reports_cover_workers(simulation: Simulation, reports: [Report], count:
   if count > 0 {
     reports_cover_workers(simulation, reports, count - 1)
     first = simulation.first_workers[count - 1]
-    prove end == first + reports[count - 1].stages.size
     prove reports[count - 1].stages.map(stage => Int(stage.share)) == shares[first..end]
-    prove total_share(reports[count - 1]) == shares[first..end].sum()
   }
 }
 
