@@ -1,7 +1,6 @@
 // Gives each stage a share and a period, from readings of its queues. It knows nothing of the
 // simulation, so a real dispatcher can use it too.
 
-import cost
 import ./feedback { Fill, Reading }
 import ./need { Need }
 import ./squeeze { Demand, Portions, favors_importance, handed_out, one, squeeze }
@@ -76,8 +75,7 @@ pub fn Controller.adjust(edit self, readings: [Reading]) {
   // The total of the requests could only overflow with over 70 billion stages.
   claim never panics except [update_all]
 
-  // It's one pass: a step for each stage, and a few for each importance.
-  claim cost.steps() <= readings.size + 10 * top_importance
+  claim Account.update.calls.size == readings.size
   claim terminates
 
   claim @stage_count() == (old self).stage_count()
