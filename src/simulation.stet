@@ -392,13 +392,13 @@ fn Simulation.renew_budgets(edit self) {
 }
 
 fn Worker.can_run(self, pipeline: Pipeline) -> Bool {
-  require @position < pipeline.stage_count()
+  proved require @position < pipeline.stage_count()
 
   @budget_ns > 0 and pipeline.can_work(@position)
 }
 
 fn Simulation.wake(edit self, index: Size) {
-  require index < @workers.size
+  proved require index < @workers.size
 
   edit worker = @workers[index]
   if worker.is_listed or not worker.can_run(@pipelines[worker.pipeline]) { return }
@@ -442,7 +442,7 @@ fn Simulation.dispatch(edit self, time_ns: Int) {
 
 // Works until the item is done, or the budget or the time runs out. Returns the time that it used.
 fn Worker.work(edit self, edit pipeline: Pipeline, time_ns: Int) -> Int {
-  require time_ns > 0, @position < pipeline.stage_count(), @can_run(pipeline)
+  proved require time_ns > 0, @position < pipeline.stage_count(), @can_run(pipeline)
   claim 0 <= result <= time_ns
   claim result > 0 or pipeline.moves_left() < (old pipeline).moves_left()
 
