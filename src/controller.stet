@@ -84,6 +84,11 @@ pub fn Controller.adjust(edit self, readings: [Reading]) {
     if reading.is_blocked() { @share(stage) <= (old self).share(stage) }
   }
 
+  // A stage with nothing to do keeps no time from the others, whatever it needed before.
+  claim every stage, reading in readings {
+    if reading.is_idle() { @share(stage) == @terms(stage).minimum }
+  }
+
   demand = update_all(edit @accounts, readings, @portions, @interval_ms)
   @portions = squeeze(demand, @spare)
   proof shares_are_covered(@accounts, demand, @portions)
@@ -253,6 +258,7 @@ spec fn Account.follows(
 ) -> Bool {
   @terms == before.terms
     and (if reading.is_blocked() { @request <= before.share(portions) })
+    and (if reading.is_idle() { @request == 0 })
     and (if before.period <= longest { @period <= longest })
 }
 

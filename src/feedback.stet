@@ -36,6 +36,9 @@ pub spec fn Reading.is_blocked(self) -> Bool {
   @output is some(output) and output.size == output.capacity
 }
 
+// It has had no item at all since the last adjustment.
+pub spec fn Reading.is_idle(self) -> Bool { @input.size == 0 and @input.swing == 0 }
+
 // Returns the share to ask for. `need` is the stage's average share of late, and `share` is its
 // present one. With work waiting and room for it, the stage asks for at least `trickle`, so that
 // the last few items get through even if its minimum is 0.
@@ -47,6 +50,7 @@ pub fn request(
   crowding: Fill = 0,
 ) -> Share {
   claim if reading.is_blocked() { result <= share }
+  claim if reading.is_idle() { result == 0 }
 
   least = if reading.input.size > 0 { trickle } else { 0 }
   pushed = push(reading.input.backlog(), need)
