@@ -52,6 +52,9 @@ pub fn request(
   claim if reading.is_blocked() { result <= share }
   claim if reading.is_idle() { result == 0 }
 
+  // Nobody else can use a stage's time, so one with nothing to do mustn't hold any.
+  if reading.input.size == 0 and reading.input.swing == 0 { return 0 }
+
   least = if reading.input.size > 0 { trickle } else { 0 }
   pushed = push(reading.input.backlog(), need)
   output = reading.output?.fill() else return max(pushed, least)
