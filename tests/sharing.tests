@@ -3,8 +3,9 @@
 import shares { Capacity, Importance, Simulation, Stage, fixed_cost }
 
 const hard = 0
+const easy = 1
 
-// A lone stage that gets an item in each `gap`. Hard ones need 90% of the processor, and others 1%.
+// A lone stage that gets an item in each `gap`. Hard ones need 90% of the processor, and easy 1%.
 data Job { gap: Duration, capacity: Capacity, importance: Importance = 10 }
 
 fn job_cost(item: Int, gap: Duration) -> Duration {
@@ -36,4 +37,35 @@ test "video loses nothing to a job that has finished" {
   }
 
   expect simulation.report(1).dropped == 0
+}
+
+// The job goes on with easy items, and once its hard ones have left, two minutes of video play.
+// Returns how many frames are lost after the first 40 seconds.
+fn Job.late_losses(self) -> Int {
+  var simulation = @work_hard()
+  accepted = simulation.report(0).entered - simulation.report(0).dropped
+  while simulation.report(0).finished < accepted {
+    simulation.offer(0, easy)
+    simulation.run_for(@gap)
+  }
+
+  start = simulation.now
+  var item_due = start, losses = 0
+  for frame in 0..3000 {
+    frame_due = start + frame * 40ms
+    while item_due <= frame_due {
+      simulation.run_for(item_due - simulation.now)
+      simulation.offer(0, easy)
+      item_due += @gap
+    }
+
+    simulation.run_for(frame_due - simulation.now)
+    if not simulation.offer(1, frame) and frame >= 1000 { losses += 1 }
+  }
+
+  losses
+}
+
+test "nor for long to a job that has become easy, even if an item comes at each adjustment" {
+  expect Job { gap: each(32ms, 40ms), capacity: 10_000 }.late_losses() == 0
 }
