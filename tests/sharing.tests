@@ -1,5 +1,6 @@
 // A stage that no longer needs its time mustn't keep it from another pipeline.
 
+import random
 import shares { Capacity, Importance, Simulation, Stage, fixed_cost }
 
 const hard = 0
@@ -68,4 +69,15 @@ fn Job.late_losses(self) -> Int {
 
 test "nor for long to a job that has become easy, even if an item comes at each adjustment" {
   expect Job { gap: each(32ms, 40ms), capacity: 10_000 }.late_losses() == 0
+}
+
+// Half of the gaps are powers of two, which keep in step with the adjustments.
+test "nor for long to any job that has become easy" (seed: u32, importance: Importance) {
+  var rng = random.new(seed)
+  gap_bits = rng.between(2, 14)
+  gap = (1 << gap_bits) * if rng.chance(0.5) { 1ms } else { rng.between(1000, 2000) * 1us }
+
+  // Slower jobs get shorter queues, so that their hard items take less than an hour.
+  capacity: Capacity = 1 << rng.between(3, 17 - gap_bits)
+  expect Job { gap, capacity, importance }.late_losses() == 0
 }
