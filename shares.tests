@@ -51,7 +51,7 @@ fn stays_near_a_quarter(edit simulation: Simulation, first: Int, end: Int) -> Bo
 test "long queues overshoot from a cold start, and then stay about a quarter full" {
   var simulation = Simulation.new([[10, 50, 10].map(need => stage(need, capacity: 1000))])
   play(edit simulation, 1, 0, 3000)
-  expect simulation.report(0).inside == 1624
+  expect simulation.report(0).inside == 1616
 
   play(edit simulation, 1, 3000, 16_000)
   expect stays_near_a_quarter(edit simulation, 16_000, 90_000)

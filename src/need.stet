@@ -45,8 +45,9 @@ fn Need.keep_pace(edit self, input: Level) {
   @wait = min(@wait + 1, longest_wait)
   span = @wait * max(input.capacity, shortest)
   if input.swing > 0 {
-    // An empty queue already shows that the need is too high, however long the queue is.
-    wanted = if input.size == 0 { @wait * shortest } else { span }
+    // An empty queue already shows that the need is too high, however long the queue is. It may
+    // have been empty at some time in the interval, even if it isn't now.
+    wanted = if input.size <= input.swing { @wait * shortest } else { span }
     @memory = max((7 * @memory + wanted / input.swing) / 8, shortest)
     @wait = 0
   } else if input.size == 0 and span / shortest > @memory {

@@ -3,7 +3,7 @@ import ./units { Capacity }
 // Gives a stage a share for some adjustments. Its input moves by one item in each `gap` of them.
 fn Need.run(edit self, share: Share, adjustments: Int, capacity: Capacity, gap: Int) {
   for at in 0..adjustments {
-    @update(share, Level { size: 1, capacity, swing: Size(Int(at % gap == 0)) })
+    @update(share, Level { size: 2, capacity, swing: Size(Int(at % gap == 0)) })
   }
 }
 
