@@ -104,6 +104,23 @@ test "a stage that has finished a hard frame isn't blamed while it waits for the
   expect blame(simulation.report(0))[1] == blame(before)[1]
 }
 
+test "slow, costly items that have all left don't take the blame from video" {
+  var stages = pipeline([(2ms, 5), (13ms, 5), (48ms, 5)], 8)
+  stages[0].cost = changing_cost(_, 30s, 2ms)
+  var simulation = Simulation.new([stages])
+  for _ in 0..40 {
+    simulation.offer(0, 0)
+    simulation.run_for(1m)
+  }
+
+  simulation.run_for(1h)
+  expect simulation.report(0).finished == 40
+
+  play(edit simulation, 1, 251)
+  report = simulation.report(0)
+  expect report.dropped - blame(report)[2] <= 24 and report.bottleneck() == 2
+}
+
 // It averages 12 ms.
 fn keyframe_cost(frame: Int) -> Duration {
   if frame % 25 == 0 { 156ms } else { 6ms }
