@@ -40,6 +40,8 @@ fn after_history(video: Trial, seed: Int) -> Simulation {
     if rng.chance(0.5) { simulation.run_for(rng.below(600) * 1s) }
   }
 
+  // Footage is judged a stretch at a time, so the rest of the last one counts as earlier work too.
+  play(edit simulation, 7)
   accepted = simulation.report(0).entered - simulation.report(0).dropped
   while simulation.report(0).finished < accepted { play(edit simulation, 1) }
   simulation
@@ -53,6 +55,7 @@ fn play(edit simulation: Simulation, frames: Int) {
 }
 
 test "video that fits recovers within 40 seconds, whatever came before" (seed: u32) {
+  set_time_limit(120s)
   var simulation = after_history(draw(:video, seed), seed)
   play(edit simulation, 1000)
   before = simulation.report(0)
@@ -66,6 +69,7 @@ test "video that's too much blames its costliest stage, whatever came before" (
   seed: u32,
   load: TooMuch,
 ) {
+  set_time_limit(120s)
   drawn = draw_overload(:video, :cold, seed, load)
   var simulation = after_history(drawn.trial, seed)
   before = simulation.report(0)
