@@ -17,6 +17,10 @@ type Cost {
   sum_ns: i128 = 0,
   items: Size = 0,
 
+  // The total for this stretch alone, and the mean for the last one that had any items.
+  fresh_ns: i128 = 0,
+  newest_ns: i128 = 0,
+
   // What a keyframe in this stretch adds to the average.
   spread_ns: i128 = 0,
 }
@@ -35,9 +39,8 @@ pub type Workload {
   pace: Pace = Pace.new(),
   costs: List<Cost>,
 
-  // How many items were accepted before this stretch, and the work counted for those since.
+  // How many items were accepted before this stretch.
   reviewed: Int = 0,
-  fresh_ns: i128 = 0,
 
   // The footage that's still inside, oldest first, but only if it's harder than all that came after
   // it. So the first is the hardest.
@@ -69,55 +72,53 @@ pub fn Workload.note_offered(edit self, now: Duration, interval_ms: Period) -> B
 pub fn Workload.note_cost(edit self, position: Size, cost: Duration) {
   require position < @costs.size
 
-  @fresh_ns += @costs[position].add(nanoseconds(cost))
+  @costs[position].add(nanoseconds(cost))
 }
 
 // Hard footage holds a pipeline up until it has left. But it's slow to leave a starved pipeline,
 // which would be losing input anyway, so there only the newest footage counts.
 pub fn Workload.review(edit self, pipeline: Pipeline, is_starved: Bool) {
-  var work_ns: i128 = 0
+  end = pipeline.entered - pipeline.dropped
+  var average_ns: i128 = 0, newest_ns: i128 = 0
   for edit cost in @costs {
-    cost.update_average()
-    work_ns += cost.each_ns()
+    cost.update_averages(end - @reviewed)
+    average_ns += cost.average_ns + cost.spread_ns
+    newest_ns += cost.newest_ns + cost.spread_ns
   }
 
-  costliest = @costs.find_max_by(cost => cost.each_ns()) else never
-  newest = Footage { work_ns, costliest, end: pipeline.entered - pipeline.dropped }
-  if newest.end > @reviewed { @remember(newest) }
+  // The averages lag, which mustn't make the easy items that follow hard ones count as hard too.
+  costliest =
+    @costs.find_max_by(cost => min(cost.average_ns, cost.newest_ns) + cost.spread_ns) else never
+  newest = Footage { work_ns: min(average_ns, newest_ns), costliest, end }
+  if end > @reviewed { @remember(newest) }
   while @inside.first() is some(oldest) and oldest.end <= pipeline.finished { @inside.pop_front() }
 
   footage = if is_starved or @inside.is_empty() { newest } else { @inside[0] }
   @overloaded_by = if @pace.outruns(footage.work_ns) { footage.costliest } else { none }
 
-  is_behind = @pace.has_just_outrun(work_ns)
+  is_behind = @pace.has_just_outrun(average_ns)
   for edit cost in @costs { cost.fade(is_behind) }
 }
 
 fn Workload.remember(edit self, newest: Footage) {
   proved require newest.costliest < @costs.size
 
-  // The averages lag, which mustn't make the easy items that follow hard ones count as hard too.
-  spread_ns = @costs.sum(cost => cost.spread_ns)
-  work_ns = min(newest.work_ns, @fresh_ns / (newest.end - @reviewed) + spread_ns)
-  while @inside.last() is some(last) and last.work_ns <= work_ns { @inside.pop_back() }
-  @inside.push_back(Footage { ..newest, work_ns })
+  while @inside.last() is some(last) and last.work_ns <= newest.work_ns { @inside.pop_back() }
+  @inside.push_back(newest)
   @reviewed = newest.end
-  @fresh_ns = 0
 }
 
-// Returns what the item counts for, which leaves out a keyframe's extra cost.
-fn Cost.add(edit self, cost_ns: i128) -> i128 {
+fn Cost.add(edit self, cost_ns: i128) {
   counted = @keyframes.count(cost_ns, @average_ns)
   @sum_ns += counted.own_ns
   @items += 1
+  @fresh_ns += counted.own_ns
   @spread_ns = max(@spread_ns, counted.spread_ns)
-  counted.own_ns
 }
 
-fn Cost.each_ns(self) -> i128 { @average_ns + @spread_ns }
-
-fn Cost.update_average(edit self) {
+fn Cost.update_averages(edit self, fresh_items: Int) {
   if @items > 0 { @average_ns = @sum_ns / @items }
+  if fresh_items > 0 { @newest_ns = replace(edit @fresh_ns, 0) / fresh_items }
 }
 
 // While the work fits, the memory is long, so that a costly item now and then doesn't look like an
