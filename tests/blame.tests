@@ -194,6 +194,25 @@ test "frames that keep coming in batches are an overload, and not a burst" {
   expect report.dropped > 0 and blame(report)[2] * 10 >= report.dropped * 9
 }
 
+// Video whose frames are only `gap` apart within each batch, but still come at 25 a second in all.
+fn play_batches(edit simulation: Simulation, batches: Int, size: Int, gap: Duration) {
+  for _ in 0..batches {
+    for frame in 0..size {
+      simulation.offer(0, frame)
+      simulation.run_for(gap)
+    }
+
+    simulation.run_for((40ms - gap) * size)
+  }
+}
+
+test "so are batches that take a while to come in" {
+  var simulation = Simulation.new([pipeline([(12ms, 1), (4ms, 5), (48ms, 10)], 32)])
+  play_batches(edit simulation, 120, size: 25, gap: each(6ms, 10ms, 16ms))
+  report = simulation.report(0)
+  expect report.bottleneck() == 2 and blame(report)[2] * 10 >= report.dropped * 9
+}
+
 test "a burst is still blamed on the first stage after an overload has ended" {
   var simulation = play_video([pipeline([(2ms, 10), (13ms, 2), (48ms, 5)], 8)])
 
