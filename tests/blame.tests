@@ -251,6 +251,24 @@ test "any video that's too much blames its clearly costliest stage" (
   if start == :cold { expect outcome.report.bottleneck() == drawn.costliest }
 }
 
+type FarTooMuch = Int where 125 <= it <= 400
+type Batch = Int where 1 <= it <= 100
+type GapMicros = Int where 0 <= it <= 40_000
+
+test "so does any that comes in regular batches, which its first queue can hold" (
+  seed: u32,
+  load: FarTooMuch,
+  size: Batch,
+  gap_us: GapMicros,
+) {
+  var drawn = draw_overload(:video, :cold, seed, load)
+  drawn.trial.parts[0].capacity += size
+  var simulation = drawn.trial.start()
+  play_batches(edit simulation, 5000 / size, size, gap_us * 1us)
+  report = simulation.report(0)
+  expect report.dropped > 0 and blame(report)[drawn.costliest] * 10 >= report.dropped * 9
+}
+
 type Length = Int where 24 <= it <= 500
 
 test "hard footage keeps its costliest stage to blame until it has left" (
