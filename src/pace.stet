@@ -2,6 +2,7 @@
 //
 // The input is cut into stretches, and most of the recent ones have to agree. Items that come at
 // once stay in one stretch, so regular input is measured exactly, even if it comes in batches.
+// Batches that take a while to come in are cut unevenly, so they're also measured whole.
 
 import ./units { Period, nanoseconds }
 
@@ -14,10 +15,28 @@ const remembered_stretches = 7
 // After a silence as long as this many stretches, the old pace no longer says anything.
 const pause_stretches = 4
 
+// A batch ends at a silence that's over this many times its own items' average gap.
+const batch_end_gaps = 4
+
+// Input that goes on for more stretches than this is steady, and no batch.
+const batch_stretches = 32
+
 type Stretch { items: Size, time: Duration }
+
+type Batches {
+  // The last two that ended, each with the silence after it.
+  older: Stretch? = none,
+  newer: Stretch? = none,
+
+  // The one that's under way, when its first item came, and how many stretches have begun in it.
+  items: Size = 0,
+  first: Duration = 0s,
+  stretches: Size = 0,
+}
 
 pub type Pace {
   recent: Deque<Stretch> = Deque(),
+  batches: Batches = Batches {},
 
   // The stretch that's under way, and when its first and last items came.
   items: Size = 0,
@@ -44,6 +63,7 @@ pub fn Pace.count(edit self, now: Duration, interval_ms: Period) -> Bool {
   if is_new { @first = now }
   @last = now
   @items += 1
+  @batches.count(now, silence, is_new)
   is_new
 }
 
@@ -52,7 +72,7 @@ pub fn Pace.outruns(self, work_ns: i128) -> Bool {
   too_fast = @recent.count(stretch => stretch.outruns(work_ns))
 
   // One stretch alone may be a burst, even if it's the only one.
-  too_fast > max(@recent.size / 2, 1)
+  too_fast > max(@recent.size / 2, 1) or @batches.outrun(work_ns, @last)
 }
 
 // The same of the last stretch alone, which may be a burst or the start of an overload.
@@ -61,3 +81,22 @@ pub fn Pace.has_just_outrun(self, work_ns: i128) -> Bool {
 }
 
 fn Stretch.outruns(self, work_ns: i128) -> Bool { work_ns * @items > nanoseconds(@time) }
+
+fn Batches.count(edit self, now: Duration, silence: Duration, starts_stretch: Bool) {
+  if @stretches > batch_stretches {
+    self = Batches {}
+  } else if @items >= stretch_items
+      and silence * @items > (now - silence - @first) * batch_end_gaps {
+    self = Batches { older: @newer, newer: Stretch { items: @items, time: now - @first } }
+  }
+
+  if @items == 0 { @first = now }
+  @items += 1
+  if starts_stretch { @stretches += 1 }
+}
+
+// Whether the last two came too fast, and so far this one has too.
+fn Batches.outrun(self, work_ns: i128, now: Duration) -> Bool {
+  so_far = Stretch { items: @items, time: now - @first }
+  [@older, @newer, some(so_far)].all(batch => batch?.outruns(work_ns) else false)
+}

@@ -47,3 +47,21 @@ test "the pace is forgotten in a pause, but not in a short gap" {
   expect pace_of(video(100) + [(1, 2s)] + video(17)).is_one_in(40_000_000)
   expect pace_of(video(100) + [(1, 1s)] + video(each(1..20))).is_one_in(40_000_000)
 }
+
+// Each second's 25 frames come 6 ms apart.
+fn spread_batches(count: Size) -> List<(Int, Duration)> {
+  List.filled_by(25 * count, at => (1, if at % 25 == 24 { 856ms } else { 6ms }))
+}
+
+test "batches that take a while are measured exactly, once two have ended" {
+  expect not pace_of(spread_batches(2)).outruns(1_000_000_000)
+  expect pace_of(spread_batches(each(2, 50)) + video(1)).is_one_in(40_000_000)
+}
+
+test "they stop counting after a long pause, or once the input is slower or steady" {
+  expect not pace_of(spread_batches(5) + [(0, 1h), (100, 0s)]).outruns(80_000_000)
+  expect not pace_of(spread_batches(5) + List.filled(9, (1, 100ms))).outruns(80_000_000)
+
+  steady = List.filled(300, (1, 100ms))
+  expect not pace_of(spread_batches(5) + steady + [(1000, 0s)]).outruns(80_000_000)
+}

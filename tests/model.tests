@@ -119,6 +119,13 @@ data PlainPipeline {
 
   // When each item has come since the last pause, in stretches. The last of them is under way.
   stretches: List<List<Int>> = [],
+
+  // The same in batches, since the input was last steady, and the stretches begun in the last one.
+  batches: List<List<Int>> = [],
+  batch_stretches: Int = 0,
+
+  // The last three, as they were when this stretch began.
+  judged_batches: List<List<Int>> = [],
 }
 
 fn PlainPipeline.length_ms(self, stretch: Int) -> Int {
@@ -137,6 +144,29 @@ fn PlainPipeline.arrive(edit self, now_ms: Int, interval_ms: Int) {
   } else {
     @stretches[latest].push(now_ms)
   }
+
+  batch = @batches.last() else []
+  if batch.is_empty() or @batch_stretches > 32 {
+    @batches = [[now_ms]]
+    @batch_stretches = 0
+  } else if batch.size >= 8 and silence_ms * batch.size > 4 * (batch[batch.size - 1] - batch[0]) {
+    @batches.push([now_ms])
+    @batch_stretches = 0
+  } else {
+    @batches[@batches.size - 1].push(now_ms)
+  }
+
+  if @stretches[@stretches.size - 1].size == 1 {
+    @batch_stretches += 1
+    @judged_batches = @batches.last_items(3)
+  }
+}
+
+fn are_too_fast(batches: [List<Int>], work_us: Int) -> Bool {
+  [a, b, c] = batches else return false
+  [(a.size, b[0] - a[0]), (b.size, c[0] - b[0]), (c.size, c[c.size - 1] - c[0])].all(
+    ((items, ms)) => items * work_us > ms * 1000
+  )
 }
 
 fn PlainPipeline.is_overloaded(self, work_us: Int) -> Bool {
@@ -144,7 +174,7 @@ fn PlainPipeline.is_overloaded(self, work_us: Int) -> Bool {
     List.filled_by(@stretches.size - 1, at => @stretches[at].size * work_us > @length_ms(at) * 1000)
   recent = verdicts.last_items(7)
   too_fast = recent.count(is_too_fast => is_too_fast)
-  too_fast >= 2 and too_fast * 2 > recent.size
+  (too_fast >= 2 and too_fast * 2 > recent.size) or are_too_fast(@judged_batches, work_us)
 }
 
 // The positions that may be blamed for a drop. There's just one, unless costs are so uneven that it
