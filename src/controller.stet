@@ -89,6 +89,15 @@ pub fn Controller.adjust(edit self, readings: [Reading]) {
     if reading.is_idle() { @share(stage) == @terms(stage).minimum }
   }
 
+  // Work is never ignored, whatever came before.
+  claim every stage, reading in readings {
+    if reading.is_free_to_work() { @request(stage) > 0 }
+  }
+
+  claim every stage, reading in readings {
+    if reading.is_swamped() { @request(stage) == whole }
+  }
+
   demand = update_all(edit @accounts, readings, @portions, @interval_ms)
   @portions = squeeze(demand, @spare)
   proof shares_are_covered(@accounts, demand, @portions)
@@ -259,6 +268,8 @@ spec fn Account.follows(
   @terms == before.terms
     and (if reading.is_blocked() { @request <= before.share(portions) })
     and (if reading.is_idle() { @request == 0 })
+    and (if reading.is_free_to_work() { @request > 0 })
+    and (if reading.is_swamped() { @request == whole })
     and (if before.period <= longest { @period <= longest })
 }
 

@@ -39,6 +39,18 @@ pub spec fn Reading.is_blocked(self) -> Bool {
 // It has had no item at all since the last adjustment.
 pub spec fn Reading.is_idle(self) -> Bool { @input.size == 0 and @input.swing == 0 }
 
+// It has an item, and its output is at most half full.
+pub spec fn Reading.is_free_to_work(self) -> Bool {
+  @input.size > 0 and (if @output is some(output) { output.size * 2 <= output.capacity })
+}
+
+// Its input is full, and not from a burst, while the next stage has all but run out of items.
+pub spec fn Reading.is_swamped(self) -> Bool {
+  @input.size == @input.capacity
+    and @input.swing * 2 <= @input.capacity
+    and (if @output is some(output) { output.size * 8 <= output.capacity })
+}
+
 // Returns the share to ask for. `need` is the stage's average share of late, and `share` is its
 // present one. With work waiting and room for it, the stage asks for at least `trickle`, so that
 // the last few items get through even if its minimum is 0.
@@ -51,6 +63,8 @@ pub fn request(
 ) -> Share {
   claim if reading.is_blocked() { result <= share }
   claim if reading.is_idle() { result == 0 }
+  claim if reading.is_free_to_work() { result >= trickle }
+  claim if reading.is_swamped() { result == whole }
 
   // Nobody else can use a stage's time, so one with nothing to do mustn't hold any.
   if reading.input.size == 0 and reading.input.swing == 0 { return 0 }
