@@ -46,6 +46,8 @@ pub type Controller {
   claim every account in @accounts { account.period <= @interval_ms }
   claim if extras(@accounts) <= @spare {
     every portion in @portions { portion == one }
+  } else {
+    granted(@accounts, @portions) + 2 * @accounts.size > whole
   }
   claim favors_importance(@portions)
 
@@ -222,6 +224,17 @@ pub proof fn fitting_requests_are_granted(controller: Controller, stage: Size) {
     == accounts.sum(account => account.terms.minimum + account.extra())
 }
 
+// In overload the whole processor is handed out, but for rounding.
+pub proof fn overload_leaves_nothing(controller: Controller) {
+  require range_list(0, controller.stage_count()).sum(each => controller.wanted(each)) > whole
+  claim range_list(0, controller.stage_count()).sum(stage => controller.share(stage))
+    > whole - 2 * controller.stage_count()
+
+  accounts = controller.accounts
+  prove range_list(0, accounts.size).sum(each => controller.wanted(each))
+    == accounts.sum(account => account.terms.minimum + account.extra())
+}
+
 // A stage keeps at least as large a part of what it asked for beyond its minimum as one that's no
 // more important. The 1 is the millionth that rounding may take.
 pub proof fn importance_is_favored(controller: Controller, high: Size, low: Size) {
@@ -280,10 +293,12 @@ spec fn is_demand_of(demand: Demand, accounts: [Account]) -> Bool {
   }
 }
 
-// Adding up stage by stage gives no more than the squeeze counted rank by rank.
+// Adding up stage by stage gives no more than the squeeze counted rank by rank, and hardly less.
 proof fn shares_are_covered(accounts: [Account], demand: Demand, portions: Portions) {
   require is_demand_of(demand, accounts)
   claim (granted(accounts, portions) - minimums(accounts)) * one <= handed_out(demand, portions, 0)
+  claim (granted(accounts, portions) - minimums(accounts) + 2 * accounts.size) * one
+    >= handed_out(demand, portions, 0) + extras(accounts)
 
   if accounts.last() is some(last) {
     before = demand.with_item_at(last.rank(), demand[last.rank()] - last.extra())

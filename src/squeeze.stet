@@ -19,6 +19,9 @@ pub fn squeeze(demand: Demand, spare: Share) -> Portions {
   claim handed_out(demand, result, 0) <= spare * one
   claim if demand.sum() <= spare {
     every portion in result { portion == one }
+  } else {
+    // Nothing is left over, except by rounding the portions down.
+    handed_out(demand, result, 0) + demand.sum() > spare * one
   }
 
   claim favors_importance(result)
@@ -38,10 +41,13 @@ pub fn squeeze(demand: Demand, spare: Share) -> Portions {
     invariant weight == weight_below(demand, rank)
     invariant left >= 0 and left + handed_out(demand, portions, rank) == spare * one
     invariant every high in rank..top_importance { portion <= portions[high] }
+    invariant left < portion * demand[..rank].sum() + demand.sum()
 
     // Taking the smaller also keeps what rounding left over from favoring a lower rank.
     if demand[rank] > 0 { portion = min(portion, left * (rank + 1) / weight) }
     proof fits(demand[rank], rank + 1, weight, portion, left)
+    proof weight_is_bounded(demand, rank + 1)
+    proof leaves_little(demand[..rank].sum(), demand[rank], rank + 1, weight, portion, left)
     portions[rank] = portion
     left -= demand[rank] * portion
     weight -= demand[rank] * (rank + 1)
@@ -77,4 +83,27 @@ proof fn fits(amount: Int, importance: Int, weight: Int, portion: Int, left: Int
   require amount >= 0, importance > 0, portion >= 0, left >= 0, amount * importance <= weight
   require if amount > 0 { portion <= left * importance / weight }
   claim amount * portion <= left
+}
+
+proof fn weight_is_bounded(demand: Demand, rank: Int) {
+  require 0 <= rank <= top_importance
+  claim weight_below(demand, rank) <= rank * demand[..rank].sum()
+
+  if rank > 0 { weight_is_bounded(demand, rank - 1) }
+}
+
+// If the lower ranks kept as large a portion as this one, only rounding would be left over.
+proof fn leaves_little(
+  lower: Int,
+  amount: Int,
+  importance: Int,
+  weight: Int,
+  portion: Int,
+  left: Int,
+) {
+  require lower >= 0, amount >= 0, importance > 0, left >= 0
+  require weight <= importance * (lower + amount)
+  claim if weight > 0 and portion == left * importance / weight {
+    left - amount * portion < portion * lower + lower + amount
+  }
 }
