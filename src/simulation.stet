@@ -283,6 +283,13 @@ pub fn Simulation.report(self, pipeline: Size) -> Report {
     stage.queued <= stage.capacity and stage.capacity == @declared[pipeline][position].capacity
   }
 
+  // What's counted as inside is what the queues show.
+  claim every position, stage in result.stages {
+    stage.queued == @pipelines[pipeline].level(position).size
+  }
+
+  claim result.inside == result.stages.sum(stage => stage.queued)
+
   counts = @pipelines[pipeline]
   first = @first_workers[pipeline]
   Report {
@@ -321,6 +328,7 @@ pub fn Simulation.run_for(edit self, time: Duration) {
   claim @now == old @now + time
   claim busy_ns(@workers) <= busy_ns(old @workers) + time.micros() * 1000
   claim never uses Controller.adjust except [Simulation.adjust]
+  claim if Simulation.adjust never called { @controller == old @controller }
 
   end = @now + time
   while @now < end {
@@ -340,6 +348,7 @@ pub fn Simulation.run_for(edit self, time: Duration) {
 
 fn since_boundary(now: Duration, period: Period) -> Duration {
   claim if now >= 0s { 0s <= result < period * 1ms }
+  claim if now >= 0s { result.micros() == now.micros() % (period * 1000) }
 
   // A period is a power of two, so a mask saves a division.
   now - (now.ms() & ~(period - 1)) * 1ms
@@ -382,7 +391,14 @@ fn Simulation.adjust(edit self) {
 }
 
 fn Simulation.renew_budgets(edit self) {
+  claim every index in 0..@workers.size { @is_renewed(index, (old @workers)[index].budget_ns) }
+
   for index in 0..@workers.size {
+    invariant every done in 0..index { @is_renewed(done, (old @workers)[done].budget_ns) }
+    invariant every rest in index..@workers.size {
+      @workers[rest].budget_ns == (old @workers)[rest].budget_ns
+    }
+
     period = @controller.period_ms(index)
     if is_boundary(@now, period) {
       @workers[index].budget_ns = @controller.share(index) * period

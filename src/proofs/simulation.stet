@@ -93,3 +93,12 @@ spec fn has_only_spent(workers: [Worker], before: [Worker]) -> Bool {
     worker.busy_ns + worker.budget_ns == before[index].busy_ns + before[index].budget_ns
   }
 }
+
+// A worker whose period starts now has all the time that its share stands for. No other has gained.
+spec fn Simulation.is_renewed(self, index: Int, before_ns: Int) -> Bool {
+  require 0 <= index < @workers.size
+
+  period = @controller.period_ms(index)
+  @workers[index].budget_ns
+    == if is_boundary(@now, period) { @controller.share(index) * period } else { before_ns }
+}
