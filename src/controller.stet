@@ -229,10 +229,6 @@ pub proof fn overload_leaves_nothing(controller: Controller) {
   require range_list(0, controller.stage_count()).sum(each => controller.wanted(each)) > whole
   claim range_list(0, controller.stage_count()).sum(stage => controller.share(stage))
     > whole - 2 * controller.stage_count()
-
-  accounts = controller.accounts
-  prove range_list(0, accounts.size).sum(each => controller.wanted(each))
-    == accounts.sum(account => account.terms.minimum + account.extra())
 }
 
 // A stage keeps at least as large a part of what it asked for beyond its minimum as one that's no

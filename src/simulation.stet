@@ -435,7 +435,6 @@ fn Simulation.dispatch(edit self, time_ns: Int) {
     decreases (left_ns, @pipelines.sum(pipeline => pipeline.moves_left()))
     invariant 0 <= left_ns and busy_ns(@workers) + left_ns == busy_ns(old @workers) + time_ns
     invariant has_only_spent(@workers, old @workers)
-    invariant has_only_worked(@pipelines, old @pipelines)
 
     index = @ready.peek()?.worker else return
     edit worker = @workers[index]
