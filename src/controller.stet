@@ -27,6 +27,9 @@ type Account {
   period: Period,
   crowding: Fill = 0,
   need: Need = Need.new(),
+
+  // Whether it had no item in the interval before the last adjustment.
+  was_idle: Bool = false,
 }
 
 // Shares aren't stored. Each is worked out from its stage's request and the portions when it's
@@ -87,8 +90,11 @@ pub fn Controller.adjust(edit self, readings: [Reading]) {
   }
 
   // A stage with nothing to do keeps no time from the others, whatever it needed before.
+  claim every stage, reading in readings { @accounts[stage].was_idle == reading.is_idle() }
   claim every stage, reading in readings {
-    if reading.is_idle() { @share(stage) == @terms(stage).minimum }
+    if reading.is_idle() and (old @accounts)[stage].was_idle {
+      @share(stage) == @terms(stage).minimum
+    }
   }
 
   // Work is never ignored, whatever came before.
@@ -184,6 +190,12 @@ fn Account.update(edit self, reading: Reading, share: Share, trickle: Share, lon
   @crowding = feedback.next_crowding(reading, @crowding)
   @request = feedback.request(reading, @need.share(), share, trickle, @crowding)
   @period = feedback.next_period(reading, @period, longest)
+
+  // Nobody else can use a stage's time, so one with nothing to do mustn't hold any. One empty
+  // interval doesn't show that, since the stage before it may work in bursts.
+  is_idle = reading.input.size == 0 and reading.input.swing == 0
+  if is_idle and @was_idle { @request = 0 }
+  @was_idle = is_idle
 }
 
 fn Account.rank(self) -> Size { @terms.importance - 1 }
@@ -276,7 +288,8 @@ spec fn Account.follows(
 ) -> Bool {
   @terms == before.terms
     and (if reading.is_blocked() { @request <= before.share(portions) })
-    and (if reading.is_idle() { @request == 0 })
+    and @was_idle == reading.is_idle()
+    and (if reading.is_idle() and before.was_idle { @request == 0 })
     and (if reading.is_free_to_work() { @request > 0 })
     and (if reading.is_swamped() { @request == whole })
     and (if before.period <= longest { @period <= longest })

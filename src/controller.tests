@@ -56,6 +56,17 @@ test "an idle stage gives back all but its minimum" {
   expect controller.share(0) == 700 and controller.need(0) == 700
 }
 
+test "a stage keeps a share through one empty interval, but not two, until an item comes" {
+  var controller = Controller.new([Terms {}]), has_share = List<Bool>()
+  for _ in 0..500 { controller.adjust([reading(8)]) }
+  for size in [0, 0, 1, 0] {
+    controller.adjust([reading(size)])
+    has_share.push(controller.share(0) > percent(40))
+  }
+
+  expect has_share == [true, false, true, true]
+}
+
 test "a period shortens while a queue swings, and then recovers" {
   var controller = Controller.new([Terms {}], interval_ms: 8), periods = List<Int>()
   for swing in [6, 6, 6, 6, 2, 0, 0, 0, 0] {

@@ -62,12 +62,8 @@ pub fn request(
   crowding: Fill = 0,
 ) -> Share {
   claim if reading.is_blocked() { result <= share }
-  claim if reading.is_idle() { result == 0 }
   claim if reading.is_free_to_work() { result >= trickle }
   claim if reading.is_swamped() { result == whole }
-
-  // Nobody else can use a stage's time, so one with nothing to do mustn't hold any.
-  if reading.input.size == 0 and reading.input.swing == 0 { return 0 }
 
   least = if reading.input.size > 0 { trickle } else { 0 }
   pushed = push(reading.input.backlog(), need)

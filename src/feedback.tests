@@ -1,8 +1,8 @@
 fn level(size: Size, swing: Size = 0) -> Level { Level { size, capacity: 32, swing } }
 
-// What a stage asks for if it has had 20% for a long time, and items are still coming.
+// What a stage asks for if it has had 20% for a long time.
 fn asked(input: Size, output: Size) -> Share {
-  request(Reading { input: level(input, 1), output: level(output) }, 200_000, 200_000, 0)
+  request(Reading { input: level(input), output: level(output) }, 200_000, 200_000, 0)
 }
 
 test asked {
@@ -42,7 +42,7 @@ fn asked_after_swing(size: Size, capacity: Capacity, swing: Size) -> Share {
 test "a burst counts as half of the queue at most" {
   expect asked_after_swing(32, 32, swing: 32) == asked_after_swing(16, 32, swing: 0)
   expect asked_after_swing(32, 32, swing: 24) == asked_after_swing(24, 32, swing: 0)
-  expect asked_after_swing(0, 32, swing: 32) == asked_after_swing(0, 32, swing: 1)
+  expect asked_after_swing(0, 32, swing: 32) == asked_after_swing(0, 32, swing: 0)
   expect asked_after_swing(32, 32, swing: 16) == whole
   expect asked_after_swing(1, 1, swing: 1) == whole
 }
@@ -55,7 +55,7 @@ test "an idle stage asks for a trickle once it has work" {
 
 // What that stage asks for if it has kept running out of room.
 fn asked_in_crowd(input: Size, output: Size) -> Share {
-  request(Reading { input: level(input, 1), output: level(output) }, 200_000, 200_000, 0, full)
+  request(Reading { input: level(input), output: level(output) }, 200_000, 200_000, 0, full)
 }
 
 test asked_in_crowd {
