@@ -1,13 +1,8 @@
 # Notes
 
 ## Open questions
-- **May a stage's cost be asked for before it starts on the item?** Here it is, for accepted items only. Otherwise the costliest stage couldn't be named until a frame had reached it, which can take minutes.
-- **Which is "the footage of that time" when the queues hold several kinds?** Here it's the hardest that's still inside, since that's what holds the pipeline up. For a pipeline that has less than half of the processor, it's the newest.
-- **Is a keyframe hard footage by itself?** Here only the first is. Later ones are averaged with the frames between them, or a stage that averages 12 ms would be named ahead of one that costs 32.
-- **Is a short run of costly frames hard footage?** Here it is, even if it keeps coming back. So a stage with two 1 s frames in every 250, which averages 12 ms, is named ahead of one that costs 48. Averaging such runs would name the other, but would be slow to notice damaged footage.
-- **Is a pipeline overloaded during a batch, if its work fits on average?** Here it is, when most of its stretches lie within batches. So a starved pipeline that needs 82%, and gets each second's 25 frames 25 ms apart, names its costliest stage and not the starved one. The alternative is to let whole batches overrule the stretches.
-- **Should time that nobody asked for go to stages with work?** Here it's left for the rest of the machine. So 200 items of 10 ms take 194 seconds to get through three stages of 1,000 places, though the work is 6. Handing it out would finish them sooner, but a share would no longer show a stage's need.
-- **Is "one pass" about the controller alone?** Here it is. The simulation makes passes of its own around it, to gather the readings and renew the budgets.
+- **How recent is the average of the time used?** Here it's about 128 intervals, or four seconds by default, whatever the queues and the items. So it soon shows that a batch job has been pushed aside, but it rises and falls with items that are seconds apart. A longer interval steadies it.
+- **Does borrowed time count toward the half of the processor that decides which footage is blamed?** Here only shares do, as for a plain pipeline.
 
 ## Rules that must always hold
 1. The shares that are granted never total more than the processor.
@@ -16,21 +11,37 @@
 4. Every item that enters is counted as finished, still inside or dropped.
 5. An adjustment is one pass over the stages, and allocates nothing.
 6. Nobody is squeezed unless the processor is overloaded, and then a more important stage never loses a larger part of its request than a less important one.
-7. A simulated stage with work to do gets the time that its share stands for, in every period, and no more.
-8. When an overload ends and the work fits again, the loss of input ends too, whatever came before. That's for a lone pipeline of up to five stages, with no minimums, queues as large as README.md advises, and steady work of at most 90% of the processor. Video with queues of up to 32 places takes at most 40 seconds, from when the hard frames that were accepted are finished.
-9. When a pipeline is too much for the processor, its clearly costliest stage is named, whatever the importances. That's at least for a lone pipeline of up to five stages, with no minimums, queues as large as README.md advises, steady work of 110% or more, and one stage that costs at least a quarter more than any other. A few drops may be blamed elsewhere at the start, or just after the footage changes.
+7. A simulated stage with work to do gets the time that its share stands for, in every period. Any more is borrowed, and a plain stage never borrows.
+8. When an overload ends and the work fits again, the loss of input ends too, whatever came before. That's for a lone plain or borrowing pipeline of up to five stages, with no minimums, queues as large as README.md advises, and steady work of at most 90% of the processor. Video with queues of up to 32 places takes at most 40 seconds, from when the hard frames that were accepted are finished.
+9. When a pipeline is too much for the processor, its clearly costliest stage is named, whatever the importances. That's at least for a lone plain or borrowing pipeline of up to five stages, with no minimums, queues as large as README.md advises, steady work of 110% or more, and one stage that costs at least a quarter more than any other. A few drops may be blamed elsewhere at the start, or just after the footage changes.
 10. Every dropped item is blamed on exactly one stage of its own pipeline.
 11. A stage that has had no item for two whole intervals holds no more than its minimum.
+12. The processor is never idle while a borrowing or batch stage has an item and room for its output.
+13. Lending never delays a stage that can use its own budget.
+14. A batch pipeline without minimums, wherever it's listed and whatever its work, changes nothing in any plain or borrowing pipeline's report.
+15. Every item that's offered to a batch pipeline is waiting, inside or finished.
+16. A batch stage's share is always exactly its minimum.
+17. Results don't depend on how time is divided among calls.
+18. In a lone borrowing pipeline of steady video at up to 90%, with the default interval, each need is within one percentage point of the stage's real work, from 40 seconds after the start.
 
 ## Other rules
 - Importance is a weight, and not a rank, so even the most important stage can be squeezed. Only a minimum is safe from that.
 - A pipeline is a straight line, with no forks or joins.
-- A stage can't use another's unused budget, or time that nobody was granted. That's left for the rest of the machine.
+- Time that no stage can use or borrow is left for the rest of the machine.
+- A setup gives a kind for every pipeline, or for none.
+- The order of lending goes by each stage's own importance, so an important early stage goes before a later one of its pipeline.
+- The time that a stage used only changes the need that's shown. Its request is still built on its average share.
+- A batch stage's request is 0, and its period follows its queues as any other's does.
+- A stage may be said to have used more than an interval. That counts in full, but its need stops at the whole processor.
+- Once a controller has been told the time that a stage used, a reading without one counts as if the stage had used its share.
+- Busy and borrowed times, and the latest finish, are rounded down to a microsecond. A plain pipeline's report has the latest finish too.
 - Switching between stages costs nothing in the simulation.
 - Of the stages that have work and budget, the one with the shortest period runs, and on a tie the one listed first.
 - An item keeps its place in a queue until the stage that reads it has finished it. A stage doesn't work while its output queue is full.
 - Items are only dropped at a pipeline's first queue, and it's the new item that's dropped.
-- A stage's cost for an item is asked for when the pipeline accepts the item, and again when the stage starts on it, which is when a negative one panics. It's never asked for a dropped item.
+- A stage's cost for an item is asked for when the pipeline accepts the item, and again when the stage starts on it, which is when a negative one panics. It's never asked for a dropped item. A batch pipeline has nothing to blame, so it only asks when the stage starts.
+- "One pass" is about the controller. The simulation makes passes of its own around it, to gather the readings and renew the budgets.
+- A short run of costly frames is hard footage, even if it keeps coming back.
 - Of stages that cost the same in an overload, the first is blamed. Of those that ask for the same share in a backlog, the last is.
 - The bottleneck is the stage with the most blame since the start. On a tie, as when nothing was lost, it's the one that used the most time. A pipeline that has done and lost nothing has none.
 - Every stage starts at its minimum, with the longest period. One that has work, and an output that's at most half full, asks for a trickle even if its minimum is 0.
