@@ -33,7 +33,7 @@
 - The time that a stage used only changes the need that's shown. Its request is still built on its average share.
 - A batch stage's request is 0, and its period follows its queues as any other's does.
 - A stage may be said to have used more than an interval. That counts in full, but its need stops at the whole processor.
-- Once a controller has been told the time that a stage used, a reading without one counts as if the stage had used its share.
+- Once a controller has been told the time that a stage used, an adjustment without one leaves its need as it is. Times are given for every stage, or not at all.
 - Busy and borrowed times, and the latest finish, are rounded down to a microsecond. A plain pipeline's report has the latest finish too.
 - Switching between stages costs nothing in the simulation.
 - Of the stages that have work and budget, the one with the shortest period runs, and on a tie the one listed first.

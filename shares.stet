@@ -22,6 +22,9 @@ pub type Importance = units.Importance
 pub type Period = units.Period
 pub type Capacity = units.Capacity
 
+// A Duration that isn't negative.
+pub type Used = units.Used
+
 pub fn percent(n: Int) -> Share {
   require 0 <= n <= 100
 

@@ -4,7 +4,8 @@
 import ./feedback { Fill, Reading }
 import ./need { Need }
 import ./squeeze { Demand, Portions, favors_importance, handed_out, one, squeeze }
-import ./units { Importance, Period, Share, top_importance, whole }
+import ./units { Importance, Period, Share, Used, top_importance, whole }
+import ./usage { Usage }
 
 // All that anyone has to say about a stage. What it costs is discovered.
 pub data Terms { minimum: Share = 0, importance: Importance = 5 }
@@ -27,6 +28,9 @@ type Account {
   period: Period,
   crowding: Fill = 0,
   need: Need = Need.new(),
+
+  // There's none until an adjustment is told how much time it used.
+  usage: Usage? = none,
 
   // Whether it had no item in the interval before the last adjustment.
   was_idle: Bool = false,
@@ -71,9 +75,10 @@ pub fn Controller.new(stages: [Terms], interval_ms: Period = 32) -> Controller f
   Controller { accounts, portions: [one; top_importance], spare, interval_ms }
 }
 
-// Call this once in every interval, with a reading for each stage.
-pub fn Controller.adjust(edit self, readings: [Reading]) {
-  require readings.size == @accounts.size
+// Call this once in every interval, with a reading for each stage. If any may borrow, also give the
+// time that each used since the last adjustment, own or borrowed, with none for a plain stage.
+pub fn Controller.adjust(edit self, readings: [Reading], used: [Used?] = []) {
+  require readings.size == @accounts.size, used.is_empty() or used.size == readings.size
   claim never allocates
   claim never frees
 
@@ -106,7 +111,7 @@ pub fn Controller.adjust(edit self, readings: [Reading]) {
     if reading.is_swamped() { @request(stage) == whole }
   }
 
-  demand = update_all(edit @accounts, readings, @portions, @interval_ms)
+  demand = update_all(edit @accounts, readings, used, @portions, @interval_ms)
   @portions = squeeze(demand, @spare)
   proof shares_are_covered(@accounts, demand, @portions)
 }
@@ -115,6 +120,7 @@ pub fn Controller.adjust(edit self, readings: [Reading]) {
 fn update_all(
   edit accounts: [Account],
   readings: [Reading],
+  used: [Used?],
   portions: Portions,
   longest: Period,
 ) -> Demand {
@@ -137,6 +143,7 @@ fn update_all(
     invariant every rest in stage..accounts.size { accounts[rest] == (old accounts)[rest] }
 
     edit account = accounts[stage]
+    if used.get(stage) is some(some(time)) { account.note_used(time, longest) }
     account.update(reading, account.share(portions), trickle, longest)
     demand[account.rank()] += account.extra()
   }
@@ -177,12 +184,13 @@ pub fn Controller.request(self, stage: Size) -> Share {
   @accounts[stage].request
 }
 
-// A stage's average share of late. While it keeps up and is above its minimum, that's what it
-// needs.
+// The part of the processor that a stage has used of late, if `adjust` is told that. Otherwise it's
+// its average share, which is what it needs while it keeps up and is above its minimum.
 pub fn Controller.need(self, stage: Size) -> Share {
   require stage < @accounts.size
 
-  @accounts[stage].need.share()
+  account = @accounts[stage]
+  account.usage?.share(@interval_ms) else account.need.share()
 }
 
 fn Account.update(edit self, reading: Reading, share: Share, trickle: Share, longest: Period) {
@@ -196,6 +204,12 @@ fn Account.update(edit self, reading: Reading, share: Share, trickle: Share, lon
   is_idle = reading.input.size == 0 and reading.input.swing == 0
   if is_idle and @was_idle { @request = 0 }
   @was_idle = is_idle
+}
+
+fn Account.note_used(edit self, used: Used, interval_ms: Period) {
+  var usage = @usage else Usage.new(@need.share(), interval_ms)
+  usage.update(used, interval_ms)
+  @usage = usage
 }
 
 fn Account.rank(self) -> Size { @terms.importance - 1 }

@@ -105,3 +105,28 @@ test "the rules hold whatever the queues show" (
     }
   }
 }
+
+test "the time that a stage used decides its need, and nothing else" (
+  rounds: List<(Fullness, Fullness, Fullness)>,
+) {
+  var plain = Controller.new([Terms {}]), told = Controller.new([Terms {}])
+  for (input, output, swing) in rounds {
+    plain.adjust([reading(input, output, swing)])
+    told.adjust([reading(input, output, swing)], used: [8ms])
+    expect told.shares() == plain.shares() and told.period_ms(0) == plain.period_ms(0)
+  }
+
+  for _ in 0..3000 { told.adjust([reading(0)], used: [8ms]) }
+  expect told.need(0) == percent(25) and told.share(0) == 0
+}
+
+test "the average of the time used starts from that of the shares, and skips a missing time" {
+  var controller = Controller.new([Terms { minimum: percent(25) }])
+  for _ in 0..1000 { controller.adjust([reading(0)]) }
+  controller.adjust([reading(0)], used: [32ms])
+  need = controller.need(0)
+  expect percent(25) < need < percent(26)
+
+  controller.adjust([reading(0)])
+  expect controller.need(0) == need
+}

@@ -17,4 +17,7 @@ pub type Period = Int where 1 <= it <= 1024 and it.is_power_of_two()
 // How many items a queue can hold.
 pub type Capacity = Int where 1 <= it < 1 << 32
 
+// Processor time that a stage has used.
+pub type Used = Duration where it >= 0s
+
 pub fn nanoseconds(time: Duration) -> i128 { i128(time.micros()) * 1000 }
