@@ -8,7 +8,13 @@ import ./units { Importance, Period, Share, Used, top_importance, whole }
 import ./usage { Usage }
 
 // All that anyone has to say about a stage. What it costs is discovered.
-pub data Terms { minimum: Share = 0, importance: Importance = 5 }
+pub data Terms {
+  minimum: Share = 0,
+  importance: Importance = 5,
+
+  // A batch stage asks for nothing, so its share is always its minimum.
+  is_batch: Bool = false,
+}
 
 // The minimums add up to `total`, which is more than the processor.
 pub data Overcommitted { total: Int }
@@ -45,12 +51,21 @@ pub type Controller {
   // What the minimums leave.
   spare: Share,
 
+  // The least that a stage with work asks for. Batch stages don't count toward it, or they'd change
+  // the others' shares just by being there.
+  trickle: Share,
+
   // The time from one adjustment to the next, which is also the longest period.
   pub readonly interval_ms: Period,
 }
   claim @spare == whole - minimums(@accounts)
+  claim @trickle > 0
   claim granted(@accounts, @portions) <= whole
   claim every account in @accounts { account.period <= @interval_ms }
+  claim every account in @accounts {
+    if account.terms.is_batch { account.request == 0 }
+  }
+
   claim if extras(@accounts) <= @spare {
     every portion in @portions { portion == one }
   } else {
@@ -72,7 +87,8 @@ pub fn Controller.new(stages: [Terms], interval_ms: Period = 32) -> Controller f
   total = stages.sum(terms => terms.minimum)
   spare = Share.of(whole - total) else fail Overcommitted { total }
   accounts = stages.map(terms => Account { terms, period: interval_ms })
-  Controller { accounts, portions: [one; top_importance], spare, interval_ms }
+  trickle = whole.ceil_div(trickle_parts * max(stages.count(terms => not terms.is_batch), 1))
+  Controller { accounts, portions: [one; top_importance], spare, trickle, interval_ms }
 }
 
 // Call this once in every interval, with a reading for each stage. If any may borrow, also give the
@@ -102,16 +118,16 @@ pub fn Controller.adjust(edit self, readings: [Reading], used: [Used?] = []) {
     }
   }
 
-  // Work is never ignored, whatever came before.
+  // Work is never ignored, whatever came before, unless it can wait.
   claim every stage, reading in readings {
-    if reading.is_free_to_work() { @request(stage) > 0 }
+    if reading.is_free_to_work() and not @terms(stage).is_batch { @request(stage) > 0 }
   }
 
   claim every stage, reading in readings {
-    if reading.is_swamped() { @request(stage) == whole }
+    if reading.is_swamped() and not @terms(stage).is_batch { @request(stage) == whole }
   }
 
-  demand = update_all(edit @accounts, readings, used, @portions, @interval_ms)
+  demand = update_all(edit @accounts, readings, used, @portions, @trickle, @interval_ms)
   @portions = squeeze(demand, @spare)
   proof shares_are_covered(@accounts, demand, @portions)
 }
@@ -122,9 +138,11 @@ fn update_all(
   readings: [Reading],
   used: [Used?],
   portions: Portions,
+  trickle: Share,
   longest: Period,
 ) -> Demand {
   require readings.size == accounts.size
+  proved require trickle > 0
   claim is_demand_of(result, accounts)
   claim result.sum() == extras(accounts)
   claim minimums(accounts) == minimums(old accounts)
@@ -132,7 +150,6 @@ fn update_all(
     account.follows((old accounts)[stage], readings[stage], portions, longest)
   }
 
-  trickle = whole.ceil_div(trickle_parts * max(readings.size, 1))
   var demand: Demand = [0; top_importance]
   for stage, reading in readings {
     invariant is_demand_of(demand, accounts[..stage])
@@ -163,6 +180,7 @@ pub fn Controller.terms(self, stage: Size) -> Terms {
 pub fn Controller.share(self, stage: Size) -> Share {
   require stage < @accounts.size
   claim result >= @terms(stage).minimum
+  claim if @terms(stage).is_batch { result == @terms(stage).minimum }
 
   // No stage holds time that it neither declared nor asked for.
   claim result <= max(@terms(stage).minimum, @request(stage))
@@ -199,10 +217,10 @@ fn Account.update(edit self, reading: Reading, share: Share, trickle: Share, lon
   @request = feedback.request(reading, @need.share(), share, trickle, @crowding)
   @period = feedback.next_period(reading, @period, longest)
 
-  // Nobody else can use a stage's time, so one with nothing to do mustn't hold any. One empty
+  // A plain stage can't use another's time, so one with nothing to do mustn't hold any. One empty
   // interval doesn't show that, since the stage before it may work in bursts.
   is_idle = reading.input.size == 0 and reading.input.swing == 0
-  if is_idle and @was_idle { @request = 0 }
+  if (is_idle and @was_idle) or @terms.is_batch { @request = 0 }
   @was_idle = is_idle
 }
 
@@ -304,8 +322,9 @@ spec fn Account.follows(
     and (if reading.is_blocked() { @request <= before.share(portions) })
     and @was_idle == reading.is_idle()
     and (if reading.is_idle() and before.was_idle { @request == 0 })
-    and (if reading.is_free_to_work() { @request > 0 })
-    and (if reading.is_swamped() { @request == whole })
+    and (if @terms.is_batch { @request == 0 })
+    and (if reading.is_free_to_work() and not @terms.is_batch { @request > 0 })
+    and (if reading.is_swamped() and not @terms.is_batch { @request == whole })
     and (if before.period <= longest { @period <= longest })
 }
 

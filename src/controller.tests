@@ -130,3 +130,20 @@ test "the average of the time used starts from that of the shares, and skips a m
   controller.adjust([reading(0)])
   expect controller.need(0) == need
 }
+
+test "a batch stage has just its minimum, however full its input, and its need is what it used" {
+  var controller = Controller.new([Terms { minimum: percent(10), is_batch: true }, Terms {}])
+  readings = [32, 0].map(size => Reading { input: Level { size, capacity: 32 } })
+  for _ in 0..1000 {
+    controller.adjust(readings, used: [16ms, none])
+    expect controller.shares() == [percent(10), 0]
+  }
+
+  expect percent(49) <= controller.need(0) <= percent(51) and controller.need(1) == 0
+}
+
+test "a batch stage takes no part of another's trickle" {
+  var controller = Controller.new([Terms { is_batch: true }, Terms {}])
+  controller.adjust([reading(1), reading(1)])
+  expect controller.shares() == [0, whole / 32]
+}
