@@ -27,6 +27,9 @@ pub data Report {
   inside: Int,
   dropped: Int,
   stages: List<StageReport>,
+
+  // When the latest item was finished, on the simulation's clock, if any was.
+  latest_finish: Duration? = none,
 }
 
 // The position of the stage that's to blame for the most lost input, or if that leaves a tie, as

@@ -46,6 +46,9 @@ type Worker {
   // What's left to do of its current item, once it has started. A Duration can pass 2^63 ns.
   work_ns: i128? = none,
 
+  // When it last finished an item. Only a pipeline's last stage keeps this.
+  latest_finish: Duration? = none,
+
   // Whether it's in `ready`.
   is_listed: Bool = false,
 }
@@ -301,6 +304,7 @@ pub fn Simulation.report(self, pipeline: Size) -> Report {
       counts.stage_count(),
       position => @stage_report(counts, position, first + position),
     ),
+    latest_finish: @workers[first + counts.stage_count() - 1].latest_finish,
   }
 }
 
@@ -444,6 +448,10 @@ fn Simulation.dispatch(edit self, time_ns: Int) {
     has_finished = worker.work_ns is none
     has_previous = worker.position > 0
     has_next = worker.position + 1 < pipeline.stage_count()
+    if has_finished and not has_next {
+      worker.latest_finish = @now + (time_ns - left_ns) / 1000 * 1us
+    }
+
     if not worker.can_run(pipeline) {
       worker.is_listed = false
       @ready.pop(goes_first)

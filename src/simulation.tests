@@ -29,6 +29,19 @@ test "an item takes exactly its stages' costs" {
   expect simulation.pipelines[0].finished == 1
 }
 
+test "a report says when the latest item left the last stage" {
+  var simulation = Simulation.new([[stage(3ms, percent(50)), stage(2500us, percent(50))]])
+  simulation.offer(0, 1)
+  simulation.run_for(5ms)
+  expect simulation.report(0).latest_finish is none
+  simulation.run_for(95ms)
+  expect simulation.report(0).latest_finish == 5500us
+
+  simulation.offer(0, 2)
+  simulation.run_for(1s)
+  expect simulation.report(0).latest_finish == 105_500us
+}
+
 test "a stage that never finishes can't take another's minimum" {
   hog = Stage { ..stage(Duration.from_ms(1 << 62), capacity: 1), importance: 10 }
   var simulation = Simulation.new([[hog], [stage(1h, percent(25), capacity: 1000)]])

@@ -31,6 +31,7 @@ data PlainStage {
   progress_ns: Int = 0,
   busy_ns: Int = 0,
   finished: Int = 0,
+  latest_finish: Duration? = none,
   has_waited: Bool = false,
 }
 
@@ -102,6 +103,7 @@ fn Plain.work(edit self, at: Size, time_ns: Int) -> Int {
   if stage.progress_ns == cost_ns {
     stage.progress_ns = 0
     stage.finished += 1
+    stage.latest_finish = ((@now_ms + 1) * 1_000_000 - time_ns + used_ns) / 1000 * 1us
     stage.queue.remove(0)
     stage.sizes.push(stage.queue.size)
     if not stage.is_last { expect @stages[at + 1].accept(item) }
@@ -229,6 +231,7 @@ fn Plain.expect_report(self, pipeline: PlainPipeline, report: Report) {
   stages = @stages[pipeline.first..pipeline.end]
   expect report.entered == pipeline.entered and report.dropped == pipeline.dropped
   expect report.finished == stages[stages.size - 1].finished
+  expect report.latest_finish == stages[stages.size - 1].latest_finish
   expect report.inside == stages.sum(stage => stage.queue.size)
   expect report.stages.sum(stage => stage.blamed) == report.dropped
   expect report.stages.size == stages.size
