@@ -7,6 +7,7 @@ pub module
 
 import ./src/controller
 import ./src/feedback
+import ./src/pipeline
 import ./src/report
 import ./src/simulation
 import ./src/units
@@ -39,6 +40,7 @@ pub type Overcommitted = controller.Overcommitted
 
 pub type Simulation = simulation.Simulation
 pub type Stage = simulation.Stage
+pub type PipelineKind = pipeline.PipelineKind
 pub type Report = report.Report
 pub type StageReport = report.StageReport
 pub type EmptyPipeline = simulation.EmptyPipeline

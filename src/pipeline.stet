@@ -5,6 +5,9 @@
 import ./feedback { Level, Reading }
 import ./units { Capacity }
 
+// A plain pipeline only runs on its shares. A borrowing one is also lent the time that's unused.
+pub type PipelineKind = plain | borrowing
+
 type Queue {
   items: Deque<Int> = Deque(),
   capacity: Capacity,

@@ -1,12 +1,13 @@
 // What a simulation shows of one pipeline.
 
 import unicode
+import ./pipeline { PipelineKind }
 import ./units { Capacity, Period, Share, whole }
 
 pub data StageReport {
   name: Text,
 
-  // What it has now, and its average share of late.
+  // What it has now, and its average share of late. If it may borrow, that's of the time it used.
   share: Share,
   period_ms: Period,
   need: Share,
@@ -18,6 +19,9 @@ pub data StageReport {
   // Since the start: the processor time that it used, and the dropped items that it's to blame for.
   busy: Duration,
   blamed: Int,
+
+  // The part of `busy` that wasn't from its own budget.
+  borrowed: Duration = 0s,
 }
 
 // The counts are since the start, and `entered` includes the items that were dropped.
@@ -27,6 +31,7 @@ pub data Report {
   inside: Int,
   dropped: Int,
   stages: List<StageReport>,
+  kind: PipelineKind = :plain,
 
   // When the latest item was finished, on the simulation's clock, if any was.
   latest_finish: Duration? = none,
@@ -39,9 +44,15 @@ pub fn Report.bottleneck(self) -> Size? {
   @stages.find_max_by(stage => (stage.blamed, stage.busy.micros()))
 }
 
+const headings: List<Text> = [
+  "stage", "share", "need", "period", "queue", "busy", "borrowed", "blamed",
+]
+
+const borrowed_column = headings.find("borrowed") else never
+
 Report is Shown {
   fn text(self) -> Text {
-    var rows: List<List<Text>> = [["stage", "share", "need", "period", "queue", "busy", "blamed"]]
+    var rows: List<List<Text>> = [headings]
     bottleneck = @bottleneck()
     for position, stage in @stages {
       rows.push([
@@ -50,15 +61,23 @@ Report is Shown {
         percent_text(stage.need),
         "{stage.period_ms}ms",
         "{stage.queued}/{stage.capacity}",
-        "{stage.busy.float_seconds().to_fixed(2)}s",
+        seconds_text(stage.busy),
+        seconds_text(stage.borrowed),
         "{stage.blamed}",
         if bottleneck == position { "<- bottleneck" } else { "" },
       ])
     }
 
-    columns = unicode.format_table(rows, [:left, :right, :right, :right, :right, :right, :right])
+    var alignments: List<unicode.Align> = [:left] + List.filled(headings.size - 1, :right)
+    if @kind == :plain {
+      for edit row in rows { row.remove(borrowed_column) }
+      alignments.remove(borrowed_column)
+    }
+
+    columns = unicode.format_table(rows, alignments)
     "{columns}{@entered} entered: {@finished} finished, {@inside} inside, {@dropped} dropped"
   }
 }
 
 fn percent_text(share: Share) -> Text { "{(F64(share) * 100.0 / F64(whole)).to_fixed(1)}%" }
+fn seconds_text(time: Duration) -> Text { "{time.float_seconds().to_fixed(2)}s" }

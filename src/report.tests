@@ -30,3 +30,13 @@ test "a report prints as a table" {
     20 entered: 9 finished, 6 inside, 5 dropped
     """
 }
+
+test "a borrowing pipeline's table shows what was borrowed" {
+  stages = [stage(1500ms, 0), StageReport { ..stage(250ms, 5), borrowed: 120ms }]
+  expect "{Report { ..report(stages), kind: :borrowing }}" == """
+    stage    share  need  period  queue   busy  borrowed  blamed
+    cleanup  31.2%  5.0%     8ms   3/16  1.50s     0.00s       0
+    cleanup  31.2%  5.0%     8ms   3/16  0.25s     0.12s       5  <- bottleneck
+    20 entered: 9 finished, 6 inside, 5 dropped
+    """
+}

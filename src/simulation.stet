@@ -2,7 +2,8 @@
 //
 // In each of its periods a stage gets a budget of time, which it loses if it doesn't use it. The
 // processor goes to the stage with the shortest period that has both work and budget, or on a tie
-// to the one that was listed first. The clock jumps from one event to the next.
+// to the one that was listed first. If there's none, it's lent to a stage that has work and may
+// borrow. The clock jumps from one event to the next.
 
 must only panic explicitly
 
@@ -10,9 +11,9 @@ part proofs/simulation
 
 import ./controller { Controller, Overcommitted, Terms, first_shares_fit }
 import ./feedback { Level, Reading }
-import ./pipeline { Pipeline }
+import ./pipeline { Pipeline, PipelineKind }
 import ./report { Report, StageReport }
-import ./units { Capacity, Importance, Period, Share, nanoseconds, whole }
+import ./units { Capacity, Importance, Period, Share, Used, nanoseconds, whole }
 import ./workload { Workload }
 
 pub data Stage {
@@ -40,8 +41,13 @@ type Worker {
   pipeline: Size,
   position: Size,
   cost: fn(Int) -> Duration,
+  kind: PipelineKind,
   budget_ns: Int = 0,
   busy_ns: Int = 0,
+
+  // The parts of `busy_ns` that it borrowed, and that the controller has been told of.
+  borrowed_ns: Int = 0,
+  told_ns: Int = 0,
 
   // What's left to do of its current item, once it has started. A Duration can pass 2^63 ns.
   work_ns: i128? = none,
@@ -49,15 +55,24 @@ type Worker {
   // When it last finished an item. Only a pipeline's last stage keeps this.
   latest_finish: Duration? = none,
 
-  // Whether it's in `ready`.
+  // Whether it's in `ready`, and in `borrowers`.
   is_listed: Bool = false,
+  is_borrower: Bool = false,
 }
+  claim 0 <= @borrowed_ns <= @busy_ns and 0 <= @told_ns <= @busy_ns
   claim if @work_ns is some(left_ns) { left_ns > 0 }
 
 // A worker's place in the line for the processor.
 type Turn { period: Period, worker: Size }
 
 fn goes_first(a: Turn, b: Turn) -> Bool { (a.period, a.worker) < (b.period, b.worker) }
+
+// A worker's place in the line for unused time.
+type Borrower { importance: Importance, pipeline: Size, worker: Size }
+
+fn borrows_first(a: Borrower, b: Borrower) -> Bool {
+  (-a.importance, a.pipeline, -a.worker) < (-b.importance, b.pipeline, -b.worker)
+}
 
 pub type Simulation {
   controller: Controller,
@@ -75,12 +90,17 @@ pub type Simulation {
   // What each stage of each pipeline was set up with.
   declared: ProofOnly<List<List<Stage>>>,
 
-  // This is only kept so that an adjustment needn't allocate it.
+  // These are only kept so that an adjustment needn't allocate them. If every pipeline is plain,
+  // `used` is empty.
   readings: List<Reading>,
+  used: List<Used?>,
 
   // Exactly the workers that have work and budget. Only its own running can take either from one.
   ready: Heap<Turn> = Heap(),
   shortest_period: Period = 1,
+
+  // All the workers that have work and may borrow. One that runs out stays until it's first.
+  borrowers: Heap<Borrower> = Heap(),
 
   // The time that has been simulated.
   pub readonly now: Duration = 0s,
@@ -124,9 +144,14 @@ pub type Simulation {
 
   claim every method except [dispatch, run_for] { busy_ns(@workers) == busy_ns(old @workers) }
 
-// Each pipeline is a list of stages, in the order that items go through them.
-pub fn Simulation.new(pipelines: [List<Stage>], interval_ms: Period = 32) -> Simulation
-    fails EmptyPipeline | Overcommitted {
+// Each pipeline is a list of stages, in the order that items go through them. They're all plain,
+// unless `kinds` has a kind for each.
+pub fn Simulation.new(
+  pipelines: [List<Stage>],
+  interval_ms: Period = 32,
+  kinds: [PipelineKind] = [],
+) -> Simulation fails EmptyPipeline | Overcommitted {
+  require kinds.is_empty() or kinds.size == pipelines.size
   claim if succeeds { identical(result.declared, pipelines) }
   claim fails == (pipelines.any(stages => stages.is_empty()) or minimums(pipelines) > whole)
 
@@ -148,6 +173,7 @@ pub fn Simulation.new(pipelines: [List<Stage>], interval_ms: Period = 32) -> Sim
       terms[index] == pipelines[worker.pipeline][worker.position].terms()
     }
 
+    kind = kinds.get(pipeline) else PipelineKind.plain
     first_workers.push(workers.size)
     for position, stage in stages {
       invariant terms.size == workers.size and readings.size == workers.size
@@ -166,7 +192,7 @@ pub fn Simulation.new(pipelines: [List<Stage>], interval_ms: Period = 32) -> Sim
       }
 
       terms.push(Terms { minimum: stage.minimum, importance: stage.importance })
-      workers.push(Worker { name: stage.name, pipeline, position, cost: stage.cost })
+      workers.push(Worker { name: stage.name, pipeline, position, cost: stage.cost, kind })
       readings.push(Reading { input: Level { size: 0, capacity: stage.capacity } })
     }
   }
@@ -179,6 +205,7 @@ pub fn Simulation.new(pipelines: [List<Stage>], interval_ms: Period = 32) -> Sim
     first_workers,
     declared: proof_only(pipelines),
     readings,
+    used: if kinds.all(kind => kind == :plain) { [] } else { List.filled(workers.size, none) },
   }
 }
 
@@ -304,6 +331,7 @@ pub fn Simulation.report(self, pipeline: Size) -> Report {
       counts.stage_count(),
       position => @stage_report(counts, position, first + position),
     ),
+    kind: @workers[first].kind,
     latest_finish: @workers[first + counts.stage_count() - 1].latest_finish,
   }
 }
@@ -322,6 +350,7 @@ fn Simulation.stage_report(self, pipeline: Pipeline, position: Size, index: Size
     capacity: level.capacity,
     busy: worker.busy_ns / 1000 * 1us,
     blamed: pipeline.blamed[position],
+    borrowed: worker.borrowed_ns / 1000 * 1us,
   }
 }
 
@@ -365,7 +394,7 @@ fn Simulation.adjust(edit self) {
 
   // The controller is adjusted once, with each stage's own queues as they are now.
   claim Controller.adjust.calls.size == 1
-  claim before Controller.adjust(_, readings) {
+  claim before Controller.adjust(_, readings, _) {
     readings.size == (old @workers).size and every index, worker in old @workers {
       (old @pipelines)[worker.pipeline].is_reading_of(worker.position, readings[index])
     }
@@ -381,7 +410,8 @@ fn Simulation.adjust(edit self) {
     @readings[index] = @pipelines[worker.pipeline].reading(worker.position)
   }
 
-  @controller.adjust(@readings)
+  for index in 0..@used.size { @used[index] = @workers[index].tell_used() }
+  @controller.adjust(@readings, @used)
   for edit pipeline in @pipelines { pipeline.forget_swings() }
 
   // Periods may have changed, so the line is formed again as budgets are renewed.
@@ -392,6 +422,15 @@ fn Simulation.adjust(edit self) {
     @workers[index].budget_ns = 0
     @shortest_period = min(@shortest_period, @controller.period_ms(index))
   }
+}
+
+// The time that it has used since it was last asked, unless it's plain. A part of a microsecond is
+// left for the next time.
+fn Worker.tell_used(edit self) -> Used? {
+  if @kind == :plain { return none }
+  used_us = (@busy_ns - @told_ns) / 1000
+  @told_ns += used_us * 1000
+  used_us * 1us
 }
 
 fn Simulation.renew_budgets(edit self) {
@@ -417,13 +456,42 @@ fn Worker.can_run(self, pipeline: Pipeline) -> Bool {
   @budget_ns > 0 and pipeline.can_work(@position)
 }
 
+fn Worker.can_borrow(self, pipeline: Pipeline) -> Bool {
+  proved require @position < pipeline.stage_count()
+
+  @kind != :plain and pipeline.can_work(@position)
+}
+
 fn Simulation.wake(edit self, index: Size) {
   proved require index < @workers.size
 
   edit worker = @workers[index]
-  if worker.is_listed or not worker.can_run(@pipelines[worker.pipeline]) { return }
-  worker.is_listed = true
-  @ready.push(Turn { period: @controller.period_ms(index), worker: index }, goes_first)
+  if not worker.is_listed and worker.can_run(@pipelines[worker.pipeline]) {
+    worker.is_listed = true
+    @ready.push(Turn { period: @controller.period_ms(index), worker: index }, goes_first)
+  }
+
+  if worker.can_borrow(@pipelines[worker.pipeline]) and not worker.is_borrower {
+    worker.is_borrower = true
+    importance = @controller.terms(index).importance
+    @borrowers.push(
+      Borrower { importance, pipeline: worker.pipeline, worker: index },
+      borrows_first,
+    )
+  }
+}
+
+// The worker that gets the processor now, if any can use it.
+fn Simulation.next_worker(edit self) -> Size? {
+  if @ready.peek() is some(turn) { return turn.worker }
+
+  loop {
+    index = try @borrowers.peek()?.worker
+    edit worker = @workers[index]
+    if worker.can_borrow(@pipelines[worker.pipeline]) { return index }
+    worker.is_borrower = false
+    @borrowers.pop(borrows_first)
+  }
 }
 
 // Hands out a stretch of time in which no period ends.
@@ -440,7 +508,7 @@ fn Simulation.dispatch(edit self, time_ns: Int) {
     invariant 0 <= left_ns and busy_ns(@workers) + left_ns == busy_ns(old @workers) + time_ns
     invariant has_only_spent(@workers, old @workers)
 
-    index = @ready.peek()?.worker else return
+    index = @next_worker() else return
     edit worker = @workers[index]
     edit pipeline = @pipelines[worker.pipeline]
     left_ns -= worker.work(edit pipeline, left_ns)
@@ -452,7 +520,7 @@ fn Simulation.dispatch(edit self, time_ns: Int) {
       worker.latest_finish = @now + (time_ns - left_ns) / 1000 * 1us
     }
 
-    if not worker.can_run(pipeline) {
+    if worker.is_listed and not worker.can_run(pipeline) {
       worker.is_listed = false
       @ready.pop(goes_first)
     }
@@ -464,15 +532,19 @@ fn Simulation.dispatch(edit self, time_ns: Int) {
 }
 
 // Works until the item is done, or the budget or the time runs out. Returns the time that it used.
+// With no budget to start with, it borrows that time.
 fn Worker.work(edit self, edit pipeline: Pipeline, time_ns: Int) -> Int {
-  proved require time_ns > 0, @position < pipeline.stage_count(), @can_run(pipeline)
+  proved require time_ns > 0, @position < pipeline.stage_count()
+  proved require @can_run(pipeline) or @can_borrow(pipeline)
   claim 0 <= result <= time_ns
   claim result > 0 or pipeline.moves_left() < (old pipeline).moves_left()
 
   needed_ns = @work_ns else @cost_ns(pipeline.current_item(@position))
-  used_ns = Int(min(needed_ns, i128(min(time_ns, @budget_ns))))
-  @budget_ns -= used_ns
+  is_borrowing = @budget_ns == 0
+  allowed_ns = if is_borrowing { time_ns } else { min(time_ns, @budget_ns) }
+  used_ns = Int(min(needed_ns, i128(allowed_ns)))
   @busy_ns = @busy_ns.checked_add(used_ns) else panic("a stage has been busy for 292 years")
+  if is_borrowing { @borrowed_ns += used_ns } else { @budget_ns -= used_ns }
   if used_ns < needed_ns {
     @work_ns = needed_ns - used_ns
   } else {

@@ -2,7 +2,10 @@
 // all the stages at each event, and gives blame as README.md says. The two share only the
 // controller.
 
-import shares { Controller, Importance, Level, Period, Reading, Report, Simulation, Stage, Terms }
+import shares {
+  Controller, Importance, Level, Period, PipelineKind, Reading, Report, Simulation, Stage, Terms,
+  Used,
+}
 
 type SmallCapacity = Int where 1 <= it <= 12
 type SmallMinimum = Int where 0 <= it <= 160_000
@@ -22,6 +25,8 @@ fn cost(item: Int, base_us: Int, is_even: Bool) -> Duration {
 data PlainStage {
   plan: Plan,
   cost_us: Int,
+  pipeline: Size,
+  kind: PipelineKind,
   is_last: Bool,
   queue: List<Int> = [],
 
@@ -30,6 +35,8 @@ data PlainStage {
   budget_ns: Int = 0,
   progress_ns: Int = 0,
   busy_ns: Int = 0,
+  borrowed_ns: Int = 0,
+  busy_when_adjusted: Duration = 0s,
   finished: Int = 0,
   latest_finish: Duration? = none,
   has_waited: Bool = false,
@@ -40,6 +47,12 @@ type Plain { controller: Controller, stages: List<PlainStage>, is_even: Bool, no
 fn PlainStage.level(self) -> Level {
   sorted = @sizes.sorted()
   Level { size: @queue.size, capacity: @plan.capacity, swing: sorted[sorted.size - 1] - sorted[0] }
+}
+
+fn PlainStage.busy(self) -> Duration { @busy_ns / 1000 * 1us }
+
+fn PlainStage.used(self) -> Used? {
+  if @kind == :plain { none } else { @busy() - @busy_when_adjusted }
 }
 
 fn PlainStage.accept(edit self, item: Int) -> Bool {
@@ -61,8 +74,11 @@ fn Plain.run_one_ms(edit self) {
       output: if @stages[at].is_last { none } else { some(@stages[at + 1].level()) },
     })
 
-    @controller.adjust(readings)
-    for edit stage in @stages { stage.sizes = [stage.queue.size] }
+    @controller.adjust(readings, @stages.map(stage => stage.used()))
+    for edit stage in @stages {
+      stage.sizes = [stage.queue.size]
+      stage.busy_when_adjusted = stage.busy()
+    }
   }
 
   for at in 0..@stages.size {
@@ -76,30 +92,47 @@ fn Plain.run_one_ms(edit self) {
 
   var left_ns = 1_000_000
   while left_ns > 0 {
-    var runnable = List<Size>()
+    var runnable = List<Size>(), borrowers = List<Size>()
     for at in 0..@stages.size {
       if not @has_work(at) {
         @stages[at].has_waited = true
       } else if @stages[at].budget_ns > 0 {
         runnable.push(at)
+      } else if @stages[at].kind != :plain {
+        borrowers.push(at)
       }
     }
 
-    chosen = runnable.min_by(at => @controller.period_ms(at)) else break
+    chosen =
+      runnable.min_by(at => @controller.period_ms(at)) else @first_borrower(borrowers) else break
     left_ns -= @work(chosen, left_ns)
   }
 
   @now_ms += 1
 }
 
+fn Plain.first_borrower(self, borrowers: [Size]) -> Size? {
+  var left = copy borrowers
+  importance = try left.map(at => @stages[at].plan.importance).max()
+  left.retain(at => @stages[at].plan.importance == importance)
+  pipeline = @stages[left[0]].pipeline
+  left.last_where(at => @stages[at].pipeline == pipeline)
+}
+
 fn Plain.work(edit self, at: Size, time_ns: Int) -> Int {
   edit stage = @stages[at]
   item = stage.queue[0]
   cost_ns = cost(item, stage.cost_us, @is_even).micros() * 1000
-  used_ns = min(cost_ns - stage.progress_ns, min(stage.budget_ns, time_ns))
+  var used_ns = min(cost_ns - stage.progress_ns, time_ns)
+  if stage.budget_ns > 0 {
+    used_ns = min(used_ns, stage.budget_ns)
+    stage.budget_ns -= used_ns
+  } else {
+    stage.borrowed_ns += used_ns
+  }
+
   stage.progress_ns += used_ns
   stage.busy_ns += used_ns
-  stage.budget_ns -= used_ns
   if stage.progress_ns == cost_ns {
     stage.progress_ns = 0
     stage.finished += 1
@@ -240,6 +273,7 @@ fn Plain.expect_report(self, pipeline: PlainPipeline, report: Report) {
     expect stage.name == "stage {at}"
     expect stage.queued == @stages[at].queue.size
     expect stage.busy.micros() == @stages[at].busy_ns / 1000
+    expect stage.borrowed.micros() == @stages[at].borrowed_ns / 1000
     expect stage.share == @controller.share(at) and stage.need == @controller.need(at)
     expect stage.period_ms == @controller.period_ms(at)
   }
@@ -254,7 +288,14 @@ type Steps = List<Step> where 1 <= it.size <= 10
 // How many of the six stages are in the first pipeline.
 type Split = Int where 1 <= it <= 5
 
-fn compare(plans: [Plan; 6], steps: Steps, split: Split, is_even: Bool, interval_ms: Period) {
+fn compare(
+  plans: [Plan; 6],
+  steps: Steps,
+  split: Split,
+  kinds: [PipelineKind; 2],
+  is_even: Bool,
+  interval_ms: Period,
+) {
   // Costs and times grow with a long interval, so that there are as many adjustments.
   scale = max(interval_ms / 8, 1)
   stages = List.filled_by(6, at => Stage {
@@ -265,13 +306,15 @@ fn compare(plans: [Plan; 6], steps: Steps, split: Split, is_even: Bool, interval
     importance: plans[at].importance,
   })
 
-  var simulation = Simulation.new([stages[..split], stages[split..]], interval_ms)
+  var simulation = Simulation.new([stages[..split], stages[split..]], interval_ms, kinds)
   terms = plans.map(plan => Terms { minimum: plan.minimum, importance: plan.importance })
   var plain = Plain {
     controller: Controller.new(terms, interval_ms),
     stages: List.filled_by(6, at => PlainStage {
       plan: plans[at],
       cost_us: plans[at].cost_us * scale,
+      pipeline: Int(at >= split),
+      kind: kinds[Int(at >= split)],
       is_last: at + 1 == split or at == 5,
     }),
     is_even,
@@ -300,6 +343,25 @@ test "the simulation agrees with a plain dispatcher, at every interval" (
 ) {
   set_time_limit(120s)
   for power in 0..=10 {
-    for is_even in [true, false] { compare(plans, steps, split, is_even, 1 << power) }
+    for is_even in [true, false] {
+      compare(plans, steps, split, [:plain, :plain], is_even, 1 << power)
+    }
+  }
+}
+
+type Power = Int where 0 <= it <= 10
+
+test "they agree for pipelines of every kind" (
+  plans: [Plan; 6],
+  steps: Steps,
+  split: Split,
+  is_even: Bool,
+  power: Power,
+) {
+  set_time_limit(120s)
+  for first in PipelineKind.all {
+    for second in PipelineKind.all {
+      compare(plans, steps, split, [first, second], is_even, 1 << power)
+    }
   }
 }

@@ -87,10 +87,11 @@ spec fn is_line_of(turns: [Turn], workers: [Worker]) -> Bool {
 
 spec fn busy_ns(workers: [Worker]) -> Int { workers.sum(worker => worker.busy_ns) }
 
-// All the time that each worker has used since `before` came out of its own budget.
+// All the time that each worker has used since `before` was borrowed or came out of its own budget.
 spec fn has_only_spent(workers: [Worker], before: [Worker]) -> Bool {
   workers.size == before.size and every index, worker in workers {
-    worker.busy_ns + worker.budget_ns == before[index].busy_ns + before[index].budget_ns
+    worker.busy_ns - worker.borrowed_ns + worker.budget_ns
+      == before[index].busy_ns - before[index].borrowed_ns + before[index].budget_ns
   }
 }
 

@@ -1,0 +1,50 @@
+// Time that no stage can use on its own budget goes to one that may borrow.
+
+import shares { PipelineKind, Report, Simulation, percent }
+import ./tape { offer_at_once, play_tape, stages }
+
+test "a short job on an idle processor takes just as long as its work" {
+  var simulation = Simulation.new([stages([10ms; 3], capacity: 1000)], kinds: [:borrowing])
+  offer_at_once(edit simulation, 0, 200)
+  simulation.run_for(10s)
+
+  report = simulation.report(0)
+  expect report.finished == 200 and report.latest_finish == 6s
+  expect report.stages.map(stage => stage.busy) == [2s, 2s, 2s]
+}
+
+fn tape_with_unused_minimum(kind: PipelineKind) -> Report {
+  var tape = stages([400us, 31_600us, 2ms])
+  tape[0].minimum = percent(30)
+  var simulation = Simulation.new([tape], kinds: [kind])
+  play_tape(edit simulation)
+  simulation.report(0)
+}
+
+test "an unused minimum is lent, and the needs still show the real work" {
+  report = tape_with_unused_minimum(:borrowing)
+  expect report.finished == 3000 and report.latest_finish == 119_994ms
+  for at, need in [1, 79, 5] {
+    expect (report.stages[at].need - percent(need)).abs() <= percent(1)
+  }
+
+  expect report.stages[0].share >= percent(30) and report.stages[0].borrowed == 0s
+  expect report.stages[1].borrowed > 0s
+}
+
+test "a plain pipeline borrows nothing, even if it loses input" {
+  report = tape_with_unused_minimum(:plain)
+  expect report.dropped == 457 and report.stages.all(stage => stage.borrowed == 0s)
+}
+
+test "an overloaded borrowing tape wastes no time, and blames its costliest stage" {
+  var tape = stages([2ms, 13ms, 48ms], capacity: 8)
+  tape[0].importance = 10
+  tape[1].importance = 2
+  var simulation = Simulation.new([tape], kinds: [:borrowing])
+  play_tape(edit simulation)
+
+  report = simulation.report(0)
+  expect 120s - 3us < report.stages.sum(stage => stage.busy.micros()) * 1us <= 120s
+  expect report.bottleneck() == 2 and report.stages[2].blamed * 10 >= report.dropped * 9 > 0
+}
