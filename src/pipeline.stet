@@ -5,8 +5,9 @@
 import ./feedback { Level, Reading }
 import ./units { Capacity }
 
-// A plain pipeline only runs on its shares. A borrowing one is also lent the time that's unused.
-pub type PipelineKind = plain | borrowing
+// A plain pipeline only runs on its shares. A borrowing one is also lent the time that's unused. A
+// batch one has just its minimums and the time that's left after that, and never drops input.
+pub type PipelineKind = plain | borrowing | batch
 
 type Queue {
   items: Deque<Int> = Deque(),
@@ -20,7 +21,10 @@ type Queue {
 pub type Pipeline {
   queues: List<Queue>,
 
-  // All the items that were offered, including those that were dropped.
+  // The items that are waiting for room in the first queue, oldest first.
+  outside: Deque<Int> = Deque(),
+
+  // All the other items that were offered, including those that were dropped.
   pub readonly entered: Int = 0,
   pub readonly finished: Int = 0,
   pub readonly dropped: Int = 0,
@@ -30,15 +34,22 @@ pub type Pipeline {
 } where queues.size > 0 and blamed.size == queues.size
   claim @blamed.sum() == @dropped
   claim @entered == @finished + @queues.sum(queue => queue.items.size) + @dropped
+
+  // No item waits while there's room for it.
+  claim @outside.is_empty() or @queues[0].is_full()
+
   claim every method { @stage_count() == (old self).stage_count() }
   claim every method { @capacities() == (old self).capacities() }
-  claim every method except [accept, refuse] { @has_same_input(old self) }
+  claim every method except [accept, refuse, keep_waiting] { @has_same_input(old self) }
   claim every method except [pass_on] { @finished == old @finished }
 
 pub fn Pipeline.new(capacities: [Capacity]) -> Pipeline {
   require capacities.size > 0
   claim result.stage_count() == capacities.size and result.capacities() == capacities
-  claim result.entered == 0 and result.finished == 0 and result.dropped == 0
+  claim result.entered == 0
+    and result.finished == 0
+    and result.dropped == 0
+    and result.waiting() == 0
 
   Pipeline {
     queues: capacities.map(capacity => Queue { capacity }),
@@ -53,6 +64,8 @@ pub fn Pipeline.inside(self) -> Int {
 
   @queues.sum(queue => queue.items.size)
 }
+
+pub fn Pipeline.waiting(self) -> Size { @outside.size }
 
 pub fn Pipeline.has_room(self) -> Bool {
   claim result == (@queues[0].items.size < @queues[0].capacity)
@@ -81,6 +94,13 @@ pub fn Pipeline.refuse(edit self, culprit: Size) {
   @blamed[culprit] += 1
 }
 
+// Keeps an item outside, until those before it have entered and there's room.
+pub fn Pipeline.keep_waiting(edit self, item: Int) {
+  require not @has_room()
+
+  @outside.push_back(item)
+}
+
 // Whether a stage has an item to work on, and somewhere to put it.
 pub fn Pipeline.can_work(self, position: Size) -> Bool {
   require position < @queues.size
@@ -98,7 +118,9 @@ pub fn Pipeline.current_item(self, position: Size) -> Int {
 // Moves a stage's current item to the next queue, or out of the pipeline.
 pub fn Pipeline.pass_on(edit self, position: Size) {
   require position < @queues.size, @can_work(position)
-  claim @entered == old @entered and @dropped == old @dropped
+
+  spec lets_one_in = position == 0 and (old self).waiting() > 0
+  claim @entered == old @entered + Int(lets_one_in) and @dropped == old @dropped
   claim @finished == old @finished + Int(position + 1 == @queues.size)
   claim @moves_left() == (old self).moves_left() - 1
 
@@ -115,6 +137,13 @@ pub fn Pipeline.pass_on(edit self, position: Size) {
     proof moves_of_item(without, @queues, position + 1)
   } else {
     @finished += 1
+  }
+
+  if position == 0 and @outside.pop_front() is some(next) {
+    spec before = @queues
+    @entered += 1
+    @queues[0].push(next)
+    proof moves_of_item(before, @queues, 0)
   }
 }
 
@@ -167,9 +196,12 @@ fn Queue.pop(edit self) -> Int {
 
 // The rest of this file is for the proofs.
 
-// Nothing has entered, been dropped or been blamed since `before`.
+// Nothing has been offered, dropped or blamed since `before`. Waiting items may have entered.
 pub spec fn Pipeline.has_same_input(self, before: Pipeline) -> Bool {
-  @entered == before.entered and @dropped == before.dropped and @blamed == before.blamed
+  @entered + @waiting() == before.entered + before.waiting()
+    and @waiting() <= before.waiting()
+    and @dropped == before.dropped
+    and @blamed == before.blamed
 }
 
 pub spec fn Pipeline.capacities(self) -> [Int] { @queues.map(queue => Int(queue.capacity)) }
@@ -190,7 +222,7 @@ pub spec fn Pipeline.is_blocked(self, position: Size) -> Bool {
 pub spec fn Pipeline.moves_left(self) -> Int {
   claim result >= 0
 
-  moves_left(@queues)
+  moves_left(@queues) + @outside.size * @queues.size
 }
 
 spec fn moves_left(queues: [Queue]) -> Int {

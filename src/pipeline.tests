@@ -41,3 +41,15 @@ test "a reading has the swings since they were last forgotten" {
     == Reading { input: Level { size: 2, capacity: 8, swing: 3 }, output: between }
   expect pipeline.reading(1) == Reading { input: between }
 }
+
+test "waiting items enter in order, as soon as the first queue has room" {
+  var pipeline = Pipeline.new([1, 2])
+  pipeline.accept(10)
+  for item in [11, 12] { pipeline.keep_waiting(item) }
+  expect pipeline.counts() == (1, 0, 1, 0) and pipeline.waiting() == 2
+
+  pipeline.pass_on(0)
+  pipeline.pass_on(1)
+  expect pipeline.current_item(0) == 11
+  expect pipeline.counts() == (2, 1, 1, 0) and pipeline.waiting() == 1
+}

@@ -33,6 +33,9 @@ pub data Report {
   stages: List<StageReport>,
   kind: PipelineKind = :plain,
 
+  // The items that a batch pipeline has no room for yet. They haven't entered.
+  waiting: Int = 0,
+
   // When the latest item was finished, on the simulation's clock, if any was.
   latest_finish: Duration? = none,
 }
@@ -75,7 +78,8 @@ Report is Shown {
     }
 
     columns = unicode.format_table(rows, alignments)
-    "{columns}{@entered} entered: {@finished} finished, {@inside} inside, {@dropped} dropped"
+    counts = "{@entered} entered: {@finished} finished, {@inside} inside, {@dropped} dropped"
+    columns + counts + if @kind == :batch { "; {@waiting} waiting" } else { "" }
   }
 }
 

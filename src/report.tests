@@ -40,3 +40,11 @@ test "a borrowing pipeline's table shows what was borrowed" {
     20 entered: 9 finished, 6 inside, 5 dropped
     """
 }
+
+test "a batch pipeline's last line says how many items are waiting, even if none is" {
+  expect "{Report { ..report([stage(1500ms, 0)]), entered: 15, dropped: 0, kind: :batch }}" == """
+    stage    share  need  period  queue   busy  borrowed  blamed
+    cleanup  31.2%  5.0%     8ms   3/16  1.50s     0.00s       0  <- bottleneck
+    15 entered: 9 finished, 6 inside, 0 dropped; 0 waiting
+    """
+}

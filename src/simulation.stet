@@ -23,7 +23,8 @@ pub data Stage {
   capacity: Capacity,
 
   // The processor time that it takes for an item, which mustn't be negative. The controller never
-  // sees this. It's called twice for an item that's accepted, and never for one that's dropped.
+  // sees this. It's called twice for an item that's accepted, or once in a batch pipeline, and
+  // never for one that's dropped or still waiting.
   cost: fn(Int) -> Duration,
   minimum: Share = 0,
   importance: Importance = 5,
@@ -68,10 +69,11 @@ type Turn { period: Period, worker: Size }
 fn goes_first(a: Turn, b: Turn) -> Bool { (a.period, a.worker) < (b.period, b.worker) }
 
 // A worker's place in the line for unused time.
-type Borrower { importance: Importance, pipeline: Size, worker: Size }
+type Borrower { is_batch: Bool, importance: Importance, pipeline: Size, worker: Size }
 
 fn borrows_first(a: Borrower, b: Borrower) -> Bool {
-  (-a.importance, a.pipeline, -a.worker) < (-b.importance, b.pipeline, -b.worker)
+  (a.is_batch, -a.importance, a.pipeline, -a.worker)
+    < (b.is_batch, -b.importance, b.pipeline, -b.worker)
 }
 
 pub type Simulation {
@@ -139,7 +141,7 @@ pub type Simulation {
   // Only an adjustment changes a share.
   claim every method except [adjust, run_for] { @controller == old @controller }
 
-  // Only an offer changes what has entered, what was dropped or who is blamed.
+  // Only an offer changes what has been offered, what was dropped or who is blamed.
   claim every method except [offer] { has_only_worked(@pipelines, old @pipelines) }
 
   claim every method except [dispatch, run_for] { busy_ns(@workers) == busy_ns(old @workers) }
@@ -191,7 +193,12 @@ pub fn Simulation.new(
         terms[index] == pipelines[worker.pipeline][worker.position].terms()
       }
 
-      terms.push(Terms { minimum: stage.minimum, importance: stage.importance })
+      terms.push(Terms {
+        minimum: stage.minimum,
+        importance: stage.importance,
+        is_batch: kind == :batch,
+      })
+
       workers.push(Worker { name: stage.name, pipeline, position, cost: stage.cost, kind })
       readings.push(Reading { input: Level { size: 0, capacity: stage.capacity } })
     }
@@ -210,12 +217,17 @@ pub fn Simulation.new(
 }
 
 // Gives a pipeline an item, which is a number of your choice for the stages' `cost` functions.
-// Returns false if its first queue was full, and the item was dropped.
+// Returns false if its first queue was full, and the item was dropped. A batch pipeline keeps it
+// waiting instead.
 pub fn Simulation.offer(edit self, pipeline: Size, item: Int) -> ignorable Bool {
   require pipeline < @pipelines.size
-  claim result == (old @pipelines)[pipeline].has_room()
+
+  spec had_room = (old @pipelines)[pipeline].has_room()
+  spec waits = not had_room and (old @workers)[(old @first_workers)[pipeline]].kind == :batch
+  claim result == (had_room or waits)
+  claim @pipelines[pipeline].waiting() == (old @pipelines)[pipeline].waiting() + Int(waits)
   claim @pipelines[pipeline].finished == old @pipelines[pipeline].finished
-  claim @pipelines[pipeline].entered == old @pipelines[pipeline].entered + 1
+  claim @pipelines[pipeline].entered == old @pipelines[pipeline].entered + Int(not waits)
   claim @pipelines[pipeline].dropped == old @pipelines[pipeline].dropped + Int(not result)
 
   // A drop is blamed on exactly one stage of its own pipeline, and no other blame changes.
@@ -233,6 +245,13 @@ pub fn Simulation.offer(edit self, pipeline: Size, item: Int) -> ignorable Bool 
   }
 
   first = @first_workers[pipeline]
+  if @workers[first].kind == :batch {
+    edit batch = @pipelines[pipeline]
+    if batch.has_room() { batch.accept(item) } else { batch.keep_waiting(item) }
+    @wake(first)
+    return true
+  }
+
   if @workloads[pipeline].note_offered(@now, @controller.interval_ms) {
     @workloads[pipeline].review(@pipelines[pipeline], @is_starved(pipeline))
   }
@@ -293,6 +312,7 @@ pub fn Simulation.report(self, pipeline: Size) -> Report {
   claim result.stages.sum(stage => stage.blamed) == result.dropped
   claim result.stages.map(stage => stage.blamed) == @pipelines[pipeline].blamed
   claim result.finished == @pipelines[pipeline].finished
+  claim result.waiting == @pipelines[pipeline].waiting()
   claim result.entered == @pipelines[pipeline].entered
     and result.dropped == @pipelines[pipeline].dropped
 
@@ -332,6 +352,7 @@ pub fn Simulation.report(self, pipeline: Size) -> Report {
       position => @stage_report(counts, position, first + position),
     ),
     kind: @workers[first].kind,
+    waiting: counts.waiting(),
     latest_finish: @workers[first + counts.stage_count() - 1].latest_finish,
   }
 }
@@ -473,9 +494,9 @@ fn Simulation.wake(edit self, index: Size) {
 
   if worker.can_borrow(@pipelines[worker.pipeline]) and not worker.is_borrower {
     worker.is_borrower = true
-    importance = @controller.terms(index).importance
+    Terms { is_batch, importance, .. } = @controller.terms(index)
     @borrowers.push(
-      Borrower { importance, pipeline: worker.pipeline, worker: index },
+      Borrower { is_batch, importance, pipeline: worker.pipeline, worker: index },
       borrows_first,
     )
   }

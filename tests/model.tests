@@ -29,6 +29,7 @@ data PlainStage {
   kind: PipelineKind,
   is_last: Bool,
   queue: List<Int> = [],
+  waiting: List<Int> = [],
 
   // Each size that the queue has had since the last adjustment.
   sizes: List<Int> = [0],
@@ -112,7 +113,8 @@ fn Plain.run_one_ms(edit self) {
 }
 
 fn Plain.first_borrower(self, borrowers: [Size]) -> Size? {
-  var left = copy borrowers
+  var left = borrowers.filter(at => @stages[at].kind == :borrowing)
+  if left.is_empty() { left = borrowers }
   importance = try left.map(at => @stages[at].plan.importance).max()
   left.retain(at => @stages[at].plan.importance == importance)
   pipeline = @stages[left[0]].pipeline
@@ -139,6 +141,7 @@ fn Plain.work(edit self, at: Size, time_ns: Int) -> Int {
     stage.latest_finish = ((@now_ms + 1) * 1_000_000 - time_ns + used_ns) / 1000 * 1us
     stage.queue.remove(0)
     stage.sizes.push(stage.queue.size)
+    if stage.waiting.size > 0 { expect stage.accept(stage.waiting.remove(0)) }
     if not stage.is_last { expect @stages[at + 1].accept(item) }
   }
 
@@ -149,7 +152,7 @@ fn Plain.work(edit self, at: Size, time_ns: Int) -> Int {
 data PlainPipeline {
   first: Size,
   end: Size,
-  entered: Int = 0,
+  offered: Int = 0,
   dropped: Int = 0,
 
   // When each item has come since the last pause, in stretches. The last of them is under way.
@@ -168,7 +171,7 @@ fn PlainPipeline.length_ms(self, stretch: Int) -> Int {
 }
 
 fn PlainPipeline.arrive(edit self, now_ms: Int, interval_ms: Int) {
-  @entered += 1
+  @offered += 1
   latest = @stretches.size - 1
   times = @stretches.last() else []
   silence_ms = now_ms - (times.last() else now_ms)
@@ -243,10 +246,15 @@ fn Plain.offer_to_both(
   edit simulation: Simulation,
   at: Size,
 ) {
-  item = pipeline.entered
+  item = pipeline.offered
   pipeline.arrive(@now_ms, @controller.interval_ms)
   var expected = blame(simulation, at)
-  is_accepted = @stages[pipeline.first].accept(item)
+  var is_accepted = @stages[pipeline.first].accept(item)
+  if not is_accepted and @stages[pipeline.first].kind == :batch {
+    @stages[pipeline.first].waiting.push(item)
+    is_accepted = true
+  }
+
   expect simulation.offer(at, item) == is_accepted
 
   blamed = blame(simulation, at)
@@ -262,7 +270,8 @@ fn Plain.offer_to_both(
 
 fn Plain.expect_report(self, pipeline: PlainPipeline, report: Report) {
   stages = @stages[pipeline.first..pipeline.end]
-  expect report.entered == pipeline.entered and report.dropped == pipeline.dropped
+  expect report.kind == stages[0].kind and report.waiting == stages[0].waiting.size
+  expect report.entered == pipeline.offered - report.waiting and report.dropped == pipeline.dropped
   expect report.finished == stages[stages.size - 1].finished
   expect report.latest_finish == stages[stages.size - 1].latest_finish
   expect report.inside == stages.sum(stage => stage.queue.size)
@@ -307,7 +316,12 @@ fn compare(
   })
 
   var simulation = Simulation.new([stages[..split], stages[split..]], interval_ms, kinds)
-  terms = plans.map(plan => Terms { minimum: plan.minimum, importance: plan.importance })
+  terms = List.filled_by(6, at => Terms {
+    minimum: plans[at].minimum,
+    importance: plans[at].importance,
+    is_batch: kinds[Int(at >= split)] == :batch,
+  })
+
   var plain = Plain {
     controller: Controller.new(terms, interval_ms),
     stages: List.filled_by(6, at => PlainStage {

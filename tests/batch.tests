@@ -1,0 +1,94 @@
+// A batch pipeline runs on its minimums and on the time that's left, and never drops input.
+
+import shares { PipelineKind, Report, Simulation, Stage, percent }
+import ./tape { offer_at_once, play_tape, stages }
+
+// The items that are finished, inside, dropped and waiting.
+fn counts(report: Report) -> (Int, Int, Int, Int) {
+  (report.finished, report.inside, report.dropped, report.waiting)
+}
+
+test "five batch jobs take nothing from a tape, and are done one after another" {
+  tape = stages([4ms, 28ms, 2ms], importance: 10)
+  var alone = Simulation.new([tape])
+  play_tape(edit alone)
+
+  var simulation = Simulation.new(
+    [tape] + List.filled(5, stages([80ms], importance: 1)),
+    kinds: [PipelineKind.plain] + List.filled(5, PipelineKind.batch),
+  )
+
+  for job in 1..=5 { offer_at_once(edit simulation, job, 100) }
+  play_tape(edit simulation)
+
+  reports = List.filled_by(6, at => simulation.report(at))
+  expect reports[0] == alone.report(0) and counts(reports[0]) == (2977, 23, 0, 0)
+  for job in reports[1..3] { expect counts(job) == (100, 0, 0, 0) }
+  expect "{reports[3]}".ends_with("\n63 entered: 31 finished, 32 inside, 0 dropped; 37 waiting")
+  for job in reports[4..] {
+    expect counts(job) == (0, 32, 0, 68) and job.stages[0].busy == 0s and job.latest_finish is none
+  }
+}
+
+fn run_without_shares(edit simulation: Simulation, until: Duration) {
+  while simulation.now < until {
+    simulation.run_for(1ms)
+    for job in 0..2 {
+      expect simulation.report(job).stages.all(stage => stage.share == 0)
+    }
+  }
+}
+
+test "the more important job goes first, and then the other's later stage" {
+  jobs = [stages([10ms, 10ms], capacity: 8), stages([10ms], importance: 9, capacity: 8)]
+  var simulation = Simulation.new(jobs, kinds: [:batch, :batch])
+  for job in 0..2 {
+    offer_at_once(edit simulation, job, 20)
+    expect simulation.report(job).entered == 8 and simulation.report(job).waiting == 12
+  }
+
+  run_without_shares(edit simulation, until: 305ms)
+  expect simulation.report(1).finished == 20 and simulation.report(1).latest_finish == 200ms
+  first = simulation.report(0)
+  expect first.entered == 13 and counts(first) == (5, 8, 0, 7)
+  expect first.stages.map(stage => (stage.busy, stage.borrowed)) == [(55ms, 55ms), (50ms, 50ms)]
+
+  run_without_shares(edit simulation, until: 1s)
+  expect simulation.report(0).finished == 20 and simulation.report(0).latest_finish == 600ms
+}
+
+test "a batch stage gives way in mid-item to a borrowing one, whatever their importances" {
+  pipelines = [stages([1s], importance: 10), stages([5ms], importance: 1)]
+  var simulation = Simulation.new(pipelines, kinds: [:batch, :borrowing])
+  simulation.offer(0, 0)
+  simulation.run_for(100ms)
+  simulation.offer(1, 0)
+  simulation.run_for(1s)
+  expect simulation.report(1).latest_finish == 105ms
+    and simulation.report(0).latest_finish == 1005ms
+}
+
+test "a batch stage keeps its minimum beside an overloaded tape" {
+  var job = stages([8ms], capacity: 8)
+  job[0].minimum = percent(25)
+  var simulation = Simulation.new([stages([80ms]), job], kinds: [:borrowing, :batch])
+  offer_at_once(edit simulation, 1, 5000)
+  play_tape(edit simulation)
+
+  video = simulation.report(0)
+  batch = simulation.report(1)
+  expect batch.stages[0].share == percent(25)
+  expect batch.stages[0].busy == 30s and batch.stages[0].borrowed == 0s
+  expect counts(batch) == (3750, 8, 0, 1242)
+  expect video.stages[0].busy == 90s and counts(video) == (1125, 31, 1844, 0)
+}
+
+fn listed_cost(item: Int) -> Duration { [1s, 1h, 1h][item] }
+
+test "a waiting item's cost isn't asked for" {
+  job: List<Stage> = [Stage { name: "stage", capacity: 2, cost: listed_cost }]
+  var simulation = Simulation.new([job], kinds: [:batch])
+  for item in 0..10 { expect simulation.offer(0, item) }
+  simulation.run_for(2s)
+  expect counts(simulation.report(0)) == (1, 2, 0, 7)
+}
