@@ -116,7 +116,7 @@ pub fn Pipeline.current_item(self, position: Size) -> Int {
 }
 
 // Moves a stage's current item to the next queue, or out of the pipeline.
-pub fn Pipeline.pass_on(edit self, position: Size) {
+pub inline fn Pipeline.pass_on(edit self, position: Size) {
   require position < @queues.size, @can_work(position)
 
   spec lets_one_in = position == 0 and (old self).waiting() > 0

@@ -9,6 +9,7 @@ must only panic explicitly
 
 part proofs/simulation
 
+import hint
 import ./controller { Controller, Overcommitted, Terms, first_shares_fit }
 import ./feedback { Level, Reading }
 import ./pipeline { Pipeline, PipelineKind }
@@ -466,12 +467,12 @@ fn Simulation.renew_budgets(edit self) {
     period = @controller.period_ms(index)
     if is_boundary(@now, period) {
       @workers[index].budget_ns = @controller.share(index) * period
-      @wake(index)
+      @join_ready(index)
     }
   }
 }
 
-fn Worker.can_run(self, pipeline: Pipeline) -> Bool {
+inline fn Worker.can_run(self, pipeline: Pipeline) -> Bool {
   proved require @position < pipeline.stage_count()
 
   @budget_ns > 0 and pipeline.can_work(@position)
@@ -483,36 +484,34 @@ fn Worker.can_borrow(self, pipeline: Pipeline) -> Bool {
   @kind != :plain and pipeline.can_work(@position)
 }
 
-fn Simulation.wake(edit self, index: Size) {
+// Puts a worker that may have gained work or room in the lines where it belongs. The parts are
+// inlined, or kept out of line, so that plain pipelines don't pay for lending.
+inline fn Simulation.wake(edit self, index: Size) {
+  proved require index < @workers.size
+
+  @join_ready(index)
+  if @workers[index].kind != :plain { @join_borrowers(index) }
+}
+
+inline fn Simulation.join_ready(edit self, index: Size) {
   proved require index < @workers.size
 
   edit worker = @workers[index]
-  if not worker.is_listed and worker.can_run(@pipelines[worker.pipeline]) {
-    worker.is_listed = true
-    @ready.push(Turn { period: @controller.period_ms(index), worker: index }, goes_first)
-  }
-
-  if worker.can_borrow(@pipelines[worker.pipeline]) and not worker.is_borrower {
-    worker.is_borrower = true
-    Terms { is_batch, importance, .. } = @controller.terms(index)
-    @borrowers.push(
-      Borrower { is_batch, importance, pipeline: worker.pipeline, worker: index },
-      borrows_first,
-    )
-  }
+  if worker.is_listed or not worker.can_run(@pipelines[worker.pipeline]) { return }
+  worker.is_listed = true
+  @ready.push(Turn { period: @controller.period_ms(index), worker: index }, goes_first)
 }
 
-// The worker that gets the processor now, if any can use it.
-fn Simulation.next_worker(edit self) -> Size? {
-  if @ready.peek() is some(turn) { return turn.worker }
+fn Simulation.join_borrowers(edit self, index: Size) {
+  proved require index < @workers.size
 
-  loop {
-    index = try @borrowers.peek()?.worker
-    edit worker = @workers[index]
-    if worker.can_borrow(@pipelines[worker.pipeline]) { return index }
-    worker.is_borrower = false
-    @borrowers.pop(borrows_first)
-  }
+  hint.no_inline()
+  edit worker = @workers[index]
+  if worker.is_borrower or not worker.can_borrow(@pipelines[worker.pipeline]) { return }
+  worker.is_borrower = true
+  Terms { is_batch, importance, .. } = @controller.terms(index)
+  borrower = Borrower { is_batch, importance, pipeline: worker.pipeline, worker: index }
+  @borrowers.push(borrower, borrows_first)
 }
 
 // Hands out a stretch of time in which no period ends.
@@ -522,57 +521,94 @@ fn Simulation.dispatch(edit self, time_ns: Int) {
   claim busy_ns(@workers) <= busy_ns(old @workers) + time_ns
   claim terminates
 
-  var left_ns = time_ns
-  while left_ns > 0 {
+  var at_ns = 0
+  while at_ns < time_ns {
     // An item may cost nothing, but then it moves on.
-    decreases (left_ns, @pipelines.sum(pipeline => pipeline.moves_left()))
-    invariant 0 <= left_ns and busy_ns(@workers) + left_ns == busy_ns(old @workers) + time_ns
+    decreases (time_ns - at_ns, @pipelines.sum(pipeline => pipeline.moves_left()), @borrowers.size)
+    invariant 0 <= at_ns <= time_ns and busy_ns(@workers) == busy_ns(old @workers) + at_ns
     invariant has_only_spent(@workers, old @workers)
 
-    index = @next_worker() else return
-    edit worker = @workers[index]
-    edit pipeline = @pipelines[worker.pipeline]
-    left_ns -= worker.work(edit pipeline, left_ns)
-
-    has_finished = worker.work_ns is none
-    has_previous = worker.position > 0
-    has_next = worker.position + 1 < pipeline.stage_count()
-    if has_finished and not has_next {
-      worker.latest_finish = @now + (time_ns - left_ns) / 1000 * 1us
+    if @ready.peek() is some(turn) {
+      at_ns = @run(turn.worker, at_ns, time_ns, is_borrowing: false)
+    } else if @borrowers.is_empty() {
+      return
+    } else {
+      at_ns = @lend(at_ns, time_ns)
     }
-
-    if worker.is_listed and not worker.can_run(pipeline) {
-      worker.is_listed = false
-      @ready.pop(goes_first)
-    }
-
-    // A finished item makes room for the stage before, and work for the one after.
-    if has_finished and has_previous { @wake(index - 1) }
-    if has_finished and has_next { @wake(index + 1) }
   }
 }
 
-// Works until the item is done, or the budget or the time runs out. Returns the time that it used.
-// With no budget to start with, it borrows that time.
-fn Worker.work(edit self, edit pipeline: Pipeline, time_ns: Int) -> Int {
+// Runs the first borrower, or takes it out of line if it has nothing to do.
+fn Simulation.lend(edit self, from_ns: Int, until_ns: Int) -> Int {
+  proved require 0 <= from_ns < until_ns, not @borrowers.is_empty()
+
+  hint.no_inline()
+  index = @borrowers.peek()?.worker else never
+  edit worker = @workers[index]
+  if worker.can_borrow(@pipelines[worker.pipeline]) {
+    return @run(index, from_ns, until_ns, is_borrowing: true)
+  }
+
+  worker.is_borrower = false
+  @borrowers.pop(borrows_first)
+  from_ns
+}
+
+// Gives a worker the processor for at most one item, and returns when it stopped. Times are counted
+// from `now`.
+inline fn Simulation.run(
+  edit self,
+  index: Size,
+  from_ns: Int,
+  until_ns: Int,
+  is_borrowing: Bool,
+) -> Int {
+  proved require index < @workers.size, 0 <= from_ns < until_ns
+
+  edit worker = @workers[index]
+  edit pipeline = @pipelines[worker.pipeline]
+  end_ns = from_ns + worker.work(edit pipeline, until_ns - from_ns, is_borrowing)
+
+  has_finished = worker.work_ns is none
+  has_previous = worker.position > 0
+  has_next = worker.position + 1 < pipeline.stage_count()
+  if not is_borrowing and not worker.can_run(pipeline) {
+    worker.is_listed = false
+    @ready.pop(goes_first)
+  }
+
+  if has_finished {
+    if not has_next { worker.latest_finish = @now + end_ns / 1000 * 1us }
+
+    // It makes room for the stage before, and work for the one after.
+    if has_previous { @wake(index - 1) }
+    if has_next { @wake(index + 1) }
+  }
+
+  end_ns
+}
+
+// Works until the item is done or the time runs out, or its budget does unless it's borrowing.
+// Returns the time that it used.
+inline fn Worker.work(edit self, edit pipeline: Pipeline, time_ns: Int, is_borrowing: Bool) -> Int {
   proved require time_ns > 0, @position < pipeline.stage_count()
-  proved require @can_run(pipeline) or @can_borrow(pipeline)
+  proved require if is_borrowing { @can_borrow(pipeline) } else { @can_run(pipeline) }
   claim 0 <= result <= time_ns
   claim result > 0 or pipeline.moves_left() < (old pipeline).moves_left()
 
   needed_ns = @work_ns else @cost_ns(pipeline.current_item(@position))
-  is_borrowing = @budget_ns == 0
   allowed_ns = if is_borrowing { time_ns } else { min(time_ns, @budget_ns) }
-  used_ns = Int(min(needed_ns, i128(allowed_ns)))
-  @busy_ns = @busy_ns.checked_add(used_ns) else panic("a stage has been busy for 292 years")
-  if is_borrowing { @borrowed_ns += used_ns } else { @budget_ns -= used_ns }
-  if used_ns < needed_ns {
-    @work_ns = needed_ns - used_ns
+  var used_ns = allowed_ns
+  if needed_ns > allowed_ns {
+    @work_ns = needed_ns - allowed_ns
   } else {
+    used_ns = Int(needed_ns)
     @work_ns = none
     pipeline.pass_on(@position)
   }
 
+  @busy_ns = @busy_ns.checked_add(used_ns) else panic("a stage has been busy for 292 years")
+  if is_borrowing { @borrowed_ns += used_ns } else { @budget_ns -= used_ns }
   used_ns
 }
 
