@@ -1,6 +1,6 @@
 #!/bin/sh
 # Draws 7,000 pipelines at 90% load, where the gate has time for 1,050, and as many again at 92%,
-# which shows that there's a margin. It takes about two minutes.
+# which shows that there's a margin. Each runs as plain and as borrowing, in about 7 minutes in all.
 set -e
 cd "$(dirname "$0")/.."
 stet build test/recovery.stet -o tmp/recovery

@@ -2,7 +2,7 @@
 // number to draw of each kind, for each start and load.
 
 import ../tests/overload { Start, draw_overload }
-import ../tests/trial { Kind }
+import ../tests/trial { Kind, droppers }
 
 const loads = [110, 125, 200, 400, 5000]
 
@@ -10,11 +10,12 @@ fn main() -> u8 {
   count =
     Env.args().first().map(argument => argument.to_int() else panic("it isn't a number")) else 6
   var has_failed = false
-  for kind in Kind.all {
+  for (run_as, kind) in droppers.flat_map(each => Kind.all.map(kind => (each, kind))) {
     for start in Start.all {
       var failures = 0, most = 0
       for seed in 0..count * loads.size {
-        drawn = draw_overload(kind, start, seed, loads[seed % loads.size])
+        var drawn = draw_overload(kind, start, seed, loads[seed % loads.size])
+        drawn.trial.run_as = run_as
         outcome = drawn.play()
         most = max(most, outcome.elsewhere)
         if outcome.judged == 0 or outcome.elsewhere > drawn.allowance() {
@@ -24,7 +25,7 @@ fn main() -> u8 {
       }
 
       Console.print(
-        "{kind.name}, {start.name}: {failures} of {count * loads.size} failed, with at most {most} drops blamed elsewhere"
+        "{run_as.name} {kind.name}, {start.name}: {failures} of {count * loads.size} failed, with at most {most} drops blamed elsewhere"
       )
       has_failed = has_failed or failures > 0
     }

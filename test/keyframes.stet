@@ -3,7 +3,7 @@
 
 import random
 import ../tests/overload { draw_overload }
-import ../tests/trial { Keyframes, Trial }
+import ../tests/trial { Keyframes, Trial, droppers }
 
 // Keyframes mustn't put a stage ahead of one that costs this many percent of what it does.
 const limit = 150
@@ -56,16 +56,19 @@ fn main() -> u8 {
     stage = rng.below(trial.parts.size)
     add_keyframes(edit trial, stage, edit rng)
 
-    percent = overlooked(trial, stage) else continue
-    most = max(most, percent)
-    if percent >= limit {
-      if failures == 0 { Console.print("seed {seed}: {trial}") }
-      failures += 1
+    for run_as in droppers {
+      trial.run_as = run_as
+      percent = overlooked(trial, stage) else continue
+      most = max(most, percent)
+      if percent >= limit {
+        if failures == 0 { Console.print("seed {seed}: {trial}") }
+        failures += 1
+      }
     }
   }
 
   Console.print(
-    "{failures} of {count} failed, and no stage cost over {most}% of one that was named ahead of it"
+    "{failures} of {count * droppers.size} failed, and no stage cost over {most}% of one that was named ahead of it"
   )
   u8(failures > 0)
 }

@@ -1,7 +1,7 @@
 // Checks that drawn pipelines of every kind stop losing input after an overload. By hand, it takes
 // the number to draw of each kind, and then their steady load in percent.
 
-import ../tests/trial { Kind, draw }
+import ../tests/trial { Kind, Trial, draw, droppers }
 
 fn number(position: Size, default: Int) -> Int {
   argument = Env.args().get(position) else return default
@@ -12,10 +12,10 @@ fn main() -> u8 {
   count = number(0, 150)
   load = number(1, 90)
   var has_failed = false
-  for kind in Kind.all {
+  for (run_as, kind) in droppers.flat_map(each => Kind.all.map(kind => (each, kind))) {
     var failures = 0, slowest = 0
     for seed in 0..count {
-      trial = draw(kind, seed, load)
+      trial = Trial { ..draw(kind, seed, load), run_as }
       last = trial.lost_frames().last() else continue
       slowest = max(slowest, last + 1 - trial.steady_from)
       if last >= trial.settled_from {
@@ -25,7 +25,7 @@ fn main() -> u8 {
     }
 
     Console.print(
-      "{kind.name}: {failures} of {count} didn't recover, and the slowest took {slowest} frames"
+      "{run_as.name} {kind.name}: {failures} of {count} didn't recover, and the slowest took {slowest} frames"
     )
     has_failed = has_failed or failures > 0
   }

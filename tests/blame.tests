@@ -2,7 +2,7 @@
 
 import shares { Capacity, Importance, Report, Simulation, Stage, fixed_cost, percent }
 import ./overload { Start, draw_overload }
-import ./trial { Part, Trial, draw }
+import ./trial { Part, Trial, draw, droppers }
 
 fn pipeline(stages: [(Duration, Importance)], capacity: Capacity) -> List<Stage> {
   stages.map(((cost, importance)) => Stage {
@@ -245,7 +245,8 @@ test "any video that's too much blames its clearly costliest stage" (
   load: TooMuch,
   start: Start,
 ) {
-  drawn = draw_overload(:video, start, seed, load)
+  var drawn = draw_overload(:video, start, seed, load)
+  drawn.trial.run_as = each(droppers)
   outcome = drawn.play()
   expect outcome.judged > 0 and outcome.elsewhere <= drawn.allowance()
   if start == :cold { expect outcome.report.bottleneck() == drawn.costliest }
@@ -262,6 +263,7 @@ test "so does any that comes in regular batches, which its first queue can hold"
   gap_us: GapMicros,
 ) {
   var drawn = draw_overload(:video, :cold, seed, load)
+  drawn.trial.run_as = each(droppers)
   drawn.trial.parts[0].capacity += size
   var simulation = drawn.trial.start()
   play_batches(edit simulation, 5000 / size, size, gap_us * 1us)
@@ -278,7 +280,7 @@ test "hard footage keeps its costliest stage to blame until it has left" (
 ) {
   drawn = draw_overload(:video, :cold, seed, load)
   parts = drawn.trial.parts.map(part => Part { ..part, hard_cost: part.cost, cost: 5ms })
-  video = Trial { parts, hard_from: 0, steady_from: length }
+  video = Trial { parts, run_as: each(droppers), hard_from: 0, steady_from: length }
   var simulation = video.start(), next: Int = length
   for frame in 0..length { video.play(edit simulation, frame) }
 
@@ -301,6 +303,7 @@ test "in any video that fits, a burst isn't blamed on a later stage that's keepi
   burst: Burst,
 ) {
   var video = draw(:video, seed, load)
+  video.run_as = each(droppers)
   video.steady_from = 0
   var simulation = video.start()
   for frame in 0..frames { video.play(edit simulation, frame) }

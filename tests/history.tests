@@ -4,7 +4,7 @@
 import random
 import shares { Simulation, Stage }
 import ./overload { draw_overload }
-import ./trial { Trial, draw }
+import ./trial { Trial, draw, droppers }
 
 // An item is the number of its kind, and the video's frames are the last.
 const frame = 3
@@ -30,7 +30,7 @@ fn after_history(video: Trial, seed: Int) -> Simulation {
     }
   })
 
-  var simulation = Simulation.new([stages])
+  var simulation = Simulation.new([stages], kinds: [video.run_as])
   for kind, gap in paces {
     for _ in 0..1 << rng.below(6) {
       simulation.offer(0, kind)
@@ -56,7 +56,7 @@ fn play(edit simulation: Simulation, frames: Int) {
 
 test "video that fits recovers within 40 seconds, whatever came before" (seed: u32) {
   set_time_limit(120s)
-  var simulation = after_history(draw(:video, seed), seed)
+  var simulation = after_history(Trial { ..draw(:video, seed), run_as: each(droppers) }, seed)
   play(edit simulation, 1000)
   before = simulation.report(0)
   play(edit simulation, 1500)
@@ -71,7 +71,7 @@ test "video that's too much blames its costliest stage, whatever came before" (
 ) {
   set_time_limit(120s)
   drawn = draw_overload(:video, :cold, seed, load)
-  var simulation = after_history(drawn.trial, seed)
+  var simulation = after_history(Trial { ..drawn.trial, run_as: each(droppers) }, seed)
   before = simulation.report(0)
   play(edit simulation, 2500)
 

@@ -1,7 +1,7 @@
 // Once an overload has ended, the loss of input has to end too.
 
 import shares { Capacity, Importance }
-import ./trial { Part, Trial, draw }
+import ./trial { Part, Trial, draw, droppers }
 
 // Video in which the stage at `hard` costs 60 ms for frames 250 to 499.
 fn video(stages: [(Duration, Importance)], capacity: Capacity, hard: Size) -> Trial {
@@ -136,5 +136,5 @@ type Load = Int where 0 <= it <= 90
 
 // test/recovery.stet draws many more, and of other kinds, but always the same ones.
 test "any video that fits recovers within 40 seconds" (seed: u32, load: Load) {
-  expect draw(:video, seed, load).late_losses() == 0
+  expect Trial { ..draw(:video, seed, load), run_as: each(droppers) }.late_losses() == 0
 }

@@ -1,7 +1,7 @@
 // Plays a lone pipeline through a hard stretch and then steady work, to see what input it loses.
 
 import random
-import shares { Capacity, Importance, Period, Simulation, Stage }
+import shares { Capacity, Importance, Period, PipelineKind, Simulation, Stage }
 
 pub data Part {
   capacity: Capacity,
@@ -21,6 +21,7 @@ pub data Trial {
   parts: List<Part>,
   frame_time: Duration = 40ms,
   interval_ms: Period = 32,
+  run_as: PipelineKind = :plain,
 
   // The hard stretch is the frames from `hard_from` up to `steady_from`.
   hard_from: Int = 250,
@@ -33,6 +34,9 @@ pub data Trial {
   settled_from: Int = 1500,
   end: Int = 4500,
 }
+
+// Recovery and blame are promised for the pipelines that drop input.
+pub const droppers: List<PipelineKind> = [:plain, :borrowing]
 
 fn cost(frame: Int, part: Part, hard_from: Int, steady_from: Int) -> Duration {
   usual = if hard_from <= frame < steady_from { part.hard_cost else part.cost } else { part.cost }
@@ -55,7 +59,7 @@ pub fn Trial.start(self) -> Simulation {
     cost: cost(_, part, @hard_from, @steady_from),
   })
 
-  Simulation.new([stages], @interval_ms)
+  Simulation.new([stages], @interval_ms, [@run_as])
 }
 
 // Offers a frame, and waits until the next is due. Returns false if it was dropped.
