@@ -92,3 +92,14 @@ test "a waiting item's cost isn't asked for" {
   simulation.run_for(2s)
   expect counts(simulation.report(0)) == (1, 2, 0, 7)
 }
+
+test "a batch stage's need follows the time that it gets, however long its queue and its items" {
+  job = stages([each(10ms, 1m)], capacity: each(8, 10_000))
+  var simulation = Simulation.new([stages([32ms]), job], kinds: [:borrowing, :batch])
+  offer_at_once(edit simulation, 1, 20_000)
+  simulation.run_for(40s)
+  expect simulation.report(1).stages[0].need >= percent(99)
+
+  play_tape(edit simulation, 1000)
+  expect percent(19) <= simulation.report(1).stages[0].need <= percent(21)
+}

@@ -1,6 +1,7 @@
 // Time that no stage can use on its own budget goes to one that may borrow.
 
-import shares { PipelineKind, Report, Simulation, percent }
+import random
+import shares { PipelineKind, Report, Simulation, percent, whole }
 import ./tape { offer_at_once, play_tape, stages }
 
 test "a short job on an idle processor takes just as long as its work" {
@@ -47,4 +48,34 @@ test "an overloaded borrowing tape wastes no time, and blames its costliest stag
   report = simulation.report(0)
   expect 120s - 3us < report.stages.sum(stage => stage.busy.micros()) * 1us <= 120s
   expect report.bottleneck() == 2 and report.stages[2].blamed * 10 >= report.dropped * 9 > 0
+}
+
+type Load = Int where 0 <= it <= 90
+
+test "steady video's needs are within a point of its work, from 40 seconds on" (
+  seed: u32,
+  load: Load,
+) {
+  var rng = random.new(seed)
+  weights = List.filled_by(rng.between(1, 1 << rng.below(5)), _ => rng.between(1, 30).pow(2))
+  costs = weights.map(weight => 400us * load * weight / weights.sum())
+
+  // The promise has no limits on the queues, the importances or the minimums.
+  var video = stages(costs)
+  for edit stage in video {
+    stage.capacity = 1 << rng.below(16)
+    stage.importance = rng.between(1, 10)
+    if rng.chance(0.3) { stage.minimum = rng.between(0, whole / costs.size) }
+  }
+
+  var simulation = Simulation.new([video], kinds: [:borrowing])
+  play_tape(edit simulation, 1000)
+  for step in 0..500 {
+    for at, stage in simulation.report(0).stages {
+      expect (stage.need - costs[at].micros() * whole / 40_000).abs() <= percent(1)
+    }
+
+    if step % 5 == 0 { simulation.offer(0, step) }
+    simulation.run_for(8ms)
+  }
 }
