@@ -1,6 +1,7 @@
 # Notes
 
 ## Open questions
+- **May a batch job without minimums go ahead of one that has some?** The order of lending says so, if it's more important or listed first, but that breaks rule 14. The other job then uses its minimum for longer, which cost a tape 40 frames in one test. Here rule 14 wins: in a setup that has a plain or borrowing pipeline, the batch pipelines with a minimum borrow before those with none. So an important job may wait for an unimportant one, unless it's given a minimum too, and a millionth is enough. To follow the order exactly instead, remove `goes_last` from src/simulation.stet.
 - **How recent is the average of the time used?** Here it's about 128 intervals, or four seconds by default, whatever the queues and the items. So it soon shows that a batch job has been pushed aside, but it rises and falls with items that are seconds apart. A longer interval steadies it.
 - **Does borrowed time count toward the half of the processor that decides which footage is blamed?** Here only shares do, as for a plain pipeline.
 

@@ -44,6 +44,9 @@ type Worker {
   position: Size,
   cost: fn(Int) -> Duration,
   kind: PipelineKind,
+
+  // Whether it borrows only after the batch pipelines that have minimums.
+  goes_last: Bool,
   budget_ns: Int = 0,
   busy_ns: Int = 0,
 
@@ -70,11 +73,17 @@ type Turn { period: Period, worker: Size }
 fn goes_first(a: Turn, b: Turn) -> Bool { (a.period, a.worker) < (b.period, b.worker) }
 
 // A worker's place in the line for unused time.
-type Borrower { is_batch: Bool, importance: Importance, pipeline: Size, worker: Size }
+type Borrower {
+  is_batch: Bool,
+  goes_last: Bool,
+  importance: Importance,
+  pipeline: Size,
+  worker: Size,
+}
 
 fn borrows_first(a: Borrower, b: Borrower) -> Bool {
-  (a.is_batch, -a.importance, a.pipeline, -a.worker)
-    < (b.is_batch, -b.importance, b.pipeline, -b.worker)
+  (a.is_batch, a.goes_last, -a.importance, a.pipeline, -a.worker)
+    < (b.is_batch, b.goes_last, -b.importance, b.pipeline, -b.worker)
 }
 
 pub type Simulation {
@@ -164,6 +173,7 @@ pub fn Simulation.new(
 
   var terms = List<Terms>(), workers = List<Worker>(), readings = List<Reading>()
   var first_workers = List<Size>()
+  is_all_batch = kinds.all(kind => kind == :batch)
   for pipeline, stages in pipelines {
     invariant first_workers.size == pipeline and workers.size == stage_count(pipelines[..pipeline])
     invariant every at, first in first_workers { first == stage_count(pipelines[..at]) }
@@ -177,6 +187,11 @@ pub fn Simulation.new(
     }
 
     kind = kinds.get(pipeline) else PipelineKind.plain
+
+    // If a batch job without minimums held up one that has some, that one would use them for
+    // longer. That would change a plain or borrowing pipeline's report, which such a job must never
+    // do.
+    goes_last = kind == :batch and not is_all_batch and stages.all(stage => stage.minimum == 0)
     first_workers.push(workers.size)
     for position, stage in stages {
       invariant terms.size == workers.size and readings.size == workers.size
@@ -200,7 +215,15 @@ pub fn Simulation.new(
         is_batch: kind == :batch,
       })
 
-      workers.push(Worker { name: stage.name, pipeline, position, cost: stage.cost, kind })
+      workers.push(Worker {
+        name: stage.name,
+        pipeline,
+        position,
+        cost: stage.cost,
+        kind,
+        goes_last,
+      })
+
       readings.push(Reading { input: Level { size: 0, capacity: stage.capacity } })
     }
   }
@@ -510,7 +533,14 @@ fn Simulation.join_borrowers(edit self, index: Size) {
   if worker.is_borrower or not worker.can_borrow(@pipelines[worker.pipeline]) { return }
   worker.is_borrower = true
   Terms { is_batch, importance, .. } = @controller.terms(index)
-  borrower = Borrower { is_batch, importance, pipeline: worker.pipeline, worker: index }
+  borrower = Borrower {
+    is_batch,
+    goes_last: worker.goes_last,
+    importance,
+    pipeline: worker.pipeline,
+    worker: index,
+  }
+
   @borrowers.push(borrower, borrows_first)
 }
 

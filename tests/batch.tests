@@ -1,6 +1,6 @@
 // A batch pipeline runs on its minimums and on the time that's left, and never drops input.
 
-import shares { PipelineKind, Report, Simulation, Stage, percent }
+import shares { PipelineKind, Report, Share, Simulation, Stage, percent }
 import ./tape { offer_at_once, play_tape, stages }
 
 // The items that are finished, inside, dropped and waiting.
@@ -102,4 +102,33 @@ test "a batch stage's need follows the time that it gets, however long its queue
 
   play_tape(edit simulation, 1000)
   expect percent(19) <= simulation.report(1).stages[0].need <= percent(21)
+}
+
+// Two jobs of 8 seconds each. The less important one has a minimum.
+fn rival_jobs(urgent_minimum: Share) -> List<List<Stage>> {
+  var slow = stages([8ms], importance: 1), urgent = stages([8ms], importance: 9)
+  slow[0].minimum = percent(25)
+  urgent[0].minimum = urgent_minimum
+  [slow, urgent]
+}
+
+// If the urgent job went first, the other would still be on its minimum when the tape began, and
+// the tape would lose 40 frames.
+test "a job without minimums doesn't cost a tape frames by holding up a job that has one" {
+  var simulation =
+    Simulation.new([stages([34ms])] + rival_jobs(0), kinds: [:borrowing, :batch, :batch])
+  for job in [1, 2] { offer_at_once(edit simulation, job, 1000) }
+  simulation.run_for(8s)
+  play_tape(edit simulation)
+  expect simulation.report(0).dropped == 0
+  expect simulation.report(1).latest_finish == 8s and simulation.report(2).finished == 1000
+}
+
+test "the more important job still goes first if it has a minimum too, or if there's no tape" {
+  (first_kind, urgent_minimum) = each((PipelineKind.borrowing, 1), (PipelineKind.batch, 0))
+  pipelines = [stages([34ms])] + rival_jobs(urgent_minimum)
+  var simulation = Simulation.new(pipelines, kinds: [first_kind, :batch, :batch])
+  for job in [1, 2] { offer_at_once(edit simulation, job, 1000) }
+  simulation.run_for(8s)
+  expect simulation.report(1).stages[0].busy == 2s and simulation.report(2).stages[0].busy == 6s
 }
