@@ -153,6 +153,7 @@ fn update_all(
   var demand: Demand = [0; top_importance]
   for stage, reading in readings {
     invariant is_demand_of(demand, accounts[..stage])
+    invariant demand.sum() == extras(accounts[..stage])
     invariant every done in 0..stage {
       accounts[done].follows((old accounts)[done], readings[done], portions, longest)
     }

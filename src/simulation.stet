@@ -101,6 +101,7 @@ pub type Simulation {
 
   // What each stage of each pipeline was set up with.
   declared: ProofOnly<List<List<Stage>>>,
+  declared_kinds: ProofOnly<List<PipelineKind>>,
 
   // These are only kept so that an adjustment needn't allocate them. If every pipeline is plain,
   // `used` is empty.
@@ -126,13 +127,15 @@ pub type Simulation {
   claim @workloads.size == @declared.size
   claim every at, workload in @workloads { workload.stage_count() == @declared[at].size }
   claim @controller.stage_count() == @workers.size and @readings.size == @workers.size
+  claim @used.is_empty() or @used.size == @workers.size
   claim every at, first in @first_workers { first == stage_count(@declared[..at]) }
   claim stages_have_workers(@declared, @first_workers, @workers)
   claim workers_have_stages(@declared, @first_workers, @workers)
 
-  // The controller holds each stage's own minimum and importance.
+  // The controller holds each stage's own minimum and importance, and knows if it's batch.
+  claim every worker in @workers { worker.kind == kind_of(@declared_kinds, worker.pipeline) }
   claim every index, worker in @workers {
-    @controller.terms(index) == @declared[worker.pipeline][worker.position].terms()
+    @controller.terms(index) == @declared[worker.pipeline][worker.position].terms(worker.kind)
   }
 
   // A worker is in line at most once, and only while it has work, room and budget.
@@ -141,12 +144,16 @@ pub type Simulation {
     if worker.is_listed { worker.can_run(@pipelines[worker.pipeline]) }
   }
 
+  claim are_borrowers_of(@borrowers.items(), @workers)
+
   // A budget is never more than the time that its share stands for in one period.
   claim every index, worker in @workers {
     0 <= worker.budget_ns <= @controller.share(index) * @controller.period_ms(index)
   }
 
-  claim every method { identical(@declared, old @declared) }
+  claim every method {
+    identical(@declared, old @declared) and @declared_kinds == old @declared_kinds
+  }
 
   // Only an adjustment changes a share.
   claim every method except [adjust, run_for] { @controller == old @controller }
@@ -154,7 +161,9 @@ pub type Simulation {
   // Only an offer changes what has been offered, what was dropped or who is blamed.
   claim every method except [offer] { has_only_worked(@pipelines, old @pipelines) }
 
-  claim every method except [dispatch, run_for] { busy_ns(@workers) == busy_ns(old @workers) }
+  claim every method except [run, lend, dispatch, run_for] {
+    busy_ns(@workers) == busy_ns(old @workers)
+  }
 
 // Each pipeline is a list of stages, in the order that items go through them. They're all plain,
 // unless `kinds` has a kind for each.
@@ -164,7 +173,10 @@ pub fn Simulation.new(
   kinds: [PipelineKind] = [],
 ) -> Simulation fails EmptyPipeline | Overcommitted {
   require kinds.is_empty() or kinds.size == pipelines.size
-  claim if succeeds { identical(result.declared, pipelines) }
+  claim if succeeds {
+    identical(result.declared, pipelines) and result.declared_kinds == kinds
+  }
+
   claim fails == (pipelines.any(stages => stages.is_empty()) or minimums(pipelines) > whole)
 
   if pipelines.find_where(stages => stages.is_empty()) is some(pipeline) {
@@ -178,12 +190,13 @@ pub fn Simulation.new(
     invariant first_workers.size == pipeline and workers.size == stage_count(pipelines[..pipeline])
     invariant every at, first in first_workers { first == stage_count(pipelines[..at]) }
     invariant terms.size == workers.size and readings.size == workers.size
-    invariant every worker in workers { worker.budget_ns == 0 and not worker.is_listed }
+    invariant every worker in workers { worker.is_new() }
     invariant terms.sum(each => each.minimum) == minimums(pipelines[..pipeline])
     invariant stages_have_workers(pipelines[..pipeline], first_workers, workers)
     invariant workers_have_stages(pipelines, first_workers, workers)
     invariant every index, worker in workers {
-      terms[index] == pipelines[worker.pipeline][worker.position].terms()
+      terms[index] == pipelines[worker.pipeline][worker.position].terms(worker.kind)
+        and worker.kind == kind_of(kinds, worker.pipeline)
     }
 
     kind = kinds.get(pipeline) else PipelineKind.plain
@@ -195,7 +208,7 @@ pub fn Simulation.new(
     first_workers.push(workers.size)
     for position, stage in stages {
       invariant terms.size == workers.size and readings.size == workers.size
-      invariant every worker in workers { worker.budget_ns == 0 and not worker.is_listed }
+      invariant every worker in workers { worker.is_new() }
       invariant terms.sum(each => each.minimum)
         == minimums(pipelines[..pipeline]) + stages[..position].sum(each => each.minimum)
       invariant workers.size == first_workers[pipeline] + position
@@ -206,7 +219,8 @@ pub fn Simulation.new(
       invariant stages_have_workers(pipelines[..pipeline], first_workers, workers)
       invariant workers_have_stages(pipelines, first_workers, workers)
       invariant every index, worker in workers {
-        terms[index] == pipelines[worker.pipeline][worker.position].terms()
+        terms[index] == pipelines[worker.pipeline][worker.position].terms(worker.kind)
+          and worker.kind == kind_of(kinds, worker.pipeline)
       }
 
       terms.push(Terms {
@@ -235,6 +249,7 @@ pub fn Simulation.new(
     workers,
     first_workers,
     declared: proof_only(pipelines),
+    declared_kinds: proof_only(kinds),
     readings,
     used: if kinds.all(kind => kind == :plain) { [] } else { List.filled(workers.size, none) },
   }
@@ -247,7 +262,7 @@ pub fn Simulation.offer(edit self, pipeline: Size, item: Int) -> ignorable Bool 
   require pipeline < @pipelines.size
 
   spec had_room = (old @pipelines)[pipeline].has_room()
-  spec waits = not had_room and (old @workers)[(old @first_workers)[pipeline]].kind == :batch
+  spec waits = not had_room and kind_of(old @declared_kinds, pipeline) == :batch
   claim result == (had_room or waits)
   claim @pipelines[pipeline].waiting() == (old @pipelines)[pipeline].waiting() + Int(waits)
   claim @pipelines[pipeline].finished == old @pipelines[pipeline].finished
@@ -554,7 +569,7 @@ fn Simulation.dispatch(edit self, time_ns: Int) {
   var at_ns = 0
   while at_ns < time_ns {
     // An item may cost nothing, but then it moves on.
-    decreases (time_ns - at_ns, @pipelines.sum(pipeline => pipeline.moves_left()), @borrowers.size)
+    decreases (time_ns - at_ns, moves_left(@pipelines), @borrowers.size)
     invariant 0 <= at_ns <= time_ns and busy_ns(@workers) == busy_ns(old @workers) + at_ns
     invariant has_only_spent(@workers, old @workers)
 
@@ -570,7 +585,7 @@ fn Simulation.dispatch(edit self, time_ns: Int) {
 
 // Runs the first borrower, or takes it out of line if it has nothing to do.
 fn Simulation.lend(edit self, from_ns: Int, until_ns: Int) -> Int {
-  proved require 0 <= from_ns < until_ns, not @borrowers.is_empty()
+  proved require 0 <= from_ns < until_ns, @ready.is_empty(), not @borrowers.is_empty()
 
   hint.no_inline()
   index = @borrowers.peek()?.worker else never
@@ -594,6 +609,16 @@ inline fn Simulation.run(
   is_borrowing: Bool,
 ) -> Int {
   proved require index < @workers.size, 0 <= from_ns < until_ns
+  proved require if is_borrowing {
+    @ready.is_empty() and @workers[index].can_borrow(@pipelines[@workers[index].pipeline])
+  } else {
+    @ready.peek()?.worker == index
+  }
+
+  claim from_ns <= result <= until_ns
+  claim has_only_spent(@workers, old @workers)
+  claim busy_ns(@workers) == busy_ns(old @workers) + result - from_ns
+  claim result > from_ns or moves_left(@pipelines) < moves_left(old @pipelines)
 
   edit worker = @workers[index]
   edit pipeline = @pipelines[worker.pipeline]

@@ -44,7 +44,17 @@ proof fn reports_cover_workers(simulation: Simulation, reports: [Report], count:
 
 spec fn stage_count(pipelines: [List<Stage>]) -> Int { pipelines.sum(stages => stages.size) }
 
-spec fn Stage.terms(self) -> Terms { Terms { minimum: @minimum, importance: @importance } }
+spec fn Stage.terms(self, kind: PipelineKind) -> Terms {
+  Terms { minimum: @minimum, importance: @importance, is_batch: kind == :batch }
+}
+
+spec fn kind_of(kinds: [PipelineKind], pipeline: Int) -> PipelineKind {
+  if 0 <= pipeline < kinds.size { kinds[pipeline] } else { :plain }
+}
+
+spec fn Worker.is_new(self) -> Bool {
+  @budget_ns == 0 and @busy_ns == 0 and not @is_listed and not @is_borrower
+}
 
 spec fn minimums(pipelines: [List<Stage>]) -> Int {
   pipelines.sum(stages => stages.sum(stage => stage.minimum))
@@ -83,6 +93,18 @@ spec fn is_line_of(turns: [Turn], workers: [Worker]) -> Bool {
   (every turn in turns { turn.worker < workers.size }) and every index, worker in workers {
     turns.count(turn => turn.worker == index) == Int(worker.is_listed)
   }
+}
+
+// Each worker that's marked as a borrower has one place in their line, and there are no others.
+spec fn are_borrowers_of(borrowers: [Borrower], workers: [Worker]) -> Bool {
+  (every borrower in borrowers { borrower.worker < workers.size })
+    and every index, worker in workers {
+      borrowers.count(borrower => borrower.worker == index) == Int(worker.is_borrower)
+    }
+}
+
+spec fn moves_left(pipelines: [Pipeline]) -> Int {
+  pipelines.sum(pipeline => pipeline.moves_left())
 }
 
 spec fn busy_ns(workers: [Worker]) -> Int { workers.sum(worker => worker.busy_ns) }
