@@ -50,6 +50,7 @@ pub fn Pipeline.new(capacities: [Capacity]) -> Pipeline {
     and result.finished == 0
     and result.dropped == 0
     and result.waiting() == 0
+  claim every position in 0..capacities.size { not result.can_work(position) }
 
   Pipeline {
     queues: capacities.map(capacity => Queue { capacity }),
@@ -104,6 +105,7 @@ pub fn Pipeline.keep_waiting(edit self, item: Int) {
 // Whether a stage has an item to work on, and somewhere to put it.
 pub fn Pipeline.can_work(self, position: Size) -> Bool {
   require position < @queues.size
+  claim result == (@level(position).size > 0 and not @is_blocked(position))
 
   not @queues[position].items.is_empty()
     and (position + 1 == @queues.size or not @queues[position + 1].is_full())
@@ -127,6 +129,11 @@ pub inline fn Pipeline.pass_on(edit self, position: Size) {
   // No stage can take away another's work, or its room.
   claim every other in 0..@queues.size {
     if other != position and (old self).can_work(other) { @can_work(other) }
+  }
+
+  // Only its neighbors can gain either.
+  claim every other in 0..@queues.size {
+    if (other - position).abs() > 1 { @can_work(other) == (old self).can_work(other) }
   }
 
   item = @queues[position].pop()

@@ -65,6 +65,7 @@ type Worker {
   is_borrower: Bool = false,
 }
   claim 0 <= @borrowed_ns <= @busy_ns and 0 <= @told_ns <= @busy_ns
+  claim if @kind == :plain { @borrowed_ns == 0 }
   claim if @work_ns is some(left_ns) { left_ns > 0 }
 
 // A worker's place in the line for the processor.
@@ -138,6 +139,15 @@ pub type Simulation {
     @controller.terms(index) == @declared[worker.pipeline][worker.position].terms(worker.kind)
   }
 
+  // A batch pipeline drops nothing, and no other keeps anything waiting.
+  claim every at, pipeline in @pipelines {
+    if kind_of(@declared_kinds, at) == :batch {
+      pipeline.dropped == 0
+    } else {
+      pipeline.waiting() == 0
+    }
+  }
+
   // A worker is in line at most once, and only while it has work, room and budget.
   claim is_line_of(@ready.items(), @workers)
   claim every worker in @workers {
@@ -155,11 +165,20 @@ pub type Simulation {
     identical(@declared, old @declared) and @declared_kinds == old @declared_kinds
   }
 
+  // Nobody who could use the processor is left out of line. That holds from the start.
+  claim every method {
+    if (old self).is_lined_up() { @is_lined_up() }
+  }
+
   // Only an adjustment changes a share.
   claim every method except [adjust, run_for] { @controller == old @controller }
 
   // Only an offer changes what has been offered, what was dropped or who is blamed.
   claim every method except [offer] { has_only_worked(@pipelines, old @pipelines) }
+
+  claim every method except [offer] {
+    if @has_work_to_lend_to() { (old self).has_work_to_lend_to() }
+  }
 
   claim every method except [run, lend, dispatch, run_for] {
     busy_ns(@workers) == busy_ns(old @workers)
@@ -177,6 +196,7 @@ pub fn Simulation.new(
     identical(result.declared, pipelines) and result.declared_kinds == kinds
   }
 
+  claim if succeeds { result.is_lined_up() }
   claim fails == (pipelines.any(stages => stages.is_empty()) or minimums(pipelines) > whole)
 
   if pipelines.find_where(stages => stages.is_empty()) is some(pipeline) {
@@ -372,6 +392,16 @@ pub fn Simulation.report(self, pipeline: Size) -> Report {
     stage.queued <= stage.capacity and stage.capacity == @declared[pipeline][position].capacity
   }
 
+  claim result.kind == kind_of(@declared_kinds, pipeline)
+  claim if result.kind == :batch { result.dropped == 0 } else { result.waiting == 0 }
+  claim every position, stage in result.stages {
+    if result.kind == :batch { stage.share == @declared[pipeline][position].minimum }
+  }
+
+  claim every stage in result.stages {
+    0s <= stage.borrowed <= (if result.kind == :plain { 0s } else { stage.busy })
+  }
+
   // What's counted as inside is what the queues show.
   claim every position, stage in result.stages {
     stage.queued == @pipelines[pipeline].level(position).size
@@ -420,6 +450,12 @@ pub fn Simulation.run_for(edit self, time: Duration) {
   claim terminates
   claim @now == old @now + time
   claim busy_ns(@workers) <= busy_ns(old @workers) + time.micros() * 1000
+
+  // While a borrowing or batch stage still has work, the processor hasn't been idle at all.
+  claim if (old self).is_lined_up() and @has_work_to_lend_to() {
+    busy_ns(@workers) == busy_ns(old @workers) + (@now.micros() - (old @now).micros()) * 1000
+  }
+
   claim never uses Controller.adjust except [Simulation.adjust]
   claim if Simulation.adjust never called { @controller == old @controller }
 
@@ -428,6 +464,10 @@ pub fn Simulation.run_for(edit self, time: Duration) {
     decreases end.micros() - @now.micros()
     invariant busy_ns(@workers) - busy_ns(old @workers)
       <= (@now.micros() - (old @now).micros()) * 1000
+    invariant if (old self).is_lined_up() { @is_lined_up() }
+    invariant if (old self).is_lined_up() and @has_work_to_lend_to() {
+      busy_ns(@workers) == busy_ns(old @workers) + (@now.micros() - (old @now).micros()) * 1000
+    }
 
     if is_boundary(@now, @controller.interval_ms) { @adjust() }
     if is_boundary(@now, @shortest_period) { @renew_budgets() }
@@ -526,6 +566,9 @@ fn Worker.can_borrow(self, pipeline: Pipeline) -> Bool {
 // inlined, or kept out of line, so that plain pipelines don't pay for lending.
 inline fn Simulation.wake(edit self, index: Size) {
   proved require index < @workers.size
+  claim every at in 0..@workers.size {
+    if at == index or (old self).is_in_line(at) { @is_in_line(at) }
+  }
 
   @join_ready(index)
   if @workers[index].kind != :plain { @join_borrowers(index) }
@@ -564,6 +607,12 @@ fn Simulation.dispatch(edit self, time_ns: Int) {
   proved require time_ns >= 0
   claim has_only_spent(@workers, old @workers)
   claim busy_ns(@workers) <= busy_ns(old @workers) + time_ns
+
+  // No time is left unused while anyone could use it.
+  claim if (old self).is_lined_up() and (@has_budgeted_work() or @has_work_to_lend_to()) {
+    busy_ns(@workers) == busy_ns(old @workers) + time_ns
+  }
+
   claim terminates
 
   var at_ns = 0
@@ -572,6 +621,8 @@ fn Simulation.dispatch(edit self, time_ns: Int) {
     decreases (time_ns - at_ns, moves_left(@pipelines), @borrowers.size)
     invariant 0 <= at_ns <= time_ns and busy_ns(@workers) == busy_ns(old @workers) + at_ns
     invariant has_only_spent(@workers, old @workers)
+    invariant if (old self).is_lined_up() { @is_lined_up() }
+    invariant if @has_work_to_lend_to() { (old self).has_work_to_lend_to() }
 
     if @ready.peek() is some(turn) {
       at_ns = @run(turn.worker, at_ns, time_ns, is_borrowing: false)
@@ -615,6 +666,11 @@ inline fn Simulation.run(
     @ready.peek()?.worker == index
   }
 
+  // Nothing is lent while any stage can use its own budget.
+  claim if (old self).is_lined_up() and (old self).has_budgeted_work() {
+    every at, worker in @workers { worker.borrowed_ns == (old @workers)[at].borrowed_ns }
+  }
+
   claim from_ns <= result <= until_ns
   claim has_only_spent(@workers, old @workers)
   claim busy_ns(@workers) == busy_ns(old @workers) + result - from_ns
@@ -630,6 +686,14 @@ inline fn Simulation.run(
   if not is_borrowing and not worker.can_run(pipeline) {
     worker.is_listed = false
     @ready.pop(goes_first)
+  }
+
+  prove every at in 0..@workers.size {
+    if (old self).is_lined_up() and not @is_in_line(at) {
+      has_finished and ((has_previous and at == index - 1) or (has_next and at == index + 1))
+    }
+  } by {
+    cases @workers[at].pipeline == @workers[index].pipeline
   }
 
   if has_finished {
@@ -650,6 +714,11 @@ inline fn Worker.work(edit self, edit pipeline: Pipeline, time_ns: Int, is_borro
   proved require if is_borrowing { @can_borrow(pipeline) } else { @can_run(pipeline) }
   claim 0 <= result <= time_ns
   claim result > 0 or pipeline.moves_left() < (old pipeline).moves_left()
+  claim every other in 0..pipeline.stage_count() {
+    if @work_ns is not none or (other - @position).abs() > 1 {
+      pipeline.can_work(other) == (old pipeline).can_work(other)
+    }
+  }
 
   needed_ns = @work_ns else @cost_ns(pipeline.current_item(@position))
   allowed_ns = if is_borrowing { time_ns } else { min(time_ns, @budget_ns) }

@@ -103,6 +103,36 @@ spec fn are_borrowers_of(borrowers: [Borrower], workers: [Worker]) -> Bool {
     }
 }
 
+// Each worker that could run on its own budget, or borrow, is in the line for that.
+spec fn Simulation.is_lined_up(self) -> Bool {
+  every index in 0..@workers.size { @is_in_line(index) }
+}
+
+spec fn Simulation.is_in_line(self, index: Int) -> Bool {
+  require 0 <= index < @workers.size
+
+  worker = @workers[index]
+  if @has_work(worker) {
+    (worker.is_listed or worker.budget_ns == 0) and (worker.is_borrower or worker.kind == :plain)
+  } else {
+    true
+  }
+}
+
+spec fn Simulation.has_work(self, worker: Worker) -> Bool {
+  worker.pipeline < @pipelines.size
+    and worker.position < @pipelines[worker.pipeline].stage_count()
+    and @pipelines[worker.pipeline].can_work(worker.position)
+}
+
+spec fn Simulation.has_budgeted_work(self) -> Bool {
+  any worker in @workers { worker.budget_ns > 0 and @has_work(worker) }
+}
+
+spec fn Simulation.has_work_to_lend_to(self) -> Bool {
+  any worker in @workers { worker.kind != :plain and @has_work(worker) }
+}
+
 spec fn moves_left(pipelines: [Pipeline]) -> Int {
   pipelines.sum(pipeline => pipeline.moves_left())
 }
