@@ -1,7 +1,7 @@
 // Times the controller and the simulation, from a few stages to far more than anyone has.
 
 import random
-import shares { Controller, Level, Reading, Simulation, Stage, Terms, fixed_cost }
+import shares { Controller, Level, PipelineKind, Reading, Simulation, Stage, Terms, fixed_cost }
 
 fn random_level(edit rng: random.Rng) -> Level {
   Level { size: rng.below(33), capacity: 32, swing: rng.below(12) }
@@ -30,9 +30,12 @@ fn time_adjustments(stages: Size) {
 
 // The stages of each pipeline together need 80% of its part of the processor, at 25 frames a
 // second.
-fn time_simulation(pipelines: Size, length: Size, time: Duration) {
+fn time_simulation(pipelines: Size, length: Size, time: Duration, kind: PipelineKind) {
   stage = Stage { name: "stage", capacity: 32, cost: fixed_cost(_, 32ms / (pipelines * length)) }
-  var simulation = Simulation.new(List.filled(pipelines, List.filled(length, stage)))
+  var simulation = Simulation.new(
+    List.filled(pipelines, List.filled(length, stage)),
+    kinds: List.filled(pipelines, kind),
+  )
 
   start = Clock.monotonic()
   for frame in 0..time / 40ms {
@@ -43,14 +46,16 @@ fn time_simulation(pipelines: Size, length: Size, time: Duration) {
   elapsed = Clock.monotonic() - start
   report = simulation.report(pipelines - 1)
   Console.print(
-    "simulate {pipelines} x {length} stages for {time}: {elapsed} (the last finished {report.finished} and dropped {report.dropped})"
+    "simulate {pipelines} x {length} {kind.name} stages for {time}: {elapsed} (the last finished {report.finished} and dropped {report.dropped})"
   )
 }
 
 fn main() {
   for stages in [3, 100, 10_000, 1_000_000] { time_adjustments(stages) }
-  time_simulation(1, 3, 24h)
-  time_simulation(1, 30, 1h)
-  time_simulation(1, 1000, 10m)
-  time_simulation(2000, 5, 2m)
+  for kind in PipelineKind.all {
+    time_simulation(1, 3, 24h, kind)
+    time_simulation(1, 30, 1h, kind)
+    time_simulation(1, 1000, 10m, kind)
+    time_simulation(2000, 5, 2m, kind)
+  }
 }
