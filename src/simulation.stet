@@ -535,6 +535,8 @@ fn Simulation.renew_budgets(edit self) {
   claim every index in 0..@workers.size { @is_renewed(index, (old @workers)[index].budget_ns) }
 
   for index in 0..@workers.size {
+    // The prover can find this one by itself, but only after a long search.
+    invariant if (old self).is_lined_up() { @is_lined_up() }
     invariant every done in 0..index { @is_renewed(done, (old @workers)[done].budget_ns) }
     invariant every rest in index..@workers.size {
       @workers[rest].budget_ns == (old @workers)[rest].budget_ns
