@@ -3,7 +3,9 @@
 # its 20,000 with keyframes. Each runs as plain and as borrowing, which takes about 15 minutes.
 set -e
 cd "$(dirname "$0")/.."
-stet build test/blame.stet -o tmp/blame
-tmp/blame 200
+for name in blame blame_borrowing; do
+  stet build test/$name.stet -o tmp/$name
+  tmp/$name 200
+done
 stet build test/keyframes.stet -o tmp/keyframes
 tmp/keyframes 20000

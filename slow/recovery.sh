@@ -3,6 +3,8 @@
 # which shows that there's a margin. Each runs as plain and as borrowing, in about 7 minutes in all.
 set -e
 cd "$(dirname "$0")/.."
-stet build test/recovery.stet -o tmp/recovery
-tmp/recovery 1000 90
-tmp/recovery 1000 92
+for name in recovery recovery_borrowing; do
+  stet build test/$name.stet -o tmp/$name
+  tmp/$name 1000 90
+  tmp/$name 1000 92
+done

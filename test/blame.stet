@@ -1,16 +1,19 @@
 // Checks that overloaded pipelines of every kind blame their costliest stage. By hand, it takes the
 // number to draw of each kind, for each start and load.
 
+import shares { PipelineKind }
 import ../tests/overload { Start, draw_overload }
-import ../tests/trial { Kind, droppers }
+import ../tests/trial { Kind }
 
 const loads = [110, 125, 200, 400, 5000]
 
-fn main() -> u8 {
+fn main() -> u8 { check(:plain) }
+
+pub fn check(run_as: PipelineKind) -> u8 {
   count =
     Env.args().first().map(argument => argument.to_int() else panic("it isn't a number")) else 6
   var has_failed = false
-  for (run_as, kind) in droppers.flat_map(each => Kind.all.map(kind => (each, kind))) {
+  for kind in Kind.all {
     for start in Start.all {
       var failures = 0, most = 0
       for seed in 0..count * loads.size {

@@ -1,18 +1,21 @@
 // Checks that drawn pipelines of every kind stop losing input after an overload. By hand, it takes
 // the number to draw of each kind, and then their steady load in percent.
 
-import ../tests/trial { Kind, Trial, draw, droppers }
+import shares { PipelineKind }
+import ../tests/trial { Kind, Trial, draw }
 
 fn number(position: Size, default: Int) -> Int {
   argument = Env.args().get(position) else return default
   argument.to_int() else panic("an argument isn't a number")
 }
 
-fn main() -> u8 {
-  count = number(0, 150)
+fn main() -> u8 { check(:plain, default_count: 150) }
+
+pub fn check(run_as: PipelineKind, default_count: Int) -> u8 {
+  count = number(0, default_count)
   load = number(1, 90)
   var has_failed = false
-  for (run_as, kind) in droppers.flat_map(each => Kind.all.map(kind => (each, kind))) {
+  for kind in Kind.all {
     var failures = 0, slowest = 0
     for seed in 0..count {
       trial = Trial { ..draw(kind, seed, load), run_as }
