@@ -1,13 +1,12 @@
 # Notes
 
 ## Open questions
-- **May a batch job without minimums go ahead of one that has some?** The order of lending says so, if it's more important or listed first, but that breaks rule 14. The other job then uses its minimum for longer, which cost a tape 40 frames in one test. Here rule 14 wins: in a setup that has a plain or borrowing pipeline, the batch pipelines with a minimum borrow before those with none. So an important job may wait for an unimportant one, unless it's given a minimum too, and a millionth is enough. To follow the order exactly instead, remove `goes_last` from src/simulation.stet.
-- **How recent is the average of the time used?** Here it's about 128 intervals, or four seconds by default, whatever the queues and the items. So it soon shows that a batch job has been pushed aside, but it rises and falls with items that are seconds apart. A longer interval steadies it.
-- **Does borrowed time count toward the half of the processor that decides which footage is blamed?** Here only shares do, as for a plain pipeline.
+- **May a higher minimum raise a blocked stage's share?** The ticket says that a change takes effect at the next adjustment, but rule 3, which is in SPEC.md, says that a blocked stage doesn't gain. Here rule 3 wins, where the stage is blocked and its new minimum is above its share. The old minimum stays in force, and is shown so, until the first adjustment at which that's no longer the case. A stage that's always blocked waits for ever, though it has no room to work in either.
+- **Is it all right that rule 14 now has an exception?** Of two batch jobs without minimums, one can hold up the other. If that one is later given a minimum, it has more work left to use it on, and a tape can feel that. No order of lending can prevent it, since nobody knows which job will be given one, and the ticket's fifth case needs such a change to be accepted. A job that has a millionth from the start is never held up in that way.
 
 ## Rules that must always hold
 1. The shares that are granted never total more than the processor.
-2. Every stage keeps its declared minimum. Minimums that can't all be kept are refused at the start.
+2. No share is ever below the minimum that's shown as in force. Minimums that can't all be kept are refused, at the start or when one is changed, counting the latest that was accepted for each stage.
 3. A stage that's blocked isn't given a larger share. It's blocked if its output queue is full at the moment of an adjustment.
 4. Every item that enters is counted as finished, still inside or dropped.
 5. An adjustment is one pass over the stages, and allocates nothing.
@@ -16,14 +15,17 @@
 8. When an overload ends and the work fits again, the loss of input ends too, whatever came before. That's for a lone plain or borrowing pipeline of up to five stages, with no minimums, queues as large as README.md advises, and steady work of at most 90% of the processor. Video with queues of up to 32 places takes at most 40 seconds, from when the hard frames that were accepted are finished.
 9. When a pipeline is too much for the processor, its clearly costliest stage is named, whatever the importances. That's at least for a lone plain or borrowing pipeline of up to five stages, with no minimums, queues as large as README.md advises, steady work of 110% or more, and one stage that costs at least a quarter more than any other. A few drops may be blamed elsewhere at the start, or just after the footage changes.
 10. Every dropped item is blamed on exactly one stage of its own pipeline.
-11. A stage that has had no item for two whole intervals holds no more than its minimum.
+11. A stage that has had no item for two whole intervals holds no more than its minimum in force.
 12. The processor is never idle while a borrowing or batch stage has an item and room for its output.
 13. Lending never delays a stage that can use its own budget.
-14. A batch pipeline without minimums, wherever it's listed and whatever its work, changes nothing in any plain or borrowing pipeline's report.
+14. A batch pipeline without minimums, wherever it's listed and whatever its work, changes nothing in any plain or borrowing pipeline's report. The one exception is through another batch pipeline that's given a minimum after a time with none.
 15. Every item that's offered to a batch pipeline is waiting, inside or finished.
-16. A batch stage's share is always exactly its minimum.
+16. A batch stage's share is always exactly its minimum in force.
 17. Results don't depend on how time is divided among calls.
 18. In a lone borrowing pipeline of steady video at up to 90%, with the default interval, each need is within one percentage point of the stage's real work, from 40 seconds after the start.
+19. A stage's latest accepted minimum comes into force at the next adjustment, unless that would break rule 3. No share or budget moves before then. If the clock stands just where an adjustment is due, that one is the next.
+20. A refused change of a minimum changes nothing, and nor does repeating a stage's latest minimum.
+21. A change of a minimum loses no item, no progress on an item, and nothing that has been counted.
 
 ## Other rules
 - Importance is a weight, and not a rank, so even the most important stage can be squeezed. Only a minimum is safe from that.
@@ -31,6 +33,9 @@
 - Time that no stage can use or borrow is left for the rest of the machine.
 - A setup gives a kind for every pipeline, or for none.
 - The order of lending goes by each stage's own importance, so an important early stage goes before a later one of its pipeline.
+- The order of lending follows a new minimum from the next adjustment, even if its stage is blocked and the share has to wait.
+- A minimum that's waiting counts toward the total at which changes are refused. The other stages may use that time meanwhile.
+- A stage's average share isn't forgotten when its minimum is lowered, so one that has work gives the time back gradually.
 - The time that a stage used only changes the need that's shown. Its request is still built on its average share.
 - A batch stage's request is 0, and its period follows its queues as any other's does.
 - A stage may be said to have used more than an interval. That counts in full, but its need stops at the whole processor.
