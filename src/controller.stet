@@ -29,7 +29,9 @@ Overcommitted is Shown {
 const trickle_parts = 32
 
 type Account {
+  // These have the minimum that's in force, which an adjustment replaces with the latest one.
   terms: Terms,
+  latest_minimum: Share,
   request: Share = 0,
   period: Period,
   crowding: Fill = 0,
@@ -48,8 +50,8 @@ pub type Controller {
   accounts: List<Account>,
   portions: Portions,
 
-  // What the minimums leave.
-  spare: Share,
+  // The total of the latest minimums.
+  promised: Share,
 
   // The least that a stage with work asks for. Batch stages don't count toward it, or they'd change
   // the others' shares just by being there.
@@ -58,7 +60,7 @@ pub type Controller {
   // The time from one adjustment to the next, which is also the longest period.
   pub readonly interval_ms: Period,
 }
-  claim @spare == whole - minimums(@accounts)
+  claim @promised == latest_minimums(@accounts)
   claim @trickle > 0
   claim granted(@accounts, @portions) <= whole
   claim every account in @accounts { account.period <= @interval_ms }
@@ -66,7 +68,7 @@ pub type Controller {
     if account.terms.is_batch { account.request == 0 }
   }
 
-  claim if extras(@accounts) <= @spare {
+  claim if minimums(@accounts) + extras(@accounts) <= whole {
     every portion in @portions { portion == one }
   } else {
     granted(@accounts, @portions) + 2 * @accounts.size > whole
@@ -81,14 +83,27 @@ pub fn Controller.new(stages: [Terms], interval_ms: Period = 32) -> Controller f
   }
 
   claim if succeeds {
-    every stage, terms in stages { result.terms(stage) == terms }
+    every stage, terms in stages {
+      result.terms(stage) == terms and result.latest_minimum(stage) == terms.minimum
+    }
   }
 
   total = stages.sum(terms => terms.minimum)
-  spare = Share.of(whole - total) else fail Overcommitted { total }
-  accounts = stages.map(terms => Account { terms, period: interval_ms })
+  promised = Share.of(total) else fail Overcommitted { total }
+  accounts =
+    stages.map(terms => Account { terms, latest_minimum: terms.minimum, period: interval_ms })
   trickle = whole.ceil_div(trickle_parts * max(stages.count(terms => not terms.is_batch), 1))
-  Controller { accounts, portions: [one; top_importance], spare, trickle, interval_ms }
+  Controller { accounts, portions: [one; top_importance], promised, trickle, interval_ms }
+}
+
+// Changes a stage's minimum, from the next adjustment. A blocked stage never gains, so a minimum
+// that's above its share waits until an adjustment finds room in its output.
+pub fn Controller.set_minimum(edit self, stage: Size, minimum: Share) fails Overcommitted {
+  require stage < @accounts.size
+
+  total = @promised - @accounts[stage].latest_minimum + minimum
+  @promised = Share.of(total) else fail Overcommitted { total }
+  @accounts[stage].latest_minimum = minimum
 }
 
 // Call this once in every interval, with a reading for each stage. If any may borrow, also give the
@@ -105,7 +120,20 @@ pub fn Controller.adjust(edit self, readings: [Reading], used: [Used?] = []) {
   claim terminates
 
   claim @stage_count() == (old self).stage_count()
-  claim every stage in 0..readings.size { @terms(stage) == (old self).terms(stage) }
+  claim every stage in 0..readings.size {
+    @terms(stage) == Terms { ..(old self).terms(stage), minimum: @minimum(stage) }
+      and @latest_minimum(stage) == (old self).latest_minimum(stage)
+  }
+
+  // The latest minimum comes into force, unless it would raise a blocked stage's share.
+  claim every stage, reading in readings {
+    if reading.is_blocked() and @latest_minimum(stage) > (old self).share(stage) {
+      @minimum(stage) == (old self).minimum(stage)
+    } else {
+      @minimum(stage) == @latest_minimum(stage)
+    }
+  }
+
   claim every stage, reading in readings {
     if reading.is_blocked() { @share(stage) <= (old self).share(stage) }
   }
@@ -127,12 +155,13 @@ pub fn Controller.adjust(edit self, readings: [Reading], used: [Used?] = []) {
     if reading.is_swamped() and not @terms(stage).is_batch { @request(stage) == whole }
   }
 
-  demand = update_all(edit @accounts, readings, used, @portions, @trickle, @interval_ms)
-  @portions = squeeze(demand, @spare)
+  (demand, reserved) = update_all(edit @accounts, readings, used, @portions, @trickle, @interval_ms)
+  @portions = squeeze(demand, whole - reserved)
   proof shares_are_covered(@accounts, demand, @portions)
 }
 
-// This is an adjustment's one pass over the stages.
+// This is an adjustment's one pass over the stages. It also returns the total of the minimums that
+// are now in force.
 fn update_all(
   edit accounts: [Account],
   readings: [Reading],
@@ -140,20 +169,22 @@ fn update_all(
   portions: Portions,
   trickle: Share,
   longest: Period,
-) -> Demand {
+) -> (Demand, Int) {
   require readings.size == accounts.size
   proved require trickle > 0
-  claim is_demand_of(result, accounts)
-  claim result.sum() == extras(accounts)
-  claim minimums(accounts) == minimums(old accounts)
+  claim is_demand_of(result.0, accounts)
+  claim result.0.sum() == extras(accounts)
+  claim result.1 == minimums(accounts) and result.1 <= latest_minimums(accounts)
+  claim latest_minimums(accounts) == latest_minimums(old accounts)
   claim every stage, account in accounts {
     account.follows((old accounts)[stage], readings[stage], portions, longest)
   }
 
-  var demand: Demand = [0; top_importance]
+  var demand: Demand = [0; top_importance], reserved = 0
   for stage, reading in readings {
     invariant is_demand_of(demand, accounts[..stage])
     invariant demand.sum() == extras(accounts[..stage])
+    invariant reserved == minimums(accounts[..stage])
     invariant every done in 0..stage {
       accounts[done].follows((old accounts)[done], readings[done], portions, longest)
     }
@@ -164,17 +195,33 @@ fn update_all(
     if used.get(stage) is some(some(time)) { account.note_used(time, longest) }
     account.update(reading, account.share(portions), trickle, longest)
     demand[account.rank()] += account.extra()
+    reserved += account.terms.minimum
   }
 
-  demand
+  (demand, reserved)
 }
 
 pub fn Controller.stage_count(self) -> Size { @accounts.size }
 
+// A stage's terms, with the minimum that's in force.
 pub fn Controller.terms(self, stage: Size) -> Terms {
   require stage < @accounts.size
 
   @accounts[stage].terms
+}
+
+// The minimum that's in force.
+pub fn Controller.minimum(self, stage: Size) -> Share {
+  require stage < @accounts.size
+
+  @accounts[stage].terms.minimum
+}
+
+// The latest minimum that was accepted, which may not be in force yet.
+pub fn Controller.latest_minimum(self, stage: Size) -> Share {
+  require stage < @accounts.size
+
+  @accounts[stage].latest_minimum
 }
 
 // The part of each of its periods that a stage may run for, until the next adjustment.
@@ -223,6 +270,9 @@ fn Account.update(edit self, reading: Reading, share: Share, trickle: Share, lon
   is_idle = reading.input.size == 0 and reading.input.swing == 0
   if (is_idle and @was_idle) or @terms.is_batch { @request = 0 }
   @was_idle = is_idle
+
+  // A blocked stage mustn't gain, even by a new minimum.
+  if @latest_minimum <= share or not reading.output_is_full() { @terms.minimum = @latest_minimum }
 }
 
 fn Account.note_used(edit self, used: Used, interval_ms: Period) {
@@ -308,6 +358,10 @@ spec fn extras(accounts: [Account]) -> Int { accounts.sum(account => account.ext
 
 spec fn minimums(accounts: [Account]) -> Int { accounts.sum(account => account.terms.minimum) }
 
+spec fn latest_minimums(accounts: [Account]) -> Int {
+  accounts.sum(account => account.latest_minimum)
+}
+
 spec fn granted(accounts: [Account], portions: Portions) -> Int {
   accounts.sum(account => account.share(portions))
 }
@@ -319,7 +373,10 @@ spec fn Account.follows(
   portions: Portions,
   longest: Period,
 ) -> Bool {
-  @terms == before.terms
+  must_wait = reading.is_blocked() and before.latest_minimum > before.share(portions)
+  minimum = if must_wait { before.terms.minimum } else { before.latest_minimum }
+  @terms == Terms { ..before.terms, minimum }
+    and @latest_minimum == before.latest_minimum
     and (if reading.is_blocked() { @request <= before.share(portions) })
     and @was_idle == reading.is_idle()
     and (if reading.is_idle() and before.was_idle { @request == 0 })

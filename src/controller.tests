@@ -147,3 +147,110 @@ test "a batch stage takes no part of another's trickle" {
   controller.adjust([reading(1), reading(1)])
   expect controller.shares() == [0, whole / 32]
 }
+
+// A stage's share, its minimum in force and its latest minimum.
+fn Controller.standing(self, stage: Size) -> (Int, Int, Int) {
+  (@share(stage), @minimum(stage), @latest_minimum(stage))
+}
+
+const idle = Reading { input: Level { size: 0, capacity: 32 } }
+
+test "a new minimum takes effect at the next adjustment" {
+  var controller = Controller.new([Terms { minimum: percent(10) }, Terms { minimum: percent(20) }])
+  controller.set_minimum(0, percent(40))
+  expect controller.standing(0) == (percent(10), percent(10), percent(40))
+  expect controller.share(1) == percent(20)
+
+  controller.adjust([idle, idle])
+  expect controller.standing(0) == (percent(40), percent(40), percent(40))
+  expect controller.terms(0).minimum == percent(40) and controller.share(1) == percent(20)
+
+  controller.set_minimum(0, 0)
+  expect controller.shares() == [percent(40), percent(20)]
+  controller.adjust([idle, idle])
+  expect controller.standing(0) == (0, 0, 0) and controller.share(1) == percent(20)
+}
+
+test "a change is refused if the latest minimums would pass the processor" {
+  var controller = Controller.new([Terms { minimum: percent(60) }, Terms { minimum: percent(30) }])
+  expect controller.set_minimum(1, percent(50)) fails Overcommitted { total: 1_100_000 }
+  controller.set_minimum(0, percent(50))
+  controller.set_minimum(1, percent(50))
+  expect controller.set_minimum(1, 500_001) fails Overcommitted { total: 1_000_001 }
+  controller.adjust([idle, idle])
+  expect controller.shares() == [percent(50), percent(50)]
+}
+
+test "a minimum that would raise a blocked stage's share waits, and others have the time" {
+  var controller =
+    Controller.new([Terms { minimum: percent(10), is_batch: each(false, true) }, Terms {}])
+  controller.set_minimum(0, percent(40))
+  for _ in 0..100 {
+    controller.adjust([reading(8, output: 8), reading(8)])
+    expect controller.standing(0) == (percent(10), percent(10), percent(40))
+  }
+
+  expect whole - 2 <= controller.shares().sum()
+  expect controller.set_minimum(1, percent(70)) fails Overcommitted { total: 1_100_000 }
+  controller.adjust([reading(8, output: 7), reading(8)])
+  expect controller.minimum(0) == percent(40) and controller.share(0) >= percent(40)
+}
+
+test "a blocked stage gets a new minimum at once if that's no more than its share" {
+  var controller = Controller.new([Terms { minimum: percent(10) }])
+  controller.adjust([reading(8)])
+  minimum = each(0, percent(50), whole)
+  controller.set_minimum(0, minimum)
+  controller.adjust([reading(8, output: 8)])
+  expect controller.minimum(0) == minimum
+}
+
+type Tenths = Int where 0 <= it <= 10
+type OneOfThree = Int where 0 <= it <= 2
+
+// Some changes, and then an adjustment. Half of the outputs are full.
+data Round { changes: List<(OneOfThree, Tenths)>, queues: [(Fullness, Bool); 3] }
+
+test "the rules hold whatever changes are tried" (
+  stages: [(Importance, Bool); 3],
+  rounds: List<Round>,
+) {
+  terms = stages.map(((importance, is_batch)) => Terms { importance, is_batch })
+  var controller = Controller.new(terms), latest = [0; 3], in_force = [0; 3]
+  for round in rounds {
+    before = controller.shares()
+    for (stage, tenths) in round.changes {
+      minimum = percent(10 * tenths)
+      total = latest.sum() - latest[stage] + minimum
+      unchanged = copy controller
+      if total > whole {
+        refusal = Overcommitted { total }
+        expect controller.set_minimum(stage, minimum) fails refusal
+        expect controller == unchanged
+      } else {
+        controller.set_minimum(stage, minimum)
+        expect (controller == unchanged) == (minimum == latest[stage])
+        latest[stage] = minimum
+      }
+
+      for at in 0..3 {
+        expect controller.standing(at) == (before[at], in_force[at], latest[at])
+      }
+    }
+
+    controller.adjust(round.queues.map(((input, is_full)) => reading(input, 8 * Int(is_full))))
+    shares = controller.shares()
+    for stage, (_, is_full) in round.queues {
+      if not is_full or latest[stage] <= before[stage] { in_force[stage] = latest[stage] }
+      expect controller.minimum(stage) == in_force[stage] and shares[stage] >= in_force[stage]
+      if is_full { expect shares[stage] <= before[stage] }
+    }
+
+    wanted = List.filled_by(3, stage => max(Int(controller.request(stage)), in_force[stage]))
+    if wanted.sum() <= whole {
+      expect shares == wanted
+    } else {
+      expect whole - 3 <= shares.sum() <= whole
+    }
+  }
+}

@@ -32,6 +32,12 @@ fn Level.backlog(self) -> Fill {
   max(@size - burst, 0) * full / @capacity
 }
 
+pub fn Reading.output_is_full(self) -> Bool {
+  claim result == @is_blocked()
+
+  @output is some(output) and output.size == output.capacity
+}
+
 pub spec fn Reading.is_blocked(self) -> Bool {
   @output is some(output) and output.size == output.capacity
 }
