@@ -22,6 +22,10 @@ pub data StageReport {
 
   // The part of `busy` that wasn't from its own budget.
   borrowed: Duration = 0s,
+
+  // The minimum that's in force, and the latest that was accepted. Neither is printed.
+  minimum: Share = 0,
+  latest_minimum: Share = 0,
 }
 
 // The counts are since the start, and `entered` includes the items that were dropped.

@@ -329,6 +329,15 @@ pub fn Simulation.offer(edit self, pipeline: Size, item: Int) -> ignorable Bool 
   is_accepted
 }
 
+// Changes the minimum of the stage at `position` in a pipeline, from the next adjustment. A blocked
+// stage never gains, so a minimum that's above its share waits until one finds room in its output.
+pub fn Simulation.set_minimum(edit self, pipeline: Size, position: Size, minimum: Share)
+    fails Overcommitted {
+  require pipeline < @pipelines.size, position < @pipelines[pipeline].stage_count()
+
+  @controller.set_minimum(@first_workers[pipeline] + position, minimum)
+}
+
 // Whether its stages hold less than half of the processor between them.
 fn Simulation.is_starved(self, pipeline: Size) -> Bool {
   require pipeline < @pipelines.size
@@ -439,6 +448,8 @@ fn Simulation.stage_report(self, pipeline: Pipeline, position: Size, index: Size
     busy: worker.busy_ns / 1000 * 1us,
     blamed: pipeline.blamed[position],
     borrowed: worker.borrowed_ns / 1000 * 1us,
+    minimum: @controller.minimum(index),
+    latest_minimum: @controller.latest_minimum(index),
   }
 }
 

@@ -1,0 +1,125 @@
+// A stage's minimum can be changed while a simulation runs.
+
+import shares { Overcommitted, Report, Simulation, percent }
+import sim
+import tasks
+import ./tape { offer_at_once, play_tape, stages }
+
+// A stage's share, its minimum in force and its latest minimum.
+fn standing(report: Report, position: Size = 0) -> (Int, Int, Int) {
+  stage = report.stages[position]
+  (stage.share, stage.minimum, stage.latest_minimum)
+}
+
+// Gives each of the first two pipelines a minute of video.
+fn play_two_tapes(edit simulation: Simulation) {
+  for frame in 0..1500 {
+    for tape in 0..2 { simulation.offer(tape, frame) }
+    simulation.run_for(40ms)
+  }
+}
+
+test "a tape that's given a minimum halfway through drops no more" {
+  var simulation = Simulation.new([stages([32ms]), stages([32ms])])
+  play_two_tapes(edit simulation)
+  expect simulation.report(0).dropped == 543
+
+  var unprotected = copy simulation
+  play_two_tapes(edit unprotected)
+  expect unprotected.report(0).dropped == 1102
+
+  simulation.set_minimum(0, 0, percent(85))
+  play_two_tapes(edit simulation)
+  rare = simulation.report(0)
+  expect rare.dropped == 543 and rare.finished == 2457 and rare.inside == 0
+  expect rare.stages[0].share == percent(85)
+  expect simulation.report(1).stages[0].share == percent(15) - 1  // A squeeze rounds down.
+}
+
+test "a batch job whose minimum is taken away leaves all the time to a tape" {
+  var job = stages([8ms], capacity: 8)
+  job[0].minimum = percent(25)
+  var simulation = Simulation.new([stages([80ms]), job], kinds: [:borrowing, :batch])
+  offer_at_once(edit simulation, 1, 5000)
+  play_tape(edit simulation, 1500)
+  simulation.set_minimum(1, 0, 0)
+  play_tape(edit simulation, 1500)
+
+  batch = simulation.report(1)
+  expect standing(batch) == (0, 0, 0) and batch.stages[0].busy == 15s
+  expect batch.finished == 1875 and batch.latest_finish == 60s
+  expect batch.inside == 8 and batch.waiting == 3117
+  expect simulation.report(0).stages[0].busy == 105s
+}
+
+test "nothing moves until the next adjustment, and then the latest change counts" {
+  var simulation = Simulation.new([stages([1s]), stages([8ms])], kinds: [:borrowing, :batch])
+  simulation.offer(0, 0)
+  offer_at_once(edit simulation, 1, 10)
+  for minimum in [50, 25] {
+    simulation.run_for(10ms)
+    simulation.set_minimum(1, 0, percent(minimum))
+  }
+
+  simulation.run_for(11ms)
+  before = simulation.report(1)
+  expect standing(before) == (0, 0, percent(25)) and before.stages[0].busy == 0s
+
+  simulation.run_for(33ms)
+  after = simulation.report(1)
+  expect standing(after) == (percent(25), percent(25), percent(25))
+  expect after.stages[0].busy == 8ms and after.stages[0].borrowed == 0s and after.finished == 1
+}
+
+test "an adjustment that's due just now is the next one" {
+  var simulation = Simulation.new([stages([1ms]), stages([1ms, 1ms])])
+  simulation.run_for(each(0ms, 64ms))
+  simulation.set_minimum(1, 1, percent(40))
+  simulation.run_for(0s)
+  expect standing(simulation.report(1), 1) == (0, 0, percent(40))
+  simulation.run_for(1us)
+  expect standing(simulation.report(1), 1) == (percent(40), percent(40), percent(40))
+}
+
+test "refused and repeated changes change nothing" {
+  var tape = stages([400us, 31_600us, 2ms])
+  tape[0].minimum = percent(30)
+  var simulation = Simulation.new([tape]), untouched = Simulation.new([tape])
+  play_tape(edit untouched)
+  for frame in 0..3000 {
+    simulation.set_minimum(0, 0, percent(30))
+    expect simulation.set_minimum(0, 2, percent(80)) fails Overcommitted { total: 1_100_000 }
+    simulation.offer(0, frame)
+    simulation.run_for(40ms)
+  }
+
+  report = simulation.report(0)
+  expect report == untouched.report(0)
+  expect report.finished == 2465 and report.inside == 78 and report.dropped == 457
+}
+
+test "a blocked stage's higher minimum waits until the next stage has made room" {
+  var simulation =
+    Simulation.new([stages([0ms, 16ms], capacity: 1), stages([1h])], kinds: [:batch, :borrowing])
+
+  offer_at_once(edit simulation, 0, 2)
+  simulation.run_for(1ms)
+  simulation.offer(1, 0)
+  simulation.set_minimum(0, 0, percent(10))
+  simulation.run_for(1s)
+  expect standing(simulation.report(0)) == (0, 0, percent(10))
+
+  simulation.set_minimum(0, 1, percent(50))
+  simulation.run_for(100ms)
+  expect standing(simulation.report(0)) == (percent(10), percent(10), percent(10))
+  expect simulation.report(0).finished == 2
+}
+
+test "changing a stage that doesn't exist panics, even if another pipeline comes next" {
+  sim.allow_panics(1)
+  (pipeline, position) = each((0, 1), (1, 1), (2, 0))
+  expect tasks.isolated(() => {
+    var simulation = Simulation.new([stages([1ms]), stages([1ms])])
+    simulation.set_minimum(pipeline, position, 0)
+  }) fails tasks.StopReport { .. }
+}
