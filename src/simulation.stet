@@ -45,7 +45,7 @@ type Worker {
   kind: PipelineKind,
 
   // Whether it borrows only after the batch pipelines that have minimums.
-  goes_last: Bool,
+  goes_last: Bool = false,
   budget_ns: Int = 0,
   busy_ns: Int = 0,
 
@@ -114,6 +114,10 @@ pub type Simulation {
 
   // All the workers that have work and may borrow. One that runs out stays until it's first.
   borrowers: Heap<Borrower> = Heap(),
+
+  // Whether a batch pipeline has minimums that the order of lending doesn't go by yet. The first
+  // adjustment comes before anything is lent.
+  must_reorder: Bool = true,
 
   // The time that has been simulated.
   pub readonly now: Duration = 0s,
@@ -204,7 +208,6 @@ pub fn Simulation.new(
 
   var terms = List<Terms>(), workers = List<Worker>(), readings = List<Reading>()
   var first_workers = List<Size>()
-  is_all_batch = kinds.all(kind => kind == :batch)
   for pipeline, stages in pipelines {
     invariant first_workers.size == pipeline and workers.size == stage_count(pipelines[..pipeline])
     invariant every at, first in first_workers { first == stage_count(pipelines[..at]) }
@@ -219,10 +222,6 @@ pub fn Simulation.new(
     }
 
     kind = kinds.get(pipeline) else PipelineKind.plain
-
-    // A batch job without minimums must never change a plain or borrowing pipeline's report. It
-    // would if it held up a job that has some, since that one would then use them for longer.
-    goes_last = kind == :batch and not is_all_batch and stages.all(stage => stage.minimum == 0)
     first_workers.push(workers.size)
     for position, stage in stages {
       invariant terms.size == workers.size and readings.size == workers.size
@@ -247,14 +246,7 @@ pub fn Simulation.new(
         is_batch: kind == :batch,
       })
 
-      workers.push(Worker {
-        name: stage.name,
-        pipeline,
-        position,
-        cost: stage.cost,
-        kind,
-        goes_last,
-      })
+      workers.push(Worker { name: stage.name, pipeline, position, cost: stage.cost, kind })
 
       readings.push(Reading { input: Level { size: 0, capacity: stage.capacity } })
     }
@@ -335,7 +327,10 @@ pub fn Simulation.set_minimum(edit self, pipeline: Size, position: Size, minimum
     fails Overcommitted {
   require pipeline < @pipelines.size, position < @pipelines[pipeline].stage_count()
 
-  @controller.set_minimum(@first_workers[pipeline] + position, minimum)
+  index = @first_workers[pipeline] + position
+  if minimum == @controller.latest_minimum(index) { return }
+  @controller.set_minimum(index, minimum)
+  if @workers[index].kind == :batch { @must_reorder = true }
 }
 
 // Whether its stages hold less than half of the processor between them.
@@ -478,7 +473,11 @@ pub fn Simulation.run_for(edit self, time: Duration) {
       busy_ns(@workers) == busy_ns(old @workers) + (@now.micros() - (old @now).micros()) * 1000
     }
 
-    if is_boundary(@now, @controller.interval_ms) { @adjust() }
+    if is_boundary(@now, @controller.interval_ms) {
+      @adjust()
+      if @must_reorder { @reorder_borrowers() }
+    }
+
     if is_boundary(@now, @shortest_period) { @renew_budgets() }
 
     until_boundary = @shortest_period * 1ms - since_boundary(@now, @shortest_period)
@@ -531,6 +530,36 @@ fn Simulation.adjust(edit self) {
     @workers[index].budget_ns = 0
     @shortest_period = min(@shortest_period, @controller.period_ms(index))
   }
+}
+
+// A batch job without minimums mustn't change a plain or borrowing pipeline's report. It would if
+// it held up a job that has some, since that one would then use them for longer. A minimum that's
+// still waiting for a blocked stage counts, since holding that job up would put it off.
+fn Simulation.reorder_borrowers(edit self) {
+  is_all_batch = @workers.all(worker => worker.kind == :batch)
+  for pipeline in 0..@pipelines.size {
+    first = @first_workers[pipeline]
+    goes_last = @workers[first].kind == :batch and not is_all_batch and not @has_minimums(pipeline)
+    for index in first..first + @pipelines[pipeline].stage_count() {
+      @workers[index].goes_last = goes_last
+    }
+  }
+
+  var borrowers = replace(edit @borrowers, Heap()).into_list()
+  for edit borrower in borrowers { borrower.goes_last = @workers[borrower.worker].goes_last }
+  @borrowers = Heap.of(borrowers, borrows_first)
+  @must_reorder = false
+}
+
+fn Simulation.has_minimums(self, pipeline: Size) -> Bool {
+  require pipeline < @pipelines.size
+
+  first = @first_workers[pipeline]
+  for index in first..first + @pipelines[pipeline].stage_count() {
+    if @controller.latest_minimum(index) > 0 { return true }
+  }
+
+  false
 }
 
 // The time that it has used since it was last asked, unless it's plain. A part of a microsecond is

@@ -1,6 +1,6 @@
 // A stage's minimum can be changed while a simulation runs.
 
-import shares { Overcommitted, Report, Simulation, percent }
+import shares { Overcommitted, PipelineKind, Report, Share, Simulation, percent }
 import sim
 import tasks
 import ./tape { offer_at_once, play_tape, stages }
@@ -122,4 +122,61 @@ test "changing a stage that doesn't exist panics, even if another pipeline comes
     var simulation = Simulation.new([stages([1ms]), stages([1ms])])
     simulation.set_minimum(pipeline, position, 0)
   }) fails tasks.StopReport { .. }
+}
+
+// Two jobs that have been waiting in line beside an idle pipeline. The second is more important.
+fn rival_jobs(idle_kind: PipelineKind, first_minimum: Share) -> Simulation {
+  var first = stages([1h], importance: 1)
+  first[0].minimum = first_minimum
+  var simulation = Simulation.new([first, stages([1h], importance: 9), stages([1ms])], kinds: [
+    :batch,
+    :batch,
+    idle_kind,
+  ])
+
+  for job in 0..2 { simulation.offer(job, 0) }
+  simulation.run_for(8ms)
+  simulation
+}
+
+fn busy_times(simulation: Simulation) -> List<Duration> {
+  List.filled_by(2, job => simulation.report(job).stages[0].busy)
+}
+
+test "a job that's given a minimum borrows before those with none, from the next adjustment" {
+  var simulation = rival_jobs(each(:plain, :borrowing), 0)
+  simulation.set_minimum(0, 0, percent(25))
+  simulation.run_for(56ms)
+  expect busy_times(simulation) == [32ms, 32ms]
+}
+
+test "a job that loses its minimum takes its place among those with none" {
+  var simulation = rival_jobs(each(:plain, :borrowing), percent(25))
+  simulation.set_minimum(0, 0, 0)
+  simulation.run_for(56ms)
+  expect busy_times(simulation) == [32ms, 32ms]
+}
+
+test "where there are only batch jobs, a new minimum doesn't change the order of lending" {
+  var simulation = rival_jobs(:batch, 0)
+  simulation.set_minimum(0, 0, percent(25))
+  simulation.run_for(56ms)
+  expect busy_times(simulation) == [8ms, 56ms]
+}
+
+// Otherwise the other job would decide when the minimum came into force, and so reach a tape.
+test "a job whose new minimum has to wait still borrows first, and so makes room for it" {
+  var simulation = Simulation.new(
+    [stages([0ms, 16ms], capacity: 1), stages([1h], importance: 9), stages([1ms])],
+    kinds: [:batch, :batch, :plain],
+  )
+
+  offer_at_once(edit simulation, 0, 2)
+  simulation.run_for(1ms)
+  simulation.offer(1, 0)
+  simulation.set_minimum(0, 0, percent(10))
+  simulation.run_for(63ms)
+  expect simulation.report(0).finished == 2 and simulation.report(0).stages[0].minimum == 0
+  simulation.run_for(1ms)
+  expect simulation.report(0).stages[0].minimum == percent(10)
 }
