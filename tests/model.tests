@@ -2,9 +2,11 @@
 // all the stages at each event, and gives blame as README.md says. The two share only the
 // controller.
 
+import arrays
+import random
 import shares {
-  Controller, Importance, Level, Period, PipelineKind, Reading, Report, Simulation, Stage, Terms,
-  Used,
+  Controller, Importance, Level, Overcommitted, Period, PipelineKind, Reading, Report, Share,
+  Simulation, Stage, Terms, Used, percent, whole,
 }
 
 type SmallCapacity = Int where 1 <= it <= 12
@@ -28,6 +30,10 @@ data PlainStage {
   pipeline: Size,
   kind: PipelineKind,
   is_last: Bool,
+  latest_minimum: Share,
+
+  // What that was at the last adjustment.
+  adjusted_minimum: Share = 0,
   queue: List<Int> = [],
   waiting: List<Int> = [],
 
@@ -79,6 +85,7 @@ fn Plain.run_one_ms(edit self) {
     for edit stage in @stages {
       stage.sizes = [stage.queue.size]
       stage.busy_when_adjusted = stage.busy()
+      stage.adjusted_minimum = stage.latest_minimum
     }
   }
 
@@ -114,11 +121,19 @@ fn Plain.run_one_ms(edit self) {
 
 fn Plain.first_borrower(self, borrowers: [Size]) -> Size? {
   var left = borrowers.filter(at => @stages[at].kind == :borrowing)
+  if left.is_empty() and @stages.any(stage => stage.kind != :batch) {
+    left = borrowers.filter(at => @has_minimums(@stages[at].pipeline))
+  }
+
   if left.is_empty() { left = borrowers }
   importance = try left.map(at => @stages[at].plan.importance).max()
   left.retain(at => @stages[at].plan.importance == importance)
   pipeline = @stages[left[0]].pipeline
   left.last_where(at => @stages[at].pipeline == pipeline)
+}
+
+fn Plain.has_minimums(self, pipeline: Size) -> Bool {
+  @stages.any(stage => stage.pipeline == pipeline and stage.adjusted_minimum > 0)
 }
 
 fn Plain.work(edit self, at: Size, time_ns: Int) -> Int {
@@ -268,6 +283,24 @@ fn Plain.offer_to_both(
   expect blamed == expected
 }
 
+type OneOfSix = Int where 0 <= it <= 5
+data Change { stage: OneOfSix, minimum: Share }
+
+fn Plain.change_both(edit self, edit simulation: Simulation, change: Change) {
+  Change { stage, minimum } = change
+  pipeline = @stages[stage].pipeline
+  position = @stages[..stage].count(each => each.pipeline == pipeline)
+  total = @stages.sum(each => each.latest_minimum) - @stages[stage].latest_minimum + minimum
+  if total > whole {
+    refusal = Overcommitted { total }
+    expect simulation.set_minimum(pipeline, position, minimum) fails refusal
+  } else {
+    simulation.set_minimum(pipeline, position, minimum)
+    @controller.set_minimum(stage, minimum)
+    @stages[stage].latest_minimum = minimum
+  }
+}
+
 fn Plain.expect_report(self, pipeline: PlainPipeline, report: Report) {
   stages = @stages[pipeline.first..pipeline.end]
   expect report.kind == stages[0].kind and report.waiting == stages[0].waiting.size
@@ -285,26 +318,37 @@ fn Plain.expect_report(self, pipeline: PlainPipeline, report: Report) {
     expect stage.borrowed.micros() == @stages[at].borrowed_ns / 1000
     expect stage.share == @controller.share(at) and stage.need == @controller.need(at)
     expect stage.period_ms == @controller.period_ms(at)
+    expect stage.minimum == @controller.minimum(at) and stage.share >= stage.minimum
+    expect stage.latest_minimum == @stages[at].latest_minimum
   }
 }
 
 // Some items arrive at each pipeline, and then time passes. The simulation is stopped on the way,
 // at a time that needn't be a whole millisecond.
 type Few = Int where 0 <= it <= 8
-data Step { arrivals: [Few; 2], run_ms: Few, pause_us: Micros }
+data Step { arrivals: [Few; 3], run_ms: Few, pause_us: Micros }
 type Steps = List<Step> where 1 <= it.size <= 10
 
 // How many of the six stages are in the first pipeline.
 type Split = Int where 1 <= it <= 5
 
+// Each pipeline has as many stages as `sizes` says. One of the changes is tried before each step.
 fn compare(
   plans: [Plan; 6],
   steps: Steps,
-  split: Split,
-  kinds: [PipelineKind; 2],
+  sizes: [Int],
+  kinds: [PipelineKind],
   is_even: Bool,
   interval_ms: Period,
+  changes: [Change] = [],
 ) {
+  var pipelines = List.filled_by(sizes.size, at => PlainPipeline {
+    first: sizes[..at].sum(),
+    end: sizes[..at + 1].sum(),
+  })
+
+  owners = List.filled_by(6, at => pipelines.count(pipeline => pipeline.end <= at))
+
   // Costs and times grow with a long interval, so that there are as many adjustments.
   scale = max(interval_ms / 8, 1)
   stages = List.filled_by(6, at => Stage {
@@ -315,11 +359,12 @@ fn compare(
     importance: plans[at].importance,
   })
 
-  var simulation = Simulation.new([stages[..split], stages[split..]], interval_ms, kinds)
+  lines = pipelines.map(pipeline => copy stages[pipeline.first..pipeline.end])
+  var simulation = Simulation.new(lines, interval_ms, kinds)
   terms = List.filled_by(6, at => Terms {
     minimum: plans[at].minimum,
     importance: plans[at].importance,
-    is_batch: kinds[Int(at >= split)] == :batch,
+    is_batch: kinds[owners[at]] == :batch,
   })
 
   var plain = Plain {
@@ -327,17 +372,18 @@ fn compare(
     stages: List.filled_by(6, at => PlainStage {
       plan: plans[at],
       cost_us: plans[at].cost_us * scale,
-      pipeline: Int(at >= split),
-      kind: kinds[Int(at >= split)],
-      is_last: at + 1 == split or at == 5,
+      pipeline: owners[at],
+      kind: kinds[owners[at]],
+      is_last: at + 1 == pipelines[owners[at]].end,
+      latest_minimum: plans[at].minimum,
     }),
     is_even,
   }
 
-  var pipelines = [PlainPipeline { first: 0, end: split }, PlainPipeline { first: split, end: 6 }]
   for round in 0..60 {
     step = steps[round % steps.size]
-    for at, arrivals in step.arrivals {
+    if changes.get(round) is some(change) { plain.change_both(edit simulation, change) }
+    for at, arrivals in step.arrivals[..sizes.size] {
       for _ in 0..arrivals { plain.offer_to_both(edit pipelines[at], edit simulation, at) }
     }
 
@@ -358,7 +404,7 @@ test "the simulation agrees with a plain dispatcher, at every interval" (
   set_time_limit(120s)
   for power in 0..=10 {
     for is_even in [true, false] {
-      compare(plans, steps, split, [:plain, :plain], is_even, 1 << power)
+      compare(plans, steps, [split, 6 - split], [:plain, :plain], is_even, 1 << power)
     }
   }
 }
@@ -375,7 +421,30 @@ test "they agree for pipelines of every kind" (
   set_time_limit(120s)
   for first in PipelineKind.all {
     for second in PipelineKind.all {
-      compare(plans, steps, split, [first, second], is_even, 1 << power)
+      compare(plans, steps, [split, 6 - split], [first, second], is_even, 1 << power)
+    }
+  }
+}
+
+// Most minimums are 0, so that batch jobs often gain their first one or lose their last.
+test "they agree while minimums are changed" (
+  plans: [Plan; 6],
+  steps: Steps,
+  is_even: Bool,
+  power: Power,
+  seed: u32,
+) {
+  set_time_limit(120s)
+  var rng = random.new(seed)
+  starts = arrays.map(plans, plan => Plan { ..plan, minimum: plan.minimum * rng.below(2) })
+  changes = List.filled_by(60, _ => Change {
+    stage: rng.below(6),
+    minimum: if rng.chance(0.4) { rng.below(percent(80)) } else { 0 },
+  })
+
+  for kind in PipelineKind.all {
+    for kinds in [[kind, :batch, :batch], [:batch, kind, :plain], [:borrowing, kind, :plain]] {
+      compare(starts, steps, [2, 1, 3], kinds, is_even, 1 << power, changes)
     }
   }
 }
