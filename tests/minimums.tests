@@ -180,3 +180,29 @@ test "a job whose new minimum has to wait still borrows first, and so makes room
   simulation.run_for(1ms)
   expect simulation.report(0).stages[0].minimum == percent(10)
 }
+
+// A job of 8 seconds has as long to itself, unless an urgent one is offered items. It's then given
+// a minimum, just as a tape begins.
+fn frames_lost(urgent_items: Int, first_minimum: Share) -> Int {
+  var job = stages([8ms], importance: 1)
+  job[0].minimum = first_minimum
+  var simulation = Simulation.new([stages([34ms]), job, stages([8ms], importance: 9)], kinds: [
+    :borrowing,
+    :batch,
+    :batch,
+  ])
+
+  offer_at_once(edit simulation, 1, 1000)
+  offer_at_once(edit simulation, 2, urgent_items)
+  simulation.run_for(8s)
+  simulation.set_minimum(1, 0, percent(25))
+  play_tape(edit simulation)
+  simulation.report(0).dropped
+}
+
+// This is the exception in NOTES.md, and the way round it.
+test "a job without minimums can reach a tape through one that's only given a minimum later" {
+  expect frames_lost(urgent_items: 0, first_minimum: 0) == 0
+  expect frames_lost(urgent_items: 1000, first_minimum: 0) == 64
+  expect frames_lost(urgent_items: 1000, first_minimum: 1) == 0
+}
