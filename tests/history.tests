@@ -1,9 +1,10 @@
 // Recovery and blame are promised whatever came before. Here video follows several kinds of earlier
-// work, whose items may be thousands of times slower and costlier than its frames.
+// work, whose items may be thousands of times slower and costlier than its frames. Or it has had
+// minimums, which may have starved its other stages.
 
 import random
-import shares { Simulation, Stage }
-import ./overload { draw_overload }
+import shares { Simulation, Stage, whole }
+import ./overload { Overload, draw_overload }
 import ./trial { Trial, draw, droppers }
 
 // An item is the number of its kind, and the video's frames are the last.
@@ -63,6 +64,15 @@ test "video that fits recovers within 40 seconds, whatever came before" (seed: u
   expect simulation.report(0).dropped == before.dropped
 }
 
+fn expect_blame(edit simulation: Simulation, drawn: Overload) {
+  before = simulation.report(0)
+  play(edit simulation, 2500)
+
+  after = simulation.report(0)
+  blamed = after.stages[drawn.costliest].blamed - before.stages[drawn.costliest].blamed
+  expect blamed > 0 and after.dropped - before.dropped - blamed <= drawn.allowance()
+}
+
 type TooMuch = Int where 110 <= it <= 400
 
 test "video that's too much blames its costliest stage, whatever came before" (
@@ -72,10 +82,38 @@ test "video that's too much blames its costliest stage, whatever came before" (
   set_time_limit(120s)
   drawn = draw_overload(:video, :cold, seed, load)
   var simulation = after_history(Trial { ..drawn.trial, run_as: each(droppers) }, seed)
-  before = simulation.report(0)
-  play(edit simulation, 2500)
+  expect_blame(edit simulation, drawn)
+}
 
-  after = simulation.report(0)
-  blamed = after.stages[drawn.costliest].blamed - before.stages[drawn.costliest].blamed
-  expect blamed > 0 and after.dropped - before.dropped - blamed <= drawn.allowance()
+// Plays the video, with no hard frames, under minimums that are then all taken away.
+fn after_minimums(video: Trial, seed: Int) -> Simulation {
+  var rng = random.new(seed + (1 << 32))
+  var simulation = Trial { ..video, hard_from: 0, steady_from: 0 }.start()
+  var left = whole
+  for stage in 0..video.parts.size {
+    minimum = [0, left, rng.between(0, left)][rng.below(3)]
+    simulation.set_minimum(0, stage, minimum)
+    left -= minimum
+    play(edit simulation, rng.below(500))
+  }
+
+  for stage in 0..video.parts.size { simulation.set_minimum(0, stage, 0) }
+  simulation
+}
+
+test "video that fits recovers within 40 seconds of losing its minimums" (seed: u32) {
+  var simulation = after_minimums(Trial { ..draw(:video, seed), run_as: each(droppers) }, seed)
+  play(edit simulation, 1000)
+  before = simulation.report(0)
+  play(edit simulation, 1500)
+  expect simulation.report(0).dropped == before.dropped
+}
+
+test "video that's too much blames its costliest stage once its minimums are gone" (
+  seed: u32,
+  load: TooMuch,
+) {
+  drawn = draw_overload(:video, :cold, seed, load)
+  var simulation = after_minimums(Trial { ..drawn.trial, run_as: each(droppers) }, seed)
+  expect_blame(edit simulation, drawn)
 }

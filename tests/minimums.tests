@@ -1,9 +1,12 @@
 // A stage's minimum can be changed while a simulation runs.
 
-import shares { Overcommitted, PipelineKind, Report, Share, Simulation, percent }
+import shares {
+  Overcommitted, PipelineKind, Report, Share, Simulation, Stage, fixed_cost, percent, whole,
+}
 import sim
 import tasks
 import ./tape { offer_at_once, play_tape, stages }
+import ./trial { draw, droppers }
 
 // A stage's share, its minimum in force and its latest minimum.
 fn standing(report: Report, position: Size = 0) -> (Int, Int, Int) {
@@ -11,9 +14,9 @@ fn standing(report: Report, position: Size = 0) -> (Int, Int, Int) {
   (stage.share, stage.minimum, stage.latest_minimum)
 }
 
-// Gives each of the first two pipelines a minute of video.
-fn play_two_tapes(edit simulation: Simulation) {
-  for frame in 0..1500 {
+// Gives each of the first two pipelines a minute of video, by default.
+fn play_two_tapes(edit simulation: Simulation, frames: Int = 1500) {
+  for frame in 0..frames {
     for tape in 0..2 { simulation.offer(tape, frame) }
     simulation.run_for(40ms)
   }
@@ -34,6 +37,30 @@ test "a tape that's given a minimum halfway through drops no more" {
   expect rare.dropped == 543 and rare.finished == 2457 and rare.inside == 0
   expect rare.stages[0].share == percent(85)
   expect simulation.report(1).stages[0].share == percent(15) - 1  // A squeeze rounds down.
+}
+
+// Some of its stages are blocked by then, so their minimums have to wait for those after them.
+test "minimums a little above its work save any tape from a hopeless rival" (seed: u32) {
+  parts = draw(:video, seed).parts
+  tape = parts.map(part => Stage {
+    name: "stage",
+    capacity: part.capacity,
+    cost: fixed_cost(_, part.cost),
+    importance: part.importance,
+  })
+
+  kind = each(droppers)
+  var simulation = Simulation.new([tape, stages([200ms], importance: 10)], kinds: [kind, kind])
+  play_two_tapes(edit simulation)
+  for position, part in parts {
+    work = (part.cost.micros() * whole).ceil_div(40_000)
+    simulation.set_minimum(0, position, work * 105 / 100)
+  }
+
+  play_two_tapes(edit simulation, frames: 25)
+  before = simulation.report(0)
+  play_two_tapes(edit simulation)
+  expect simulation.report(0).dropped == before.dropped
 }
 
 test "a batch job whose minimum is taken away leaves all the time to a tape" {
