@@ -50,7 +50,8 @@ pub type Controller {
   accounts: List<Account>,
   portions: Portions,
 
-  // The total of the latest minimums.
+  // What the minimums in force leave, and the total of the latest ones.
+  spare: Share,
   promised: Share,
 
   // The least that a stage with work asks for. Batch stages don't count toward it, or they'd change
@@ -60,6 +61,7 @@ pub type Controller {
   // The time from one adjustment to the next, which is also the longest period.
   pub readonly interval_ms: Period,
 }
+  claim @spare == whole - minimums(@accounts)
   claim @promised == latest_minimums(@accounts)
   claim @trickle > 0
   claim granted(@accounts, @portions) <= whole
@@ -68,7 +70,7 @@ pub type Controller {
     if account.terms.is_batch { account.request == 0 }
   }
 
-  claim if minimums(@accounts) + extras(@accounts) <= whole {
+  claim if extras(@accounts) <= @spare {
     every portion in @portions { portion == one }
   } else {
     granted(@accounts, @portions) + 2 * @accounts.size > whole
@@ -93,7 +95,14 @@ pub fn Controller.new(stages: [Terms], interval_ms: Period = 32) -> Controller f
   accounts =
     stages.map(terms => Account { terms, latest_minimum: terms.minimum, period: interval_ms })
   trickle = whole.ceil_div(trickle_parts * max(stages.count(terms => not terms.is_batch), 1))
-  Controller { accounts, portions: [one; top_importance], promised, trickle, interval_ms }
+  Controller {
+    accounts,
+    portions: [one; top_importance],
+    spare: whole - promised,
+    promised,
+    trickle,
+    interval_ms,
+  }
 }
 
 // Changes a stage's minimum, from the next adjustment. A blocked stage never gains, so a minimum
@@ -155,13 +164,14 @@ pub fn Controller.adjust(edit self, readings: [Reading], used: [Used?] = []) {
     if reading.is_swamped() and not @terms(stage).is_batch { @request(stage) == whole }
   }
 
-  (demand, reserved) = update_all(edit @accounts, readings, used, @portions, @trickle, @interval_ms)
-  @portions = squeeze(demand, whole - reserved)
+  (demand, rise) = update_all(edit @accounts, readings, used, @portions, @trickle, @interval_ms)
+  @spare -= rise
+  @portions = squeeze(demand, @spare)
   proof shares_are_covered(@accounts, demand, @portions)
 }
 
-// This is an adjustment's one pass over the stages. It also returns the total of the minimums that
-// are now in force.
+// This is an adjustment's one pass over the stages. It also returns how much the total of the
+// minimums in force rose.
 fn update_all(
   edit accounts: [Account],
   readings: [Reading],
@@ -174,17 +184,18 @@ fn update_all(
   proved require trickle > 0
   claim is_demand_of(result.0, accounts)
   claim result.0.sum() == extras(accounts)
-  claim result.1 == minimums(accounts) and result.1 <= latest_minimums(accounts)
+  claim result.1 == minimums(accounts) - minimums(old accounts)
+  claim minimums(accounts) <= latest_minimums(accounts)
   claim latest_minimums(accounts) == latest_minimums(old accounts)
   claim every stage, account in accounts {
     account.follows((old accounts)[stage], readings[stage], portions, longest)
   }
 
-  var demand: Demand = [0; top_importance], reserved = 0
+  var demand: Demand = [0; top_importance], rise = 0
   for stage, reading in readings {
     invariant is_demand_of(demand, accounts[..stage])
     invariant demand.sum() == extras(accounts[..stage])
-    invariant reserved == minimums(accounts[..stage])
+    invariant rise == minimums(accounts) - minimums(old accounts)
     invariant every done in 0..stage {
       accounts[done].follows((old accounts)[done], readings[done], portions, longest)
     }
@@ -193,12 +204,17 @@ fn update_all(
 
     edit account = accounts[stage]
     if used.get(stage) is some(some(time)) { account.note_used(time, longest) }
-    account.update(reading, account.share(portions), trickle, longest)
+    share = account.share(portions)
+    if account.takes_new_minimum(reading, share) {
+      rise += account.latest_minimum - account.terms.minimum
+      account.terms.minimum = account.latest_minimum
+    }
+
+    account.update(reading, share, trickle, longest)
     demand[account.rank()] += account.extra()
-    reserved += account.terms.minimum
   }
 
-  (demand, reserved)
+  (demand, rise)
 }
 
 pub fn Controller.stage_count(self) -> Size { @accounts.size }
@@ -270,9 +286,11 @@ fn Account.update(edit self, reading: Reading, share: Share, trickle: Share, lon
   is_idle = reading.input.size == 0 and reading.input.swing == 0
   if (is_idle and @was_idle) or @terms.is_batch { @request = 0 }
   @was_idle = is_idle
+}
 
-  // A blocked stage mustn't gain, even by a new minimum.
-  if @latest_minimum <= share or not reading.output_is_full() { @terms.minimum = @latest_minimum }
+// A blocked stage mustn't gain, even by a new minimum.
+fn Account.takes_new_minimum(self, reading: Reading, share: Share) -> Bool {
+  @latest_minimum != @terms.minimum and (@latest_minimum <= share or not reading.output_is_full())
 }
 
 fn Account.note_used(edit self, used: Used, interval_ms: Period) {
