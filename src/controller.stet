@@ -110,6 +110,20 @@ pub fn Controller.new(stages: [Terms], interval_ms: Period = 32) -> Controller f
 pub fn Controller.set_minimum(edit self, stage: Size, minimum: Share) fails Overcommitted {
   require stage < @accounts.size
 
+  spec asked = (old self).total_with(stage, minimum)
+  claim if asked > whole {
+    fails Overcommitted(refusal) and refusal.total == asked
+  } else {
+    succeeds
+  }
+
+  claim if fails or minimum == (old self).latest_minimum(stage) { self == old self }
+  claim @has_same_grants(old self)
+  claim every each in 0..@stage_count() {
+    @latest_minimum(each)
+      == if succeeds and each == stage { minimum } else { (old self).latest_minimum(each) }
+  }
+
   total = @promised - @accounts[stage].latest_minimum + minimum
   @promised = Share.of(total) else fail Overcommitted { total }
   @accounts[stage].latest_minimum = minimum
@@ -243,7 +257,7 @@ pub fn Controller.latest_minimum(self, stage: Size) -> Share {
 // The part of each of its periods that a stage may run for, until the next adjustment.
 pub fn Controller.share(self, stage: Size) -> Share {
   require stage < @accounts.size
-  claim result >= @terms(stage).minimum
+  claim result >= @minimum(stage) and @minimum(stage) == @terms(stage).minimum
   claim if @terms(stage).is_batch { result == @terms(stage).minimum }
 
   // No stage holds time that it neither declared nor asked for.
@@ -363,6 +377,25 @@ pub proof fn importance_is_favored(controller: Controller, high: Size, low: Size
     b.extra(),
     controller.portions[b.rank()],
   )
+}
+
+// The total of the latest minimums, if one stage's were changed.
+pub spec fn Controller.total_with(self, stage: Int, minimum: Int) -> Int {
+  require 0 <= stage < @stage_count()
+
+  latest_minimums(@accounts) - @latest_minimum(stage) + minimum
+}
+
+// All that's in force is as it was.
+pub spec fn Controller.has_same_grants(self, before: Controller) -> Bool {
+  @interval_ms == before.interval_ms
+    and @stage_count() == before.stage_count()
+    and every stage in 0..@stage_count() {
+      @terms(stage) == before.terms(stage)
+        and @share(stage) == before.share(stage)
+        and @period_ms(stage) == before.period_ms(stage)
+        and @request(stage) == before.request(stage)
+    }
 }
 
 // What a stage would have if it were alone.

@@ -136,10 +136,11 @@ pub type Simulation {
   claim stages_have_workers(@declared, @first_workers, @workers)
   claim workers_have_stages(@declared, @first_workers, @workers)
 
-  // The controller holds each stage's own minimum and importance, and knows if it's batch.
+  // The controller holds each stage's own importance, and knows if it's batch.
   claim every worker in @workers { worker.kind == kind_of(@declared_kinds, worker.pipeline) }
   claim every index, worker in @workers {
-    @controller.terms(index) == @declared[worker.pipeline][worker.position].terms(worker.kind)
+    @controller.terms(index).importance == @declared[worker.pipeline][worker.position].importance
+      and @controller.terms(index).is_batch == (worker.kind == :batch)
   }
 
   // A batch pipeline drops nothing, and no other keeps anything waiting.
@@ -173,8 +174,9 @@ pub type Simulation {
     if (old self).is_lined_up() { @is_lined_up() }
   }
 
-  // Only an adjustment changes a share.
-  claim every method except [adjust, run_for] { @controller == old @controller }
+  // Only an adjustment changes a share or a minimum in force. `set_minimum` has its own claims.
+  claim every method except [adjust, run_for, set_minimum] { @controller == old @controller }
+  claim every method except [set_minimum] { follows_minimums(@controller, old @controller) }
 
   // Only an offer changes what has been offered, what was dropped or who is blamed.
   claim every method except [offer] { has_only_worked(@pipelines, old @pipelines) }
@@ -200,6 +202,13 @@ pub fn Simulation.new(
   }
 
   claim if succeeds { result.is_lined_up() }
+  claim if succeeds {
+    every index, worker in result.workers {
+      result.controller.minimum(index) == pipelines[worker.pipeline][worker.position].minimum
+        and result.controller.latest_minimum(index) == result.controller.minimum(index)
+    }
+  }
+
   claim fails == (pipelines.any(stages => stages.is_empty()) or minimums(pipelines) > whole)
 
   if pipelines.find_where(stages => stages.is_empty()) is some(pipeline) {
@@ -327,6 +336,31 @@ pub fn Simulation.set_minimum(edit self, pipeline: Size, position: Size, minimum
     fails Overcommitted {
   require pipeline < @pipelines.size, position < @pipelines[pipeline].stage_count()
 
+  spec changed = (old @first_workers)[pipeline] + position
+  spec asked = (old @controller).total_with(changed, minimum)
+  claim if asked > whole {
+    fails Overcommitted(refusal) and refusal.total == asked
+  } else {
+    succeeds
+  }
+
+  claim if fails or minimum == (old @controller).latest_minimum(changed) {
+    identical(self, old self)
+  }
+
+  claim every each in 0..@workers.size {
+    @controller.latest_minimum(each)
+      == if succeeds and each == changed { minimum } else { (old @controller).latest_minimum(each) }
+  }
+
+  // No share, budget, item, progress or count is touched.
+  claim @controller.has_same_grants(old @controller)
+  claim identical(self, Simulation {
+    ..old self,
+    controller: @controller,
+    must_reorder: @must_reorder,
+  })
+
   index = @first_workers[pipeline] + position
   if minimum == @controller.latest_minimum(index) { return }
   @controller.set_minimum(index, minimum)
@@ -383,8 +417,11 @@ pub fn Simulation.report(self, pipeline: Size) -> Report {
   }
 
   claim every position, stage in result.stages {
-    stage.share >= @declared[pipeline][position].minimum
+    stage.minimum == @controller.minimum(@first_workers[pipeline] + position)
+      and stage.latest_minimum == @controller.latest_minimum(@first_workers[pipeline] + position)
   }
+
+  claim every stage in result.stages { stage.share >= stage.minimum }
 
   claim every position, stage in result.stages {
     stage.busy.micros() == @workers[@first_workers[pipeline] + position].busy_ns / 1000
@@ -396,8 +433,8 @@ pub fn Simulation.report(self, pipeline: Size) -> Report {
 
   claim result.kind == kind_of(@declared_kinds, pipeline)
   claim if result.kind == :batch { result.dropped == 0 } else { result.waiting == 0 }
-  claim every position, stage in result.stages {
-    if result.kind == :batch { stage.share == @declared[pipeline][position].minimum }
+  claim every stage in result.stages {
+    if result.kind == :batch { stage.share == stage.minimum }
   }
 
   claim every stage in result.stages {
@@ -468,6 +505,7 @@ pub fn Simulation.run_for(edit self, time: Duration) {
     decreases end.micros() - @now.micros()
     invariant busy_ns(@workers) - busy_ns(old @workers)
       <= (@now.micros() - (old @now).micros()) * 1000
+    invariant follows_minimums(@controller, old @controller)
     invariant if (old self).is_lined_up() { @is_lined_up() }
     invariant if (old self).is_lined_up() and @has_work_to_lend_to() {
       busy_ns(@workers) == busy_ns(old @workers) + (@now.micros() - (old @now).micros()) * 1000
@@ -514,6 +552,20 @@ fn Simulation.adjust(edit self) {
     }
   }
 
+  // Each latest minimum comes into force, unless it would raise a blocked stage's share.
+  claim every index, worker in old @workers {
+    @controller.minimum(index) == @controller.latest_minimum(index)
+      or ((old @pipelines)[worker.pipeline].is_blocked(worker.position)
+        and @controller.latest_minimum(index) > (old @controller).share(index))
+  }
+
+  // Whatever the new minimums, no progress or time that has been counted is lost.
+  claim every index, worker in old @workers {
+    @workers[index].work_ns == worker.work_ns
+      and @workers[index].busy_ns == worker.busy_ns
+      and @workers[index].borrowed_ns == worker.borrowed_ns
+  }
+
   for index, worker in @workers {
     @readings[index] = @pipelines[worker.pipeline].reading(worker.position)
   }
@@ -536,6 +588,11 @@ fn Simulation.adjust(edit self) {
 // it held up a job that has some, since that one would then use them for longer. A minimum that's
 // still waiting for a blocked stage counts, since holding that job up would put it off.
 fn Simulation.reorder_borrowers(edit self) {
+  // No budget, progress or count is touched.
+  claim every index, worker in @workers {
+    identical(worker, Worker { ..(old @workers)[index], goes_last: worker.goes_last })
+  }
+
   is_all_batch = @workers.all(worker => worker.kind == :batch)
   for pipeline in 0..@pipelines.size {
     first = @first_workers[pipeline]

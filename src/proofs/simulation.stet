@@ -48,6 +48,15 @@ spec fn Stage.terms(self, kind: PipelineKind) -> Terms {
   Terms { minimum: @minimum, importance: @importance, is_batch: kind == :batch }
 }
 
+// No latest minimum has changed since `before`, and each one in force is either that or as it was.
+spec fn follows_minimums(controller: Controller, before: Controller) -> Bool {
+  controller.stage_count() == before.stage_count() and every stage in 0..controller.stage_count() {
+    controller.latest_minimum(stage) == before.latest_minimum(stage)
+      and (controller.minimum(stage) == before.minimum(stage)
+        or controller.minimum(stage) == before.latest_minimum(stage))
+  }
+}
+
 spec fn kind_of(kinds: [PipelineKind], pipeline: Int) -> PipelineKind {
   if 0 <= pipeline < kinds.size { kinds[pipeline] } else { :plain }
 }
