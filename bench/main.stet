@@ -1,7 +1,9 @@
 // Times the controller and the simulation, from a few stages to far more than anyone has.
 
 import random
-import shares { Controller, Level, PipelineKind, Reading, Simulation, Stage, Terms, fixed_cost }
+import shares {
+  Controller, Level, PipelineKind, Reading, Simulation, Stage, Terms, fixed_cost, whole,
+}
 
 fn random_level(edit rng: random.Rng) -> Level {
   Level { size: rng.below(33), capacity: 32, swing: rng.below(12) }
@@ -50,6 +52,32 @@ fn time_simulation(pipelines: Size, length: Size, time: Duration, kind: Pipeline
   )
 }
 
+// Each stage's minimum is changed before every frame, so the borrowers are nearly always reordered.
+fn time_changes(pipelines: Size, length: Size, time: Duration) {
+  stage = Stage { name: "stage", capacity: 32, cost: fixed_cost(_, 32ms / (pipelines * length)) }
+  var simulation = Simulation.new(
+    List.filled(pipelines, List.filled(length, stage)),
+    kinds: List.filled_by(pipelines, at => PipelineKind.all[at % PipelineKind.all.size]),
+  )
+
+  start = Clock.monotonic()
+  for frame in 0..time / 40ms {
+    for pipeline in 0..pipelines {
+      minimum = (frame + pipeline) % 2 * (whole / (pipelines * length))
+      for position in 0..length { simulation.set_minimum(pipeline, position, minimum) }
+      simulation.offer(pipeline, frame)
+    }
+
+    simulation.run_for(40ms)
+  }
+
+  elapsed = Clock.monotonic() - start
+  finished = simulation.report(pipelines - 1).finished
+  Console.print(
+    "change the minimums of {pipelines} x {length} stages for {time}: {elapsed} (the last finished {finished})"
+  )
+}
+
 fn main() {
   for stages in [3, 100, 10_000, 1_000_000] { time_adjustments(stages) }
   for kind in PipelineKind.all {
@@ -58,4 +86,7 @@ fn main() {
     time_simulation(1, 1000, 10m, kind)
     time_simulation(2000, 5, 2m, kind)
   }
+
+  time_changes(2000, 5, 2m)
+  time_changes(200_000, 5, 400ms)
 }
