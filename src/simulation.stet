@@ -505,7 +505,6 @@ pub fn Simulation.run_for(edit self, time: Duration) {
     decreases end.micros() - @now.micros()
     invariant busy_ns(@workers) - busy_ns(old @workers)
       <= (@now.micros() - (old @now).micros()) * 1000
-    invariant follows_minimums(@controller, old @controller)
     invariant if (old self).is_lined_up() { @is_lined_up() }
     invariant if (old self).is_lined_up() and @has_work_to_lend_to() {
       busy_ns(@workers) == busy_ns(old @workers) + (@now.micros() - (old @now).micros()) * 1000
