@@ -2,7 +2,6 @@
 // all the stages at each event, and gives blame as README.md says. The two share only the
 // controller.
 
-import arrays
 import random
 import shares {
   Controller, Importance, Level, Overcommitted, Period, PipelineKind, Reading, Report, Share,
@@ -436,7 +435,8 @@ test "they agree while minimums are changed" (
 ) {
   set_time_limit(120s)
   var rng = random.new(seed)
-  starts = arrays.map(plans, plan => Plan { ..plan, minimum: plan.minimum * rng.below(2) })
+  var starts = plans
+  for edit plan in starts { plan.minimum *= rng.below(2) }
   changes = List.filled_by(60, _ => Change {
     stage: rng.below(6),
     minimum: if rng.chance(0.4) { rng.below(percent(80)) } else { 0 },
