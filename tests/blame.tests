@@ -2,6 +2,7 @@
 
 import shares { Capacity, Importance, Report, Simulation, Stage, fixed_cost, percent }
 import ./overload { Start, draw_overload }
+import ./tape { blame }
 import ./trial { Part, Trial, draw, droppers }
 
 fn pipeline(stages: [(Duration, Importance)], capacity: Capacity) -> List<Stage> {
@@ -26,8 +27,6 @@ fn play_video(pipelines: [List<Stage>]) -> Simulation {
   play(edit simulation, 0, 3000, pipelines.size)
   simulation
 }
-
-fn blame(report: Report) -> List<Int> { report.stages.map(stage => stage.blamed) }
 
 fn expect_named(report: Report, position: Size, dropped: Int) {
   expect report.dropped == dropped and blame(report).sum() == dropped

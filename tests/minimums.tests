@@ -5,21 +5,13 @@ import shares {
 }
 import sim
 import tasks
-import ./tape { offer_at_once, play_tape, stages }
+import ./tape { offer_at_once, play_tape, play_two_tapes, stages }
 import ./trial { draw, droppers }
 
 // A stage's share, its minimum in force and its latest minimum.
 fn standing(report: Report, position: Size = 0) -> (Int, Int, Int) {
   stage = report.stages[position]
   (stage.share, stage.minimum, stage.latest_minimum)
-}
-
-// Gives each of the first two pipelines a minute of video, by default.
-fn play_two_tapes(edit simulation: Simulation, frames: Int = 1500) {
-  for frame in 0..frames {
-    for tape in 0..2 { simulation.offer(tape, frame) }
-    simulation.run_for(40ms)
-  }
 }
 
 test "a tape that's given a minimum halfway through drops no more" {

@@ -1,6 +1,6 @@
 // Sets up pipelines whose items are all alike, and plays them video at 25 frames a second.
 
-import shares { Capacity, Importance, Simulation, Stage, fixed_cost }
+import shares { Capacity, Importance, Report, Simulation, Stage, fixed_cost }
 
 pub fn stages(
   costs: [Duration],
@@ -21,3 +21,13 @@ pub fn play_tape(edit simulation: Simulation, frames: Int = 3000) {
     simulation.run_for(40ms)
   }
 }
+
+// Gives each of the first two pipelines a minute of video, by default.
+pub fn play_two_tapes(edit simulation: Simulation, frames: Int = 1500) {
+  for frame in 0..frames {
+    for tape in 0..2 { simulation.offer(tape, frame) }
+    simulation.run_for(40ms)
+  }
+}
+
+pub fn blame(report: Report) -> List<Int> { report.stages.map(stage => stage.blamed) }

@@ -1,0 +1,47 @@
+// A stage that leaves some of its minimum unused isn't what's holding its pipeline up.
+
+import shares { Importance, PipelineKind, Report, Share, Simulation, percent }
+import ./tape { blame, play_tape, play_two_tapes, stages }
+
+fn beside_rival(minimum: Share, kind: PipelineKind = :plain, rival: Importance = 5) -> Simulation {
+  var tape = stages([28ms, 4ms, 4ms])
+  tape[0].minimum = minimum
+  Simulation.new([tape, stages([32ms], importance: rival)], kinds: [kind, kind])
+}
+
+fn expect_later_stages_blamed(report: Report, dropped: Int) {
+  expect report.dropped == dropped and blame(report)[1..].sum() * 10 >= dropped * 9
+  expect report.bottleneck() is some(1 | 2)
+}
+
+test "the stages that a rival starves are named, and not one with time to spare" {
+  (minimum, dropped) = each((75, 1213), (65, 495))
+  var simulation = beside_rival(percent(minimum))
+  play_two_tapes(edit simulation, frames: 3000)
+  expect_later_stages_blamed(simulation.report(0), dropped)
+}
+
+test "so they are if the tapes borrow" {
+  var simulation = beside_rival(percent(75), :borrowing, rival: 10)
+  play_two_tapes(edit simulation, frames: 3000)
+  expect_later_stages_blamed(simulation.report(0), dropped: 1799)
+}
+
+test "so they are if it's the unused minimum that starves them" {
+  var tape = stages([20ms, 8ms, 8ms])
+  tape[0].minimum = percent(70)
+  var simulation = Simulation.new([tape])
+  play_tape(edit simulation)
+  expect_later_stages_blamed(simulation.report(0), dropped: 693)
+}
+
+test "a starved stage is blamed until it's given more than it can use" {
+  var simulation = beside_rival(0)
+  play_two_tapes(edit simulation)
+  expect blame(simulation.report(0)) == [578, 0, 0]
+
+  simulation.set_minimum(0, 0, percent(75))
+  play_two_tapes(edit simulation)
+  report = simulation.report(0)
+  expect report.dropped == 578 + 621 and blame(report)[1..].sum() * 10 >= 621 * 9
+}
