@@ -51,16 +51,16 @@ pub fn Trial.cost(self, stage: Size, frame: Int) -> Duration {
   cost(frame, @parts[stage], @hard_from, @steady_from)
 }
 
-pub fn Trial.start(self) -> Simulation {
-  stages = @parts.map(part => Stage {
+pub fn Trial.stages(self) -> List<Stage> {
+  @parts.map(part => Stage {
     name: "stage",
     capacity: part.capacity,
     importance: part.importance,
     cost: cost(_, part, @hard_from, @steady_from),
   })
-
-  Simulation.new([stages], @interval_ms, [@run_as])
 }
+
+pub fn Trial.start(self) -> Simulation { Simulation.new([@stages()], @interval_ms, [@run_as]) }
 
 // Offers a frame, and waits until the next is due. Returns false if it was dropped.
 pub fn Trial.play(self, edit simulation: Simulation, frame: Int) -> ignorable Bool {
