@@ -1,6 +1,7 @@
 #!/bin/sh
 # Draws the 21,000 overloaded pipelines that README.md counts, where the gate has time for 630, and
-# its 20,000 with keyframes. Each runs as plain and as borrowing, which takes about 15 minutes.
+# its 20,000 with keyframes, each as plain and as borrowing. Then it draws 40,000 with minimums. It
+# all takes about 20 minutes.
 set -e
 cd "$(dirname "$0")/.."
 for name in blame blame_borrowing; do
@@ -9,3 +10,5 @@ for name in blame blame_borrowing; do
 done
 stet build test/keyframes.stet -o tmp/keyframes
 tmp/keyframes 20000
+stet build test/spare.stet -o tmp/spare
+tmp/spare 40000

@@ -100,9 +100,12 @@ fn raise(share: Share, part: Fill) -> Share { share + (whole - share) * part / f
 // Crowding is how often a stage has run out of room of late. It's complete after about a second of
 // that at the default interval, and stays so if that happens in one interval out of four.
 pub fn next_crowding(reading: Reading, crowding: Fill) -> Fill {
-  // The queue may have been full at some time in the interval, even if it isn't now.
-  was_tight = reading.output is some(output) and output.size + output.swing >= output.capacity
-  min(crowding * 127 / 128 + if was_tight { full / 32 } else { 0 }, full)
+  min(crowding * 127 / 128 + if was_tight(reading) { full / 32 } else { 0 }, full)
+}
+
+// Whether the output may have been full at some time in the interval, even if it isn't now.
+pub fn was_tight(reading: Reading) -> Bool {
+  reading.output is some(output) and output.size + output.swing >= output.capacity
 }
 
 // A crowded stage's input is full because of a later stage, so it asks for no more than its need.

@@ -13,6 +13,7 @@ import ./controller { Controller, Overcommitted, Terms, first_shares_fit }
 import ./feedback { Level, Reading }
 import ./pipeline { Pipeline, PipelineKind }
 import ./report { Report, StageReport }
+import ./slack { Slack }
 import ./units { Capacity, Importance, Period, Share, Used, nanoseconds, whole }
 import ./workload { Workload }
 
@@ -96,6 +97,9 @@ pub type Simulation {
   // The stages of all the pipelines, in order. The controller numbers them the same way.
   workers: List<Worker>,
 
+  // One for each worker.
+  slacks: List<Slack>,
+
   // Where each pipeline's stages begin among the workers.
   first_workers: List<Size>,
 
@@ -131,6 +135,7 @@ pub type Simulation {
   claim @workloads.size == @declared.size
   claim every at, workload in @workloads { workload.stage_count() == @declared[at].size }
   claim @controller.stage_count() == @workers.size and @readings.size == @workers.size
+  claim @slacks.size == @workers.size
   claim @used.is_empty() or @used.size == @workers.size
   claim every at, first in @first_workers { first == stage_count(@declared[..at]) }
   claim stages_have_workers(@declared, @first_workers, @workers)
@@ -265,6 +270,7 @@ pub fn Simulation.new(
     controller: Controller.new(terms, interval_ms),
     pipelines: pipelines.map(stages => Pipeline.new(stages.map(stage => stage.capacity))),
     workloads: pipelines.map(stages => Workload.new(stages.size)),
+    slacks: List.filled(workers.size, Slack.new()),
     workers,
     first_workers,
     declared: proof_only(pipelines),
@@ -382,8 +388,7 @@ fn Simulation.is_starved(self, pipeline: Size) -> Bool {
 }
 
 // The position of the stage that's holding up the backlog, which reaches as far as the queues are
-// over half full. The stages along it that only wait for a later one have had their requests cut,
-// so it's the one that asks for the most.
+// over half full, and past any stage whose minimum is going unused for lack of room.
 fn Simulation.holding_up(self, pipeline: Size) -> Size {
   require pipeline < @pipelines.size
   claim result < @pipelines[pipeline].stage_count()
@@ -392,13 +397,20 @@ fn Simulation.holding_up(self, pipeline: Size) -> Size {
   var culprit: Size = 0
   for position in 1..@pipelines[pipeline].stage_count() {
     level = @pipelines[pipeline].level(position)
-    if level.size * 2 <= level.capacity { break }
-    if @controller.request(first + position) >= @controller.request(first + culprit) {
-      culprit = position
-    }
+    is_waited_for = @slacks[first + position - 1].has_time_to_spare()
+    if level.size * 2 <= level.capacity and not is_waited_for { break }
+    if @suspicion(first + position) >= @suspicion(first + culprit) { culprit = position }
   }
 
   culprit
+}
+
+// The stages that only wait for a later one have had their requests cut, so the one that asks for
+// the most is the likeliest. But a minimum keeps a request high even while it goes unused.
+fn Simulation.suspicion(self, index: Size) -> (Bool, Share) {
+  proved require index < @workers.size
+
+  (not @slacks[index].has_time_to_spare(), @controller.request(index))
 }
 
 pub fn Simulation.report(self, pipeline: Size) -> Report {
@@ -567,6 +579,9 @@ fn Simulation.adjust(edit self) {
 
   for index, worker in @workers {
     @readings[index] = @pipelines[worker.pipeline].reading(worker.position)
+    own_ns = worker.busy_ns - worker.borrowed_ns
+    minimum = @controller.minimum(index)
+    @slacks[index].update(@readings[index], own_ns, minimum, @controller.interval_ms)
   }
 
   for index in 0..@used.size { @used[index] = @workers[index].tell_used() }

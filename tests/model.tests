@@ -46,6 +46,10 @@ data PlainStage {
   finished: Int = 0,
   latest_finish: Duration? = none,
   has_waited: Bool = false,
+
+  // The time that it has used of its own budgets since the last adjustment, and what it has saved.
+  spent_ns: Int = 0,
+  saved_ns: Int = 0,
 }
 
 type Plain { controller: Controller, stages: List<PlainStage>, is_even: Bool, now_ms: Int = 0 }
@@ -73,6 +77,15 @@ fn Plain.has_work(self, at: Size) -> Bool {
     and (@stages[at].is_last or @stages[at + 1].queue.size < @stages[at + 1].plan.capacity)
 }
 
+fn Plain.save(edit self, at: Size, output: Level?) {
+  granted_ns = @controller.minimum(at) * @controller.interval_ms
+  edit stage = @stages[at]
+  lacked_room = output is some(level) and level.capacity - level.size <= level.swing
+  if lacked_room or stage.spent_ns > granted_ns { stage.saved_ns += granted_ns - stage.spent_ns }
+  stage.saved_ns = min(max(stage.saved_ns - granted_ns / 20, 0), 2 * granted_ns)
+  stage.spent_ns = 0
+}
+
 fn Plain.run_one_ms(edit self) {
   if @now_ms % @controller.interval_ms == 0 {
     readings = List.filled_by(@stages.size, at => Reading {
@@ -80,6 +93,7 @@ fn Plain.run_one_ms(edit self) {
       output: if @stages[at].is_last { none } else { some(@stages[at + 1].level()) },
     })
 
+    for at, reading in readings { @save(at, reading.output) }
     @controller.adjust(readings, @stages.map(stage => stage.used()))
     for edit stage in @stages {
       stage.sizes = [stage.queue.size]
@@ -143,6 +157,7 @@ fn Plain.work(edit self, at: Size, time_ns: Int) -> Int {
   if stage.budget_ns > 0 {
     used_ns = min(used_ns, stage.budget_ns)
     stage.budget_ns -= used_ns
+    stage.spent_ns += used_ns
   } else {
     stage.borrowed_ns += used_ns
   }
@@ -233,12 +248,14 @@ fn PlainPipeline.is_overloaded(self, work_us: Int) -> Bool {
 // depends on how they're averaged.
 fn Plain.suspects(self, pipeline: PlainPipeline) -> List<Int> {
   stages = @stages[pipeline.first..pipeline.end]
-  backlog = stages[1..].find_where(stage => stage.queue.size * 2 <= stage.plan.capacity)
-    else (stages.size - 1)
-  holding_up = List
-      .filled_by(backlog + 1, at => at)
-      .max_by(at => (@controller.request(pipeline.first + at), at))
-    else never
+  var backlog: List<Int> = [0]
+  for at in 1..stages.size {
+    is_over_half = stages[at].queue.size * 2 > stages[at].plan.capacity
+    if backlog.has(at - 1) and (is_over_half or stages[at - 1].saved_ns > 0) { backlog.push(at) }
+  }
+
+  backlog.retain(at => stages[at].saved_ns == 0)
+  holding_up = backlog.max_by(at => (@controller.request(pipeline.first + at), at)) else never
   costliest = stages.find_max_by(stage => stage.cost_us) else never
   work_us = stages.sum(stage => stage.cost_us)
   if @is_even {

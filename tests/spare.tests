@@ -1,7 +1,7 @@
 // A stage that leaves some of its minimum unused isn't what's holding its pipeline up.
 
 import shares { Importance, PipelineKind, Report, Share, Simulation, percent }
-import ./tape { blame, play_tape, play_two_tapes, stages }
+import ./tape { blame, offer_at_once, play_tape, play_two_tapes, stages }
 
 fn beside_rival(minimum: Share, kind: PipelineKind = :plain, rival: Importance = 5) -> Simulation {
   var tape = stages([28ms, 4ms, 4ms])
@@ -44,4 +44,40 @@ test "a starved stage is blamed until it's given more than it can use" {
   play_two_tapes(edit simulation)
   report = simulation.report(0)
   expect report.dropped == 578 + 621 and blame(report)[1..].sum() * 10 >= 621 * 9
+}
+
+test "it's blamed again soon after that minimum is lowered" {
+  var simulation = beside_rival(percent(75))
+  play_two_tapes(edit simulation)
+  before = simulation.report(0)
+
+  simulation.set_minimum(0, 0, percent(each(0, 30)))
+  play_two_tapes(edit simulation)
+  after = simulation.report(0)
+  expect after.dropped - before.dropped > 400
+  expect blame(after)[1..].sum() - blame(before)[1..].sum() <= 24
+}
+
+test "a stage whose minimum is too small to save it from a rival is still blamed" {
+  var tape = stages([4ms, 20ms, 4ms], importance: 10)
+  tape[1].importance = 1
+  tape[1].minimum = each(1, percent(10), percent(30))
+  kind = each(PipelineKind.plain, PipelineKind.borrowing)
+  var simulation = Simulation.new([stages([200ms], importance: 10), tape], kinds: [kind, kind])
+  play_two_tapes(edit simulation)
+  report = simulation.report(1)
+  expect report.dropped > 0 and blame(report) == [0, report.dropped, 0]
+}
+
+test "a first stage that only waits for input is still blamed for batches that overflow it" {
+  var tape = stages([4ms, 4ms], capacity: 100)
+  tape[0].capacity = 8
+  tape[0].minimum = percent(50)
+  var simulation = Simulation.new([tape])
+  for _ in 0..100 {
+    offer_at_once(edit simulation, 0, 10)
+    simulation.run_for(400ms)
+  }
+
+  expect blame(simulation.report(0)) == [200, 0]
 }
