@@ -1,16 +1,49 @@
 // Checks that in overloaded video, a stage with regular keyframes isn't named ahead of one that
-// costs clearly more. By hand, it takes the number of pipelines to draw.
+// costs clearly more. By hand, it takes the number of pipelines to draw of each kind.
 
 import random
 import ../tests/overload { draw_overload }
-import ../tests/trial { Keyframes, Trial, droppers }
+import ../tests/trial { Keyframes, Part, Trial, droppers }
 
 // Keyframes mustn't put a stage ahead of one that costs this many percent of what it does.
 const limit = 150
 
-// Moves some of a stage's cost into keyframes, and keeps its average.
-fn add_keyframes(edit trial: Trial, stage: Size, edit rng: random.Rng) {
-  edit part = trial.parts[stage]
+// Drops fall into step with keyframes that are close together, or as far apart as the queues up to
+// their stage are long. Chance seldom hits either.
+type Spacing = any_gap | close | queue_long
+
+// Returns a video, and the stage in it that has keyframes.
+fn draw_video(spacing: Spacing, seed: Int) -> (Trial, Size) {
+  var rng = random.new(seed + (1 << 32))
+  load = rng.between(110, if spacing == :queue_long { 125 } else { 200 })
+  var trial = draw_overload(:video, :cold, seed, load).trial
+  stage = rng.below(trial.parts.size)
+  match spacing {
+    :any_gap => add_any_keyframes(edit trial.parts[stage], edit rng)
+    :close => add_tempting_keyframes(edit trial, stage, rng.between(2, 5), edit rng)
+    :queue_long => {
+      gap = trial.parts[..stage + 1].sum(part => part.capacity)
+      add_tempting_keyframes(edit trial, stage, gap, edit rng)
+    }
+  }
+
+  (trial, stage)
+}
+
+// Makes the next stage cost enough more than this one, and puts most of its cost in keyframes.
+fn add_tempting_keyframes(edit trial: Trial, stage: Size, gap: Size, edit rng: random.Rng) {
+  other = (stage + 1) % trial.parts.size
+  if other != stage {
+    both = trial.parts[stage].cost + trial.parts[other].cost
+    trial.parts[stage].cost = both * 100 / (100 + rng.between(limit, 250))
+    trial.parts[other].cost = both - trial.parts[stage].cost
+  }
+
+  moved = trial.parts[stage].cost * rng.between(80, 100) / 100
+  move_into_keyframes(edit trial.parts[stage], moved, gap, edit rng)
+}
+
+fn add_any_keyframes(edit part: Part, edit rng: random.Rng) {
   gap = rng.between(2, if rng.chance(0.5) { 50 } else { 250 })
 
   // Half are about as costly as they can be without counting as keyframes.
@@ -20,6 +53,11 @@ fn add_keyframes(edit trial: Trial, stage: Size, edit rng: random.Rng) {
     part.cost * 3 / (gap + 3)
   }
 
+  move_into_keyframes(edit part, moved, gap, edit rng)
+}
+
+// The stage's average stays as it is.
+fn move_into_keyframes(edit part: Part, moved: Duration, gap: Size, edit rng: random.Rng) {
   part.cost -= moved
   part.keyframes = Keyframes { gap, first: rng.below(gap), extra: moved * gap }
 }
@@ -46,16 +84,12 @@ fn overlooked(trial: Trial, stage: Size) -> Int? {
   min(costliest_percent(trial, stage, frames), costliest_percent(trial, stage, accepted))
 }
 
-fn main() -> u8 {
-  count =
-    Env.args().first().map(argument => argument.to_int() else panic("it isn't a number")) else 1000
+// Returns how many failed.
+fn check(spacing: Spacing, count: Int) -> Int {
   var failures = 0, most = 100
   for seed in 0..count {
-    var rng = random.new(seed + (1 << 32))
-    var trial = draw_overload(:video, :cold, seed, rng.between(110, 200)).trial
-    stage = rng.below(trial.parts.size)
-    add_keyframes(edit trial, stage, edit rng)
-
+    (video, stage) = draw_video(spacing, seed)
+    var trial = video
     for run_as in droppers {
       trial.run_as = run_as
       percent = overlooked(trial, stage) else continue
@@ -68,7 +102,13 @@ fn main() -> u8 {
   }
 
   Console.print(
-    "{failures} of {count * droppers.size} failed, and no stage cost over {most}% of one that was named ahead of it"
+    "{spacing.name}: {failures} of {count * droppers.size} failed, and no stage cost over {most}% of one that was named ahead of it"
   )
-  u8(failures > 0)
+  failures
+}
+
+fn main() -> u8 {
+  count =
+    Env.args().first().map(argument => argument.to_int() else panic("it isn't a number")) else 1000
+  u8(Spacing.all.sum(spacing => check(spacing, count)) > 0)
 }
