@@ -28,6 +28,7 @@
 21. A change of a minimum loses no item, no progress on an item, and nothing that has been counted.
 22. A stage that keeps leaving a tenth or more of its minimum unused isn't blamed for what's lost meanwhile, beyond a few drops at the start or after a change. That's at least for steady video of up to five stages, plain or borrowing, alone or not, with queues of 8 to 32 places, whose own work is at most 90%.
 23. A stage that a rival starves is blamed, if its own pipeline would fit.
+24. In overloaded video, a stage with regular keyframes isn't named ahead of one that costs half as much again, within the limits that README.md gives.
 
 ## Other rules
 - Importance is a weight, and not a rank, so even the most important stage can be squeezed. Only a minimum is safe from that.
@@ -49,6 +50,7 @@
 - Items are only dropped at a pipeline's first queue, and it's the new item that's dropped.
 - A stage's cost for an item is asked for when the pipeline accepts the item, and again when the stage starts on it, which is when a negative one panics. It's never asked for a dropped item. A batch pipeline has nothing to blame, so it only asks when the stage starts.
 - "One pass" is about the controller. The simulation makes passes of its own around it, to gather the readings and renew the budgets.
+- Keyframes only count as regular while each costs from half to twice as much as the last few.
 - A short run of costly frames is hard footage, even if it keeps coming back.
 - Borrowed time doesn't count as using a minimum. In an overload the costliest stage is blamed, even if it has time to spare.
 - Of stages that cost the same in an overload, the first is blamed. Of those that ask for the same share in a backlog, the last is.

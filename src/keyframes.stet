@@ -1,17 +1,19 @@
 // Picks out the keyframes among one stage's items: lone ones that cost far more than those around
 // them. A short average that held one would make a cheap stage look like the costliest, so its
-// extra cost is spread over the usual gap between them.
+// extra cost is spread over the usual gap between them. Those at a fixed gap are left to a Beat,
+// once it has found them.
 
 // A keyframe costs over this many times as much as the recent average, and as either neighbor.
 const jump = 4
 
 // Gaps only count this far, so that a rare item that's costly enough is still an overload.
-const longest_gap = 256
+pub const longest_gap = 256
 
 type Gap = Int where 1 <= it <= longest_gap
 
-// An item counts as costing `own_ns`, and adds `spread_ns` to each item of its footage.
-pub data Counted { own_ns: i128, spread_ns: i128 = 0 }
+// An item counts as costing `own_ns`, and adds `spread_ns` to each item of its footage. Keyframes
+// that may have been dropped unseen would add `unseen_ns` more.
+pub data Counted { own_ns: i128, spread_ns: i128 = 0, unseen_ns: i128 = 0 }
 
 pub type Keyframes {
   previous_ns: i128 = 0,

@@ -2,6 +2,7 @@
 // costs the most. The queues can't show that, since a cheap stage that's squeezed falls behind just
 // as a costly one does. This is only for blame, and the controller never sees it.
 
+import ./beat { Beat }
 import ./keyframes { Keyframes }
 import ./pace { Pace }
 import ./pipeline { Pipeline }
@@ -13,6 +14,7 @@ const longest_memory = 32
 // What one stage costs for the items that were accepted of late.
 type Cost {
   keyframes: Keyframes = Keyframes.new(),
+  beat: Beat = Beat.new(),
   average_ns: i128 = 0,
   sum_ns: i128 = 0,
   items: Size = 0,
@@ -21,8 +23,9 @@ type Cost {
   fresh_ns: i128 = 0,
   newest_ns: i128 = 0,
 
-  // What a keyframe in this stretch adds to the average.
+  // What a keyframe in this stretch adds to the average, and what dropped ones may add to that.
   spread_ns: i128 = 0,
+  unseen_ns: i128 = 0,
 }
 
 // The items that were accepted in one stretch.
@@ -41,6 +44,10 @@ pub type Workload {
 
   // How many items were accepted before this stretch.
   reviewed: Int = 0,
+
+  // How many have been offered, and how many were finished before this stretch.
+  offered: Int = 0,
+  finished: Int = 0,
 
   // The footage that's still inside, oldest first, but only if it's harder than all that came after
   // it. So the first is the hardest.
@@ -64,6 +71,7 @@ pub fn Workload.new(stages: Size) -> Workload {
 
 // Call this for each item that's offered. Returns true if a stretch has ended, and a review is due.
 pub fn Workload.note_offered(edit self, now: Duration, interval_ms: Period) -> Bool {
+  @offered += 1
   @pace.count(now, interval_ms)
 }
 
@@ -72,18 +80,22 @@ pub fn Workload.note_offered(edit self, now: Duration, interval_ms: Period) -> B
 pub fn Workload.note_cost(edit self, position: Size, cost: Duration) {
   require position < @costs.size
 
-  @costs[position].add(nanoseconds(cost))
+  @costs[position].add(@offered, nanoseconds(cost), @finished)
 }
 
 // Hard footage holds a pipeline up until it has left. But it's slow to leave a starved pipeline,
 // which would be losing input anyway, so there only the newest footage counts.
 pub fn Workload.review(edit self, pipeline: Pipeline, is_starved: Bool) {
+  @finished = pipeline.finished
   end = pipeline.entered - pipeline.dropped
   var average_ns: i128 = 0, newest_ns: i128 = 0
   for edit cost in @costs {
     cost.update_averages(end - @reviewed)
-    average_ns += cost.average_ns + cost.spread_ns
-    newest_ns += cost.newest_ns + cost.spread_ns
+
+    // A guess at dropped keyframes can show that the work is too much, but never picks the stage.
+    keyframes_ns = cost.spread_ns + if is_starved { 0 } else { cost.unseen_ns }
+    average_ns += cost.average_ns + keyframes_ns
+    newest_ns += cost.newest_ns + keyframes_ns
   }
 
   // The averages lag, which mustn't make the easy items that follow hard ones count as hard too.
@@ -108,12 +120,14 @@ fn Workload.remember(edit self, newest: Footage) {
   @reviewed = newest.end
 }
 
-fn Cost.add(edit self, cost_ns: i128) {
-  counted = @keyframes.count(cost_ns, @average_ns)
+fn Cost.add(edit self, place: Int, cost_ns: i128, finished: Int) {
+  lone = @keyframes.count(cost_ns, @average_ns)
+  counted = @beat.count(place, cost_ns, finished) else lone
   @sum_ns += counted.own_ns
   @items += 1
   @fresh_ns += counted.own_ns
   @spread_ns = max(@spread_ns, counted.spread_ns)
+  @unseen_ns = max(@unseen_ns, counted.unseen_ns)
 }
 
 fn Cost.update_averages(edit self, fresh_items: Int) {
@@ -129,4 +143,5 @@ fn Cost.fade(edit self, is_behind: Bool) {
   if is_behind { @items /= 2 }
   @sum_ns = @average_ns * @items
   @spread_ns = 0
+  @unseen_ns = 0
 }

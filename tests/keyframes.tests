@@ -2,7 +2,8 @@
 // some of them do. That mustn't make their stage look like the costliest.
 
 import shares { PipelineKind, Report, Simulation, Stage }
-import ./tape { play_tape, stages }
+import ./tape { blame, play_tape, stages }
+import ./trial { droppers }
 
 fn keyed_cost(frame: Int, gap: Int, keyframe: Duration) -> Duration {
   if frame % gap == 0 { keyframe } else { 1ms }
@@ -37,4 +38,39 @@ test "nor do keyframes that are as far apart as the queue is long, even after an
 test "nor do they if the costly stage is the more important" {
   report = play(keyed(32, 311ms) + stages([34ms], importance: 8))
   expect report.dropped == 97 and report.bottleneck() == 1
+}
+
+test "keyframes that stall a tape that would fit are still blamed, even if half are dropped" {
+  report = play(keyed(32, 431ms) + stages([20ms]))
+  expect report.dropped > 0 and blame(report) == [report.dropped, 0]
+}
+
+fn keyed_until_hard(frame: Int) -> Duration {
+  if frame < 1000 { keyed_cost(frame, 2, 50ms) } else { 50ms }
+}
+
+// The tape needs just twice the processor then, so only every second frame gets in.
+test "hard footage is blamed even if all that gets in of it is where keyframes were due" {
+  hard: List<Stage> = [Stage { name: "hard", capacity: 8, cost: keyed_until_hard }]
+  var simulation = Simulation.new([stages([30ms], capacity: 8) + hard], kinds: [each(droppers)])
+  var before = simulation.report(0)
+  for frame in 0..6000 {
+    if frame == 1040 { before = simulation.report(0) }
+    simulation.offer(0, frame)
+    simulation.run_for(40ms)
+  }
+
+  after = simulation.report(0)
+  expect after.dropped > 2000 and blame(after)[0] - blame(before)[0] <= 24
+}
+
+// It averages 10 ms.
+fn layered_cost(frame: Int) -> Duration {
+  if frame % 12 == 0 { 70ms } else if frame % 3 == 0 { 10ms } else { 2500us }
+}
+
+test "a keyframe isn't taken for one of the lesser ones that come more often" {
+  layered: List<Stage> = [Stage { name: "layered", capacity: 32, cost: layered_cost }]
+  report = play(layered + stages([20ms, 16ms]))
+  expect report.dropped > 0 and blame(report)[1] * 10 >= report.dropped * 9
 }
