@@ -1,7 +1,7 @@
 // A batch pipeline runs on its minimums and on the time that's left, and never drops input.
 
 import shares { PipelineKind, Report, Share, Simulation, Stage, percent }
-import ./tape { offer_at_once, play_tape, stages }
+import ./tape { blame, offer_at_once, play_tape, play_two_tapes, stages }
 
 // The items that are finished, inside, dropped and waiting.
 fn counts(report: Report) -> (Int, Int, Int, Int) {
@@ -131,4 +131,49 @@ test "the more important job still goes first if it has a minimum too, or if the
   for job in [1, 2] { offer_at_once(edit simulation, job, 1000) }
   simulation.run_for(8s)
   expect simulation.report(1).stages[0].busy == 2s and simulation.report(2).stages[0].busy == 6s
+}
+
+// The job's first stages have these minimums, in millionths, and a tape takes all the rest.
+fn stuck_job(costs: [Duration], minimums: [Share]) -> Report {
+  var job = stages(costs)
+  for at, minimum in minimums { job[at].minimum = minimum }
+  var simulation = Simulation.new([stages([48ms]), job], kinds: [:borrowing, :batch])
+  play_two_tapes(edit simulation, frames: 3000)
+  simulation.report(1)
+}
+
+test "a stuck job names the stage that doesn't run, and not the one that's waiting for it" {
+  report = stuck_job([8ms, 80ms], [percent(10), each(0, 1)])
+  expect counts(report) == (0, 64, 0, 2936) and blame(report) == [0, 0]
+  expect report.bottleneck() == 1
+}
+
+test "it looks past stages that are waiting too, but no further" {
+  report = stuck_job([8ms, 4ms, 80ms, 2ms], [percent(10), percent(10)])
+  expect report.bottleneck() == 2 and blame(report) == [0, 0, 0, 0]
+}
+
+test "a job's busiest stage is still named if it only waits for a moment at a time" {
+  var job = stages([80ms, 8ms])
+  job[0].importance = 10
+  var simulation = Simulation.new([job], kinds: [:batch])
+  offer_at_once(edit simulation, 0, 3000)
+  simulation.run_for(1s)
+  while simulation.now <= 60s {
+    expect simulation.report(0).bottleneck() == 0
+    simulation.run_for(1ms)
+  }
+}
+
+// The first stage is busy for 10 ms, and then its output stays full.
+test "the wait has to be longer than the busy time, and only a batch job's counts" {
+  kind = each(PipelineKind.all)
+  var line = stages([10ms, 1h], capacity: 1)
+  line[0].minimum = percent(100)
+  var simulation = Simulation.new([stages([1h]), line], kinds: [:borrowing, kind])
+  for pipeline in 0..2 { simulation.offer(pipeline, 0) }
+  simulation.run_for(20ms)
+  expect simulation.report(1).bottleneck() == 0
+  simulation.run_for(1us)
+  expect simulation.report(1).bottleneck() == Int(kind == :batch)
 }
