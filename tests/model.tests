@@ -47,6 +47,9 @@ data PlainStage {
   latest_finish: Duration? = none,
   has_waited: Bool = false,
 
+  // When its output became full, if it's full now.
+  blocked_at_ns: Int? = none,
+
   // The time that it has used of its own budgets since the last adjustment, and what it has saved.
   spent_ns: Int = 0,
   saved_ns: Int = 0,
@@ -65,8 +68,10 @@ fn PlainStage.used(self) -> Used? {
   if @kind == :plain { none } else { @busy() - @busy_when_adjusted }
 }
 
+fn PlainStage.is_full(self) -> Bool { @queue.size == @plan.capacity }
+
 fn PlainStage.accept(edit self, item: Int) -> Bool {
-  if @queue.size == @plan.capacity { return false }
+  if @is_full() { return false }
   @queue.push(item)
   @sizes.push(@queue.size)
   true
@@ -167,11 +172,17 @@ fn Plain.work(edit self, at: Size, time_ns: Int) -> Int {
   if stage.progress_ns == cost_ns {
     stage.progress_ns = 0
     stage.finished += 1
-    stage.latest_finish = ((@now_ms + 1) * 1_000_000 - time_ns + used_ns) / 1000 * 1us
+    now_ns = (@now_ms + 1) * 1_000_000 - time_ns + used_ns
+    stage.latest_finish = now_ns / 1000 * 1us
     stage.queue.remove(0)
     stage.sizes.push(stage.queue.size)
     if stage.waiting.size > 0 { expect stage.accept(stage.waiting.remove(0)) }
-    if not stage.is_last { expect @stages[at + 1].accept(item) }
+    if not stage.is_last {
+      expect @stages[at + 1].accept(item)
+      if @stages[at + 1].is_full() { @stages[at].blocked_at_ns = now_ns }
+    }
+
+    if at > 0 { @stages[at - 1].blocked_at_ns = none }
   }
 
   used_ns
@@ -317,6 +328,17 @@ fn Plain.change_both(edit self, edit simulation: Simulation, change: Change) {
   }
 }
 
+fn Plain.job_bottleneck(self, stages: [PlainStage]) -> Int? {
+  if stages.all(stage => stage.busy() == 0s) { return none }
+  var named = stages.find_max_by(stage => stage.busy().micros()) else never
+  blocked_at_ns = stages[named].blocked_at_ns else return named
+  if @now_ms * 1_000_000 - blocked_at_ns > stages[named].busy_ns {
+    while stages[named].blocked_at_ns is not none { named += 1 }
+  }
+
+  named
+}
+
 fn Plain.expect_report(self, pipeline: PlainPipeline, report: Report) {
   stages = @stages[pipeline.first..pipeline.end]
   expect report.kind == stages[0].kind and report.waiting == stages[0].waiting.size
@@ -326,6 +348,7 @@ fn Plain.expect_report(self, pipeline: PlainPipeline, report: Report) {
   expect report.inside == stages.sum(stage => stage.queue.size)
   expect report.stages.sum(stage => stage.blamed) == report.dropped
   expect report.stages.size == stages.size
+  if report.kind == :batch { expect report.bottleneck() == @job_bottleneck(stages) }
   for position, stage in report.stages {
     at = pipeline.first + position
     expect stage.name == "stage {at}"
