@@ -29,6 +29,7 @@
 22. A stage that keeps leaving a tenth or more of its minimum unused isn't blamed for what's lost meanwhile, beyond a few drops at the start or after a change. That's at least for steady video of up to five stages, plain or borrowing, alone or not, with queues of 8 to 32 places, whose own work is at most 90%.
 23. A stage that a rival starves is blamed, if its own pipeline would fit.
 24. In overloaded video, a stage with regular keyframes isn't named ahead of one that costs half as much again, within the limits that README.md gives.
+25. If a batch job's busiest stage has had a full output queue, without a break, for longer than its whole busy time, the job names the first later stage that has room for its output. Otherwise it names the busiest.
 
 ## Other rules
 - Importance is a weight, and not a rank, so even the most important stage can be squeezed. Only a minimum is safe from that.
@@ -54,7 +55,8 @@
 - A short run of costly frames is hard footage, even if it keeps coming back.
 - Borrowed time doesn't count as using a minimum. In an overload the costliest stage is blamed, even if it has time to spare.
 - Of stages that cost the same in an overload, the first is blamed. Of those that ask for the same share in a backlog, the last is.
-- The bottleneck is the stage with the most blame since the start. On a tie, as when nothing was lost, it's the one that used the most time. A pipeline that has done and lost nothing has none.
+- An output that gets room is no longer full without a break, even if an item that costs nothing fills it again at once. `blocked_for` is rounded up to a microsecond, and every kind of pipeline reports it.
+- Outside a batch job, the bottleneck is the stage with the most blame since the start. On a tie, as when nothing was lost, it's the one that used the most time. A pipeline that has done and lost nothing has none.
 - Every stage starts at its minimum, with the longest period. One that has work, and an output that's at most half full, asks for a trickle even if its minimum is 0.
 - An idle stage's need fades at the pace that its items came, so after slow ones it stays high long after the share has gone.
 - Shares are rounded down to a millionth, so overload may leave about a millionth for each stage unused.

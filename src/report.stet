@@ -26,6 +26,9 @@ pub data StageReport {
   // The minimum that's in force, and the latest that was accepted. Neither is printed.
   minimum: Share = 0,
   latest_minimum: Share = 0,
+
+  // How long its output queue has been full without a break, or 0 if it has room. It isn't printed.
+  blocked_for: Duration = 0s,
 }
 
 // The counts are since the start, and `entered` includes the items that were dropped.
@@ -46,9 +49,27 @@ pub data Report {
 
 // The position of the stage that's to blame for the most lost input, or if that leaves a tie, as
 // when nothing was lost, of the one that used the most time. It's none until there's either.
+//
+// In a batch job, a stage that has been blocked for longer than it was ever busy is only waiting,
+// so then it's the first one after it that has room for its output.
 pub fn Report.bottleneck(self) -> Size? {
+  // A job never names a stage that's stuck waiting for another.
+  claim if @kind == :batch and result is some(at) {
+    @has_room_after(at) or @stages[at].blocked_for <= @stages[at].busy
+  }
+
   if @stages.all(stage => stage.blamed == 0 and stage.busy == 0s) { return none }
-  @stages.find_max_by(stage => (stage.blamed, stage.busy.micros()))
+  var named = try @stages.find_max_by(stage => (stage.blamed, stage.busy.micros()))
+  if @kind == :batch and @stages[named].blocked_for > @stages[named].busy {
+    while not @has_room_after(named) { named += 1 }
+  }
+
+  named
+}
+
+fn Report.has_room_after(self, position: Size) -> Bool {
+  next = @stages.get(position + 1) else return true
+  next.queued < next.capacity
 }
 
 const headings: List<Text> = [

@@ -57,7 +57,7 @@ type Worker {
   // What's left to do of its current item, once it has started. A Duration can pass 2^63 ns.
   work_ns: i128? = none,
 
-  // When it last finished an item. Only a pipeline's last stage keeps this.
+  // When it last finished an item.
   latest_finish: Duration? = none,
 
   // Whether it's in `ready`, and in `borrowers`.
@@ -482,6 +482,9 @@ fn Simulation.stage_report(self, pipeline: Pipeline, position: Size, index: Size
 
   worker = @workers[index]
   level = pipeline.level(position)
+
+  // Only a stage's own item can fill its output, and it then finishes no more until there's room.
+  blocked_at = if pipeline.reading(position).output_is_full() { worker.latest_finish } else { none }
   StageReport {
     name: worker.name,
     share: @controller.share(index),
@@ -494,6 +497,7 @@ fn Simulation.stage_report(self, pipeline: Pipeline, position: Size, index: Size
     borrowed: worker.borrowed_ns / 1000 * 1us,
     minimum: @controller.minimum(index),
     latest_minimum: @controller.latest_minimum(index),
+    blocked_for: @now - (blocked_at else @now),
   }
 }
 
@@ -806,7 +810,7 @@ inline fn Simulation.run(
   }
 
   if has_finished {
-    if not has_next { worker.latest_finish = @now + end_ns / 1000 * 1us }
+    worker.latest_finish = @now + end_ns / 1000 * 1us
 
     // It makes room for the stage before, and work for the one after.
     if has_previous { @wake(index - 1) }

@@ -356,6 +356,8 @@ fn Plain.expect_report(self, pipeline: PlainPipeline, report: Report) {
     expect stage.busy.micros() == @stages[at].busy_ns / 1000
     expect stage.borrowed.micros() == @stages[at].borrowed_ns / 1000
     expect stage.share == @controller.share(at) and stage.need == @controller.need(at)
+    blocked_at_ns = @stages[at].blocked_at_ns else (@now_ms * 1_000_000)
+    expect stage.blocked_for.micros() == @now_ms * 1000 - blocked_at_ns / 1000
     expect stage.period_ms == @controller.period_ms(at)
     expect stage.minimum == @controller.minimum(at) and stage.share >= stage.minimum
     expect stage.latest_minimum == @stages[at].latest_minimum
