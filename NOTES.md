@@ -30,6 +30,7 @@
 23. A stage that a rival starves is blamed, if its own pipeline would fit.
 24. In overloaded video, a stage with regular keyframes isn't named ahead of one that costs half as much again, within the limits that README.md gives.
 25. If a batch job's busiest stage has had a full output queue, without a break, for longer than its whole busy time, the job names the first later stage that has room for its output. Otherwise it names the busiest.
+26. When a pipeline fits and has been losing nothing, a single burst that only overflows the first queue is blamed on the first stage, even if later queues are over half full.
 
 ## Other rules
 - Importance is a weight, and not a rank, so even the most important stage can be squeezed. Only a minimum is safe from that.
@@ -53,6 +54,7 @@
 - "One pass" is about the controller. The simulation makes passes of its own around it, to gather the readings and renew the budgets.
 - Keyframes only count as regular while each costs from half to twice as much as the last few.
 - A short run of costly frames is hard footage, even if it keeps coming back.
+- A single burst is blamed on the first stage even if a later queue is full, or if that stage has time to spare.
 - Borrowed time doesn't count as using a minimum. In an overload the costliest stage is blamed, even if it has time to spare.
 - Of stages that cost the same in an overload, the first is blamed. Of those that ask for the same share in a backlog, the last is.
 - An output that gets room is no longer full without a break, even if an item that costs nothing fills it again at once. `blocked_for` is rounded up to a microsecond, and every kind of pipeline reports it.

@@ -38,6 +38,9 @@ pub type Pace {
   recent: Deque<Stretch> = Deque(),
   batches: Batches = Batches {},
 
+  // The average gap between items in the slowest of the recent stretches.
+  longest_gap: Duration = 0s,
+
   // The stretch that's under way, and when its first and last items came.
   items: Size = 0,
   first: Duration = 0s,
@@ -45,6 +48,9 @@ pub type Pace {
 }
 
 pub fn Pace.new() -> Pace { Pace {} }
+
+// Whether an item that came now would follow the last in at most half of the usual time.
+pub fn Pace.is_rushed(self, now: Duration) -> Bool { (now - @last) * 2 <= @longest_gap }
 
 // Counts an item, whether or not it's dropped. Returns true if it starts a new stretch.
 pub fn Pace.count(edit self, now: Duration, interval_ms: Period) -> Bool {
@@ -56,6 +62,11 @@ pub fn Pace.count(edit self, now: Duration, interval_ms: Period) -> Bool {
   } else if is_long_enough and silence > 0s {
     if @recent.size == remembered_stretches { @recent.pop_front() }
     @recent.push_back(Stretch { items: @items, time: now - @first })
+    @longest_gap = 0s
+    for stretch in @recent {
+      @longest_gap = max(@longest_gap, stretch.time / stretch.items)
+    }
+
     @items = 0
   }
 

@@ -329,7 +329,7 @@ pub fn Simulation.offer(edit self, pipeline: Size, item: Int) -> ignorable Bool 
 
     @wake(first)
   } else {
-    culprit = @workloads[pipeline].overloaded_by else @holding_up(pipeline)
+    culprit = @workloads[pipeline].note_dropped() else @holding_up(pipeline)
     @pipelines[pipeline].refuse(culprit)
   }
 

@@ -3,6 +3,7 @@
 // as a costly one does. This is only for blame, and the controller never sees it.
 
 import ./beat { Beat }
+import ./burst { Burst }
 import ./keyframes { Keyframes }
 import ./pace { Pace }
 import ./pipeline { Pipeline }
@@ -40,6 +41,7 @@ type Footage {
 
 pub type Workload {
   pace: Pace = Pace.new(),
+  burst: Burst = Burst.new(),
   costs: List<Cost>,
 
   // How many items were accepted before this stretch.
@@ -72,7 +74,19 @@ pub fn Workload.new(stages: Size) -> Workload {
 // Call this for each item that's offered. Returns true if a stretch has ended, and a review is due.
 pub fn Workload.note_offered(edit self, now: Duration, interval_ms: Period) -> Bool {
   @offered += 1
-  @pace.count(now, interval_ms)
+  is_rushed = @pace.is_rushed(now)
+  starts_stretch = @pace.count(now, interval_ms)
+  @burst.count(is_rushed, starts_stretch)
+  starts_stretch
+}
+
+// Call this for each item that's dropped. Returns the position of the stage to blame, if the input
+// itself is the cause: either its work is too much, or a burst has overflowed the first queue.
+pub fn Workload.note_dropped(edit self) -> Size? {
+  claim if result is some(position) { position < @stage_count() }
+
+  is_from_burst = @burst.explains_drop()
+  @overloaded_by else if is_from_burst { 0 } else { none }
 }
 
 // Call this for each stage when an item is accepted. Waiting for the stages to start on it wouldn't

@@ -2,7 +2,7 @@
 
 import random
 import shares { Simulation }
-import ./tape { blame, offer_at_once, play_tape, stages }
+import ./tape { blame, offer_at_once, play_tape, play_two_tapes, stages }
 import ./trial { Trial, draw, droppers }
 
 test "a burst is blamed on the first stage while later queues are high from a cold start" {
@@ -57,4 +57,45 @@ test "in any video that has lost nothing, a single burst is blamed on the first 
   simulation.offer(0, 0)
   report = simulation.report(0)
   expect blame(report)[0] == report.dropped
+}
+
+// A tape whose second stage is starved once the rival is offered frames too.
+fn beside_rival() -> Simulation {
+  var tape = stages([12ms, 8ms, 12ms], importance: 10, capacity: 64)
+  tape[1].importance = 1
+  Simulation.new([tape, stages([120ms], importance: 10)])
+}
+
+test "a burst takes no blame from a stage that's already causing losses" {
+  var simulation = beside_rival()
+  play_two_tapes(edit simulation)
+  offer_at_once(edit simulation, 0, 100)
+  play_two_tapes(edit simulation)
+  report = simulation.report(0)
+  expect report.dropped > 0 and blame(report) == [0, report.dropped, 0]
+}
+
+test "a burst accounts for no more drops than it had items, and for none much later" {
+  (items, calm_frames, most) = each((100, 0, 100), (40, 250, 0))
+  var simulation = beside_rival()
+  play_tape(edit simulation)
+  offer_at_once(edit simulation, 0, items)
+  play_tape(edit simulation, calm_frames)
+  play_two_tapes(edit simulation)
+  report = simulation.report(0)
+  expect report.dropped > 500 and blame(report)[0] <= most and blame(report)[2] == 0
+}
+
+// The largest overflow the first queue once, before its stage has any share to speak of.
+test "regular batches aren't bursts, so they take no blame from a starved stage" {
+  (batch, at_start) = each((2, 0), (10, 0), (30, 2))
+  var simulation = beside_rival()
+  for frame in 0..3000 {
+    if frame % batch == 0 { offer_at_once(edit simulation, 0, batch) }
+    simulation.offer(1, frame)
+    simulation.run_for(40ms)
+  }
+
+  report = simulation.report(0)
+  expect report.dropped > 500 and blame(report) == [at_start, report.dropped - at_start, 0]
 }

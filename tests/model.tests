@@ -193,7 +193,6 @@ data PlainPipeline {
   first: Size,
   end: Size,
   offered: Int = 0,
-  dropped: Int = 0,
 
   // When each item has come since the last pause, in stretches. The last of them is under way.
   stretches: List<List<Int>> = [],
@@ -204,6 +203,27 @@ data PlainPipeline {
 
   // The last three, as they were when this stretch began.
   judged_batches: List<List<Int>> = [],
+
+  // The items that are coming in a rush, the largest such group of late, and the usual gap.
+  group: Group = Group { size: 0 },
+  largest: Group = Group { size: 1 },
+  usual_gap_us: Int = 0,
+
+  // How many stretches have begun, and how many had at each drop.
+  stretch_count: Int = 0,
+  drops: List<Int> = [],
+}
+
+data Group {
+  size: Int,
+
+  // When it began: the size of the largest recent one, and whether there was no recent drop.
+  usual_size: Int = 1,
+  was_calm: Bool = true,
+
+  // How many stretches had begun at its last item, and the drops before its first extra one.
+  stretch_count: Int = 0,
+  earlier_drops: Int = 0,
 }
 
 fn PlainPipeline.length_ms(self, stretch: Int) -> Int {
@@ -215,10 +235,13 @@ fn PlainPipeline.arrive(edit self, now_ms: Int, interval_ms: Int) {
   latest = @stretches.size - 1
   times = @stretches.last() else []
   silence_ms = now_ms - (times.last() else now_ms)
+  is_rushed = silence_ms * 2000 <= @usual_gap_us
   if times.is_empty() or (latest > 0 and silence_ms > 4 * @length_ms(latest - 1)) {
     @stretches = [[now_ms]]
   } else if times.size >= 8 and now_ms - times[0] >= 4 * interval_ms and silence_ms > 0 {
     @stretches.push([now_ms])
+    gaps_us = List.filled_by(latest + 1, at => @length_ms(at) * 1000 / @stretches[at].size)
+    @usual_gap_us = gaps_us.last_items(7).max() else never
   } else {
     @stretches[latest].push(now_ms)
   }
@@ -237,7 +260,31 @@ fn PlainPipeline.arrive(edit self, now_ms: Int, interval_ms: Int) {
   if @stretches[@stretches.size - 1].size == 1 {
     @batch_stretches += 1
     @judged_batches = @batches.last_items(3)
+    @stretch_count += 1
   }
+
+  @join_group(is_rushed)
+}
+
+fn PlainPipeline.join_group(edit self, is_rushed: Bool) {
+  stretch_count = @stretch_count
+  if not is_rushed {
+    if stretch_count - @largest.stretch_count >= 16 {
+      @largest = Group { size: @group.size, was_calm: false, stretch_count }
+    }
+
+    was_calm = @drops.all(count => stretch_count - count >= 16)
+    @group = Group { size: 0, usual_size: @largest.size, was_calm }
+  }
+
+  if @group.size <= @group.usual_size { @group.earlier_drops = @drops.size }
+  @group.size += 1
+  if @group.size >= @group.usual_size { @largest = Group { ..@group, stretch_count } }
+}
+
+// Whether a single burst accounts for the next drop.
+fn PlainPipeline.has_burst(self) -> Bool {
+  @largest.was_calm and @drops.size - @largest.earlier_drops < @largest.size - @largest.usual_size
 }
 
 fn are_too_fast(batches: [List<Int>], work_us: Int) -> Bool {
@@ -266,7 +313,8 @@ fn Plain.suspects(self, pipeline: PlainPipeline) -> List<Int> {
   }
 
   backlog.retain(at => stages[at].saved_ns == 0)
-  holding_up = backlog.max_by(at => (@controller.request(pipeline.first + at), at)) else never
+  neediest = backlog.max_by(at => (@controller.request(pipeline.first + at), at)) else never
+  holding_up = if pipeline.has_burst() { 0 } else { neediest }
   costliest = stages.find_max_by(stage => stage.cost_us) else never
   work_us = stages.sum(stage => stage.cost_us)
   if @is_even {
@@ -301,8 +349,8 @@ fn Plain.offer_to_both(
 
   blamed = blame(simulation, at)
   if not is_accepted {
-    pipeline.dropped += 1
     suspects = @suspects(pipeline)
+    pipeline.drops.push(pipeline.stretch_count)
     culprit = suspects.first_where(suspect => blamed[suspect] > expected[suspect]) else suspects[0]
     expected[culprit] += 1
   }
@@ -342,7 +390,8 @@ fn Plain.job_bottleneck(self, stages: [PlainStage]) -> Int? {
 fn Plain.expect_report(self, pipeline: PlainPipeline, report: Report) {
   stages = @stages[pipeline.first..pipeline.end]
   expect report.kind == stages[0].kind and report.waiting == stages[0].waiting.size
-  expect report.entered == pipeline.offered - report.waiting and report.dropped == pipeline.dropped
+  expect report.entered == pipeline.offered - report.waiting
+    and report.dropped == pipeline.drops.size
   expect report.finished == stages[stages.size - 1].finished
   expect report.latest_finish == stages[stages.size - 1].latest_finish
   expect report.inside == stages.sum(stage => stage.queue.size)
