@@ -36,6 +36,12 @@ pub fn Slack.update(
     not @has_time_to_spare()
   }
 
+  // Most stages have no minimum, and this is on every adjustment's path.
+  if minimum == 0 {
+    self = Slack { used_ns }
+    return
+  }
+
   granted_ns = minimum * interval_ms
   unused_ns = granted_ns - (used_ns - replace(edit @used_ns, used_ns))
   gain_ns = if feedback.was_tight(reading) { unused_ns } else { min(unused_ns, 0) }
