@@ -2,7 +2,7 @@
 
 import shares { Capacity, Importance, Report, Simulation, Stage, fixed_cost, percent }
 import ./overload { Start, draw_overload }
-import ./tape { blame }
+import ./tape { blame, play_batches }
 import ./trial { Part, Trial, draw, droppers }
 
 fn pipeline(stages: [(Duration, Importance)], capacity: Capacity) -> List<Stage> {
@@ -191,18 +191,6 @@ test "frames that keep coming in batches are an overload, and not a burst" {
 
   report = simulation.report(0)
   expect report.dropped > 0 and blame(report)[2] * 10 >= report.dropped * 9
-}
-
-// Video whose frames are only `gap` apart within each batch, but still come at 25 a second in all.
-fn play_batches(edit simulation: Simulation, batches: Int, size: Int, gap: Duration) {
-  for _ in 0..batches {
-    for frame in 0..size {
-      simulation.offer(0, frame)
-      simulation.run_for(gap)
-    }
-
-    simulation.run_for((40ms - gap) * size)
-  }
 }
 
 test "so are batches that take a while to come in" {

@@ -2,7 +2,7 @@
 
 import random
 import shares { Simulation }
-import ./tape { blame, offer_at_once, play_tape, play_two_tapes, stages }
+import ./tape { blame, offer_at_once, play_batches, play_tape, play_two_tapes, stages }
 import ./trial { Trial, draw, droppers }
 
 test "a burst is blamed on the first stage while later queues are high from a cold start" {
@@ -19,14 +19,6 @@ test "a burst is blamed on the first stage while later queues are high from a co
   expect blame(simulation.report(0))[1..] == [0, 0]
 }
 
-// Plays some of a video, whose frames come `batch` at a time.
-fn play_batches(edit simulation: Simulation, frames: Int, batch: Int) {
-  for _ in 0..frames / batch {
-    offer_at_once(edit simulation, 0, batch)
-    simulation.run_for(40ms * batch)
-  }
-}
-
 type Fitting = Int where 50 <= it <= 90
 
 // The queues are at their highest soon after a cold start, and long ones stay so for longer.
@@ -39,10 +31,11 @@ test "in any video that has lost nothing, a single burst is blamed on the first 
   video.run_as = each(droppers)
   batch = each(1, 5)
   var simulation = video.start()
-  play_batches(edit simulation, rng.between(25, 8 * video.parts.sum(part => part.capacity)), batch)
+  frames = rng.between(25, 8 * video.parts.sum(part => part.capacity))
+  play_batches(edit simulation, frames / batch, batch)
 
   var undisturbed = copy simulation
-  play_batches(edit undisturbed, 2 * batch, batch)
+  play_batches(edit undisturbed, 2, batch)
   if undisturbed.report(0).dropped > 0 { return }
 
   // It comes at once, or within a tenth of a second.

@@ -1,7 +1,7 @@
 // A stage that leaves some of its minimum unused isn't what's holding its pipeline up.
 
 import shares { Importance, PipelineKind, Report, Share, Simulation, percent }
-import ./tape { blame, offer_at_once, play_tape, play_two_tapes, stages }
+import ./tape { blame, play_batches, play_tape, play_two_tapes, stages }
 
 fn beside_rival(minimum: Share, kind: PipelineKind = :plain, rival: Importance = 5) -> Simulation {
   var tape = stages([28ms, 4ms, 4ms])
@@ -74,10 +74,6 @@ test "a first stage that only waits for input is still blamed for batches that o
   tape[0].capacity = 8
   tape[0].minimum = percent(50)
   var simulation = Simulation.new([tape])
-  for _ in 0..100 {
-    offer_at_once(edit simulation, 0, 10)
-    simulation.run_for(400ms)
-  }
-
+  play_batches(edit simulation, 100, size: 10)
   expect blame(simulation.report(0)) == [200, 0]
 }

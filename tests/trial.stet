@@ -163,6 +163,9 @@ pub fn advised_capacity(interval_ms: Period, frame_time: Duration) -> Capacity {
   max(8, (4000 * interval_ms).ceil_div(frame_time.micros()))
 }
 
+// The room that README.md advises for the first queue, in video that comes in regular batches.
+pub fn advised_for_batches(size: Size) -> Capacity { max(advised_capacity(32, 40ms), size) }
+
 // The second stage is cheap and unimportant, so it saves up its items and passes them on together.
 fn bursty_parts(
   edit rng: random.Rng,
