@@ -1,8 +1,9 @@
 // Input that comes in regular batches needs more room than steady input does.
 
+import random
 import shares { Capacity, Simulation }
 import ./tape { play_batches, stages }
-import ./trial { advised_for_batches }
+import ./trial { Trial, advised_for_batches, draw, droppers }
 
 // What a tape at 90% has dropped after two minutes, and after ten.
 fn losses(capacity: Capacity) -> (Int, Int) {
@@ -20,4 +21,29 @@ test "a tape in batches keeps losing frames with room for one batch, and stops w
 test "it stops with the room that README.md advises" {
   (early, late) = losses(advised_for_batches(30))
   expect late == early
+}
+
+// Only the first queue has the extra room. The video's hard frames come first, if it has any.
+test "any video in batches that has that room stops losing within two minutes" (seed: u32) {
+  set_time_limit(120s)
+  var rng = random.new(~seed)
+  size = rng.between(2, 100)
+  load = if rng.chance(0.8) { 90 } else { rng.between(50, 90) }
+  var video = Trial { ..draw(:video, seed, load), run_as: each(droppers) }
+  video.parts[0].capacity = advised_for_batches(size)
+  if rng.chance(0.5) { video.steady_from = 0 }
+  gap = if rng.chance(0.7) { 0s } else { rng.below(40_000) * 1us }
+
+  var simulation = video.start(), frame = 0, latest_loss = 0
+  while frame < video.steady_from + 5000 {
+    for _ in 0..size {
+      if not simulation.offer(0, frame) { latest_loss = frame }
+      simulation.run_for(gap)
+      frame += 1
+    }
+
+    simulation.run_for((40ms - gap) * size)
+  }
+
+  expect latest_loss < video.steady_from + 3000
 }
