@@ -164,7 +164,7 @@ pub fn advised_capacity(interval_ms: Period, frame_time: Duration) -> Capacity {
 }
 
 // The room that README.md advises for the first queue, in video that comes in regular batches.
-pub fn advised_for_batches(size: Size) -> Capacity { max(advised_capacity(32, 40ms), size) }
+pub fn advised_for_batches(size: Size) -> Capacity { max(advised_capacity(32, 40ms), 2 * size) }
 
 // The second stage is cheap and unimportant, so it saves up its items and passes them on together.
 fn bursty_parts(
