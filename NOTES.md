@@ -1,8 +1,7 @@
 # Notes
 
 ## Open questions
-- **May a higher minimum raise a blocked stage's share?** The ticket says that a change takes effect at the next adjustment, but rule 3, which is in SPEC.md, says that a blocked stage doesn't gain. Here rule 3 wins, where the stage is blocked and its new minimum is above its share. The old minimum stays in force, and is shown so, until the first adjustment at which that's no longer the case. A stage that's always blocked waits for ever, though it has no room to work in either.
-- **Is it all right that rule 14 now has an exception?** Of two batch jobs without minimums, one can hold up the other. If that one is later given a minimum, it has more work left to use it on, and a tape can feel that. No order of lending can prevent it, since nobody knows which job will be given one, and the ticket's fifth case needs such a change to be accepted. A job that has a millionth from the start is never held up in that way.
+None.
 
 ## Rules that must always hold
 1. The shares that are granted never total more than the processor.
@@ -40,6 +39,7 @@
 - A setup gives a kind for every pipeline, or for none.
 - The order of lending goes by each stage's own importance, so an important early stage goes before a later one of its pipeline.
 - The order of lending follows a new minimum from the next adjustment, even if its stage is blocked and the share has to wait.
+- A stage that's always blocked waits for ever for a higher minimum.
 - A minimum that's waiting counts toward the total at which changes are refused. The other stages may use that time meanwhile.
 - A stage's average share isn't forgotten when its minimum is lowered, so one that has work gives the time back gradually.
 - The time that a stage used only changes the need that's shown. Its request is still built on its average share.
