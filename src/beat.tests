@@ -48,3 +48,7 @@ test "the item halfway may be a keyframe too, until one gets in" {
   expect last_counted(unseen) == Counted { own_ns: 10, spread_ns: 100, unseen_ns: 100 }
   expect last_counted(unseen + [10, 10, 10, 410] + [10, 0, 10, 410])?.unseen_ns == 0
 }
+
+test "a keyframe that follows an ordinary item is on the beat even if that one has left" {
+  expect last_counted(start, finished: 39) == Counted { own_ns: 10, spread_ns: 100 }
+}

@@ -74,3 +74,14 @@ test "a keyframe isn't taken for one of the lesser ones that come more often" {
   report = play(layered + stages([20ms, 16ms]))
   expect report.dropped > 0 and blame(report)[1] * 10 >= report.dropped * 9
 }
+
+fn late_keyed_cost(frame: Int) -> Duration {
+  if frame % 36 == 12 { 652_016us } else { 560us }
+}
+
+// Its shares are small whenever it has caught up, which is when each keyframe gets in.
+test "keyframes that are dropped unseen still count in a tape that has been running on loans" {
+  keyed_stage = Stage { name: "keyed", capacity: 28, cost: late_keyed_cost, importance: 1 }
+  report = play(stages([28_544us], importance: 10, capacity: 8) + [keyed_stage], kind: :borrowing)
+  expect report.dropped == 166 and blame(report)[0] * 10 >= report.dropped * 9
+}
