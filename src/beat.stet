@@ -52,9 +52,9 @@ pub fn Beat.count(edit self, place: Int, cost_ns: i128, finished: Int) -> Counte
   if @gap is some(gap) and distance % gap == 0 and is_alike {
     @costly_ns = (3 * @costly_ns + cost_ns) / 4
 
-    // With no ordinary item left inside, keyframes can't be told from hard footage.
-    is_sure = place - @found_at >= shortest_run and finished < @ordinary_end
-    return if is_sure { @spread(gap) } else { none }
+    // Keyframes in a row can't be told from hard footage, once no ordinary item is left inside.
+    may_be_hard = @accepted > @ordinary_end + 1 and finished >= @ordinary_end
+    return if may_be_hard or place - @found_at < shortest_run { none } else { @spread(gap) }
   }
 
   @costly_ns = cost_ns

@@ -102,21 +102,24 @@ pub fn Workload.note_cost(edit self, position: Size, cost: Duration) {
 pub fn Workload.review(edit self, pipeline: Pipeline, is_starved: Bool) {
   @finished = pipeline.finished
   end = pipeline.entered - pipeline.dropped
-  var average_ns: i128 = 0, newest_ns: i128 = 0
+  var average_ns: i128 = 0, newest_ns: i128 = 0, unseen_ns: i128 = 0
   for edit cost in @costs {
     cost.update_averages(end - @reviewed)
-
-    // A guess at dropped keyframes can show that the work is too much, but never picks the stage.
-    keyframes_ns = cost.spread_ns + if is_starved { 0 } else { cost.unseen_ns }
-    average_ns += cost.average_ns + keyframes_ns
-    newest_ns += cost.newest_ns + keyframes_ns
+    average_ns += cost.average_ns + cost.spread_ns
+    newest_ns += cost.newest_ns + cost.spread_ns
+    unseen_ns += cost.unseen_ns
   }
 
   // The averages lag, which mustn't make the easy items that follow hard ones count as hard too.
   costliest =
     @costs.find_max_by(cost => min(cost.average_ns, cost.newest_ns) + cost.spread_ns) else never
   newest = Footage { work_ns: min(average_ns, newest_ns), costliest, end }
-  if end > @reviewed { @remember(newest) }
+
+  // A guess at dropped keyframes can show that the work is too much, but never picks the stage.
+  if end > @reviewed {
+    @remember(Footage { ..newest, work_ns: newest.work_ns + unseen_ns })
+  }
+
   while @inside.first() is some(oldest) and oldest.end <= pipeline.finished { @inside.pop_front() }
 
   footage = if is_starved or @inside.is_empty() { newest } else { @inside[0] }
