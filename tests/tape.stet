@@ -30,8 +30,8 @@ pub fn play_two_tapes(edit simulation: Simulation, frames: Int = 1500) {
   }
 }
 
-// Gives the first pipeline video whose frames are only `gap` apart within each batch, but still come
-// at 25 a second in all.
+// Gives the first pipeline video whose frames are only `gap` apart within each batch, but still
+// come at 25 a second in all.
 pub fn play_batches(edit simulation: Simulation, batches: Int, size: Int, gap: Duration = 0s) {
   for _ in 0..batches {
     for frame in 0..size {
