@@ -1,3 +1,5 @@
+import sim
+import tasks
 import ./feedback { Level }
 import ../shares { percent }
 
@@ -253,4 +255,13 @@ test "the rules hold whatever changes are tried" (
       expect whole - 3 <= shares.sum() <= whole
     }
   }
+}
+
+test "an adjustment with too few readings or times panics" {
+  sim.allow_panics(1)
+  (readings, times) = each((1, 0), (2, 1))
+  expect tasks.isolated(() => {
+    var controller = Controller.new([Terms {}, Terms {}])
+    controller.adjust(List.filled(readings, reading(0)), List.filled(times, some(Used(1ms))))
+  }) fails tasks.StopReport { .. }
 }

@@ -96,3 +96,21 @@ test "a negative cost panics when its stage starts on the item" {
     started.run_for(1ms)
   }) fails tasks.StopReport { .. }
 }
+
+type Mistake = offer_to_missing | report_of_missing | negative_time | too_few_kinds
+
+test "a caller's mistake panics" {
+  sim.allow_panics(1)
+  mistake = each(Mistake.all)
+  expect tasks.isolated(() => {
+    var simulation = Simulation.new([[stage(1ms)]])
+    match mistake {
+      :offer_to_missing => { _ = simulation.offer(1, 0) }
+      :report_of_missing => { _ = simulation.report(1) }
+      :negative_time => simulation.run_for(-1us)
+      :too_few_kinds => {
+        _ = Simulation.new([[stage(1ms)], [stage(1ms)]], kinds: [:plain])
+      }
+    }
+  }) fails tasks.StopReport { .. }
+}

@@ -54,6 +54,12 @@ test "a costly stage is named when it keeps up by starving the first" {
   expect_named(report, 2, dropped: 599)
 }
 
+test "of two stages that tie for the costliest, the first is blamed, whatever its importance" {
+  (importance, dropped) = each((5, 1084), (1, 1090), (10, 1081))
+  report = play_video([pipeline([(4ms, 5), (30ms, importance), (30ms, 5)], 32)]).report(0)
+  expect report.dropped == dropped and blame(report) == [0, dropped, 0]
+}
+
 fn indexing_cost(frame: Int) -> Duration {
   if 2000 <= frame < 2500 { 55ms } else { 4ms }
 }
@@ -69,6 +75,13 @@ test "the stage that was costliest at the time is named, and not the busiest in 
 test "a stage that another pipeline starves is named, if its own pipeline would fit" {
   starved = pipeline([(12ms, 10), (8ms, 1), (12ms, 10)], 32)
   expect_named(play_video([starved, pipeline([(120ms, 10)], 32)]).report(0), 1, dropped: 2037)
+}
+
+test "a stage whose low importance causes the loss may get no blame" {
+  (importance, dropped) = each((10, 0), (1, 655))
+  tape = pipeline([(17ms, 10), (1ms, importance), (1ms, 10), (4ms, 10)], 32)
+  report = play_video([tape, pipeline([(52ms, 10)], 32)]).report(0)
+  expect report.dropped == dropped and blame(report) == [dropped, 0, 0, 0]
 }
 
 test "a burst after two minutes of video is blamed on the first stage" {

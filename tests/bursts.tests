@@ -1,7 +1,7 @@
 // A single burst that overflows the first queue says nothing about the later stages.
 
 import random
-import shares { Simulation }
+import shares { Simulation, percent }
 import ./tape { blame, offer_at_once, play_batches, play_tape, play_two_tapes, stages }
 import ./trial { Trial, draw, droppers }
 
@@ -17,6 +17,18 @@ test "a burst is blamed on the first stage while later queues are high from a co
 
   play_tape(edit simulation, 3000 - frames)
   expect blame(simulation.report(0))[1..] == [0, 0]
+}
+
+test "a burst is blamed on a first stage that has time to spare, even if a later queue is full" {
+  var line = stages([4ms]) + stages([10s], capacity: 8)
+  line[0].minimum = percent(50)
+  var simulation = Simulation.new([line])
+  offer_at_once(edit simulation, 0, 8)
+  simulation.run_for(1s)
+  expect simulation.report(0).stages.map(stage => stage.queued) == [0, 8]
+
+  offer_at_once(edit simulation, 0, 40)
+  expect simulation.report(0).dropped == 8 and blame(simulation.report(0)) == [8, 0]
 }
 
 type Fitting = Int where 50 <= it <= 90

@@ -14,6 +14,16 @@ test "a short job on an idle processor takes just as long as its work" {
   expect report.stages.map(stage => stage.busy) == [2s, 2s, 2s]
 }
 
+test "the same job runs on a trickle if it's plain" {
+  var simulation = Simulation.new([stages([10ms; 3], capacity: 1000)])
+  offer_at_once(edit simulation, 0, 200)
+  simulation.run_for(200s)
+
+  report = simulation.report(0)
+  expect report.finished == 200 and report.latest_finish == 193_888_269us
+  expect report.stages.map(stage => stage.busy) == [2s, 2s, 2s]
+}
+
 fn tape_with_unused_minimum(kind: PipelineKind) -> Report {
   var tape = stages([400us, 31_600us, 2ms])
   tape[0].minimum = percent(30)

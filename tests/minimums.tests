@@ -5,7 +5,7 @@ import shares {
 }
 import sim
 import tasks
-import ./tape { offer_at_once, play_tape, play_two_tapes, stages }
+import ./tape { blame, offer_at_once, play_tape, play_two_tapes, stages }
 import ./trial { draw, droppers }
 
 // A stage's share, its minimum in force and its latest minimum.
@@ -224,4 +224,26 @@ test "a job without minimums can reach a tape through one that's only given a mi
   expect frames_lost(urgent_items: 0, first_minimum: 0) == 0
   expect frames_lost(urgent_items: 1000, first_minimum: 0) == 64
   expect frames_lost(urgent_items: 1000, first_minimum: 1) == 0
+}
+
+test "a starved plain stage's need is below its work, so a minimum just above it doesn't save it" {
+  var simulation = Simulation.new([stages([32ms]), stages([32ms])])
+  play_two_tapes(edit simulation)
+  expect simulation.report(0).dropped == 543 and simulation.report(0).stages[0].need == 502_178
+
+  simulation.set_minimum(0, 0, percent(55))
+  play_two_tapes(edit simulation)
+  expect simulation.report(0).dropped == 749
+}
+
+test "a generous minimum on one stage can starve the others in its tape" {
+  (minimum, dropped) = each((0, 1087), (65, 532), (85, 1255))
+  var simulation = Simulation.new(List.filled(2, stages([4ms, 24ms, 4ms])))
+  play_two_tapes(edit simulation)
+  expect simulation.report(0).dropped == 524
+
+  simulation.set_minimum(0, 1, percent(minimum))
+  play_two_tapes(edit simulation)
+  expect simulation.report(0).dropped == dropped
+  if minimum == 85 { expect blame(simulation.report(0)) == [723, 530, 2] }
 }

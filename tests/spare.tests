@@ -77,3 +77,12 @@ test "a first stage that only waits for input is still blamed for batches that o
   play_batches(edit simulation, 100, size: 10)
   expect blame(simulation.report(0)) == [200, 0]
 }
+
+test "a stage with time to spare is passed over, unless it's the costliest in an overload" {
+  (second_cost, blamed) = each((6ms, [0, 949]), (20ms, [2340, 0]))
+  var tape = stages([30ms, second_cost])
+  tape[0].minimum = percent(90)
+  var simulation = Simulation.new([tape])
+  play_tape(edit simulation)
+  expect simulation.report(0).dropped == blamed.sum() and blame(simulation.report(0)) == blamed
+}
