@@ -1,5 +1,6 @@
 // Picks out the drops that a single burst of input causes. The queues can't show that, since later
-// ones may be high for reasons of their own, as after a cold start. This is only for blame.
+// ones may be high for reasons of their own, as after a cold start. This is for the second
+// rule in blame.stet.
 //
 // Items that come in a rush make a group, so steady video has groups of one. A burst is a group
 // that's larger than any of late, in a pipeline that has been losing nothing.

@@ -9,13 +9,12 @@ must only panic explicitly
 
 part proofs/simulation
 
+import ./blame { Blame }
 import ./controller { Controller, Overcommitted, Terms, first_shares_fit }
 import ./feedback { Level, Reading }
 import ./pipeline { Pipeline, PipelineKind }
 import ./report { Report, StageReport }
-import ./slack { Slack }
 import ./units { Capacity, Importance, Period, Share, Used, nanoseconds, whole }
-import ./workload { Workload }
 
 pub data Stage {
   name: Text,
@@ -92,13 +91,10 @@ pub type Simulation {
   pipelines: List<Pipeline>,
 
   // One for each pipeline.
-  workloads: List<Workload>,
+  blames: List<Blame>,
 
   // The stages of all the pipelines, in order. The controller numbers them the same way.
   workers: List<Worker>,
-
-  // One for each worker.
-  slacks: List<Slack>,
 
   // Where each pipeline's stages begin among the workers.
   first_workers: List<Size>,
@@ -132,10 +128,9 @@ pub type Simulation {
   claim @first_workers.size == @declared.size and @pipelines.size == @declared.size
   claim every at, pipeline in @pipelines { pipeline.stage_count() == @declared[at].size }
   claim every at, pipeline in @pipelines { pipeline.capacities() == capacities(@declared[at]) }
-  claim @workloads.size == @declared.size
-  claim every at, workload in @workloads { workload.stage_count() == @declared[at].size }
+  claim @blames.size == @declared.size
+  claim every at, blame in @blames { blame.stage_count() == @declared[at].size }
   claim @controller.stage_count() == @workers.size and @readings.size == @workers.size
-  claim @slacks.size == @workers.size
   claim @used.is_empty() or @used.size == @workers.size
   claim every at, first in @first_workers { first == stage_count(@declared[..at]) }
   claim stages_have_workers(@declared, @first_workers, @workers)
@@ -269,8 +264,7 @@ pub fn Simulation.new(
   Simulation {
     controller: Controller.new(terms, interval_ms),
     pipelines: pipelines.map(stages => Pipeline.new(stages.map(stage => stage.capacity))),
-    workloads: pipelines.map(stages => Workload.new(stages.size)),
-    slacks: List.filled(workers.size, Slack.new()),
+    blames: pipelines.map(stages => Blame.new(stages.size)),
     workers,
     first_workers,
     declared: proof_only(pipelines),
@@ -316,20 +310,18 @@ pub fn Simulation.offer(edit self, pipeline: Size, item: Int) -> ignorable Bool 
     return true
   }
 
-  if @workloads[pipeline].note_offered(@now, @controller.interval_ms) {
-    @workloads[pipeline].review(@pipelines[pipeline], @is_starved(pipeline))
-  }
-
+  @blames[pipeline].note_offered(@now, @pipelines[pipeline], @controller, first)
   is_accepted = @pipelines[pipeline].has_room()
   if is_accepted {
     @pipelines[pipeline].accept(item)
     for position in 0..@pipelines[pipeline].stage_count() {
-      @workloads[pipeline].note_cost(position, @workers[first + position].cost(item))
+      cost = @workers[first + position].cost(item)
+      @blames[pipeline].note_cost(@pipelines[pipeline], position, cost)
     }
 
     @wake(first)
   } else {
-    culprit = @workloads[pipeline].note_dropped() else @holding_up(pipeline)
+    culprit = @blames[pipeline].choose(@pipelines[pipeline], @controller, first)
     @pipelines[pipeline].refuse(culprit)
   }
 
@@ -371,46 +363,6 @@ pub fn Simulation.set_minimum(edit self, pipeline: Size, position: Size, minimum
   if minimum == @controller.latest_minimum(index) { return }
   @controller.set_minimum(index, minimum)
   if @workers[index].kind == :batch { @must_reorder = true }
-}
-
-// Whether its stages hold less than half of the processor between them.
-fn Simulation.is_starved(self, pipeline: Size) -> Bool {
-  require pipeline < @pipelines.size
-
-  first = @first_workers[pipeline]
-  var held = 0
-  for index in first..first + @pipelines[pipeline].stage_count() {
-    held += @controller.share(index)
-    if held * 2 >= whole { return false }
-  }
-
-  true
-}
-
-// The position of the stage that's holding up the backlog, which reaches as far as the queues are
-// over half full, and past any stage whose minimum is going unused for lack of room.
-fn Simulation.holding_up(self, pipeline: Size) -> Size {
-  require pipeline < @pipelines.size
-  claim result < @pipelines[pipeline].stage_count()
-
-  first = @first_workers[pipeline]
-  var culprit: Size = 0
-  for position in 1..@pipelines[pipeline].stage_count() {
-    level = @pipelines[pipeline].level(position)
-    is_waited_for = @slacks[first + position - 1].has_time_to_spare()
-    if level.size * 2 <= level.capacity and not is_waited_for { break }
-    if @suspicion(first + position) >= @suspicion(first + culprit) { culprit = position }
-  }
-
-  culprit
-}
-
-// The stages that only wait for a later one have had their requests cut, so the one that asks for
-// the most is the likeliest. But a minimum keeps a request high even while it goes unused.
-fn Simulation.suspicion(self, index: Size) -> (Bool, Share) {
-  proved require index < @workers.size
-
-  (not @slacks[index].has_time_to_spare(), @controller.request(index))
 }
 
 pub fn Simulation.report(self, pipeline: Size) -> Report {
@@ -585,7 +537,13 @@ fn Simulation.adjust(edit self) {
     @readings[index] = @pipelines[worker.pipeline].reading(worker.position)
     own_ns = worker.busy_ns - worker.borrowed_ns
     minimum = @controller.minimum(index)
-    @slacks[index].update(@readings[index], own_ns, minimum, @controller.interval_ms)
+    @blames[worker.pipeline].note_interval(
+      worker.position,
+      @readings[index],
+      own_ns,
+      minimum,
+      @controller.interval_ms,
+    )
   }
 
   for index in 0..@used.size { @used[index] = @workers[index].tell_used() }

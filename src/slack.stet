@@ -1,5 +1,6 @@
 // Finds out whether a stage keeps leaving some of its minimum unused, for lack of room. Its request
-// can't show that, since it's built on the shares that were granted. This is only for blame.
+// can't show that, since it's built on the shares that were granted. This is for the third rule in
+// blame.stet.
 
 import ./feedback { Reading }
 import ./units { Period, Share }

@@ -1,13 +1,15 @@
 // Finds out whether a pipeline's own work is more than the whole processor, and if so, which stage
 // costs the most. The queues can't show that, since a cheap stage that's squeezed falls behind just
-// as a costly one does. This is only for blame, and the controller never sees it.
+// as a costly one does. This is for the first rule in blame.stet.
+//
+// The work is weighed against the pace at which input keeps coming, so a single burst isn't an
+// overload, however large. That's left to the second rule, and to burst.stet.
 
 import ./beat { Beat }
-import ./burst { Burst }
 import ./keyframes { Keyframes }
 import ./pace { Pace }
 import ./pipeline { Pipeline }
-import ./units { Period, nanoseconds }
+import ./units { nanoseconds }
 
 // An average gives its earlier stretches no more weight than this many items.
 const longest_memory = 32
@@ -40,15 +42,10 @@ type Footage {
 }
 
 pub type Workload {
-  pace: Pace = Pace.new(),
-  burst: Burst = Burst.new(),
   costs: List<Cost>,
 
-  // How many items were accepted before this stretch.
+  // How many items were accepted before this stretch, and how many were finished.
   reviewed: Int = 0,
-
-  // How many have been offered, and how many were finished before this stretch.
-  offered: Int = 0,
   finished: Int = 0,
 
   // The footage that's still inside, oldest first, but only if it's harder than all that came after
@@ -71,35 +68,17 @@ pub fn Workload.new(stages: Size) -> Workload {
   Workload { costs: List.filled(stages, Cost {}) }
 }
 
-// Call this for each item that's offered. Returns true if a stretch has ended, and a review is due.
-pub fn Workload.note_offered(edit self, now: Duration, interval_ms: Period) -> Bool {
-  @offered += 1
-  is_rushed = @pace.is_rushed(now)
-  starts_stretch = @pace.count(now, interval_ms)
-  @burst.count(is_rushed, starts_stretch)
-  starts_stretch
-}
-
-// Call this for each item that's dropped. Returns the position of the stage to blame, if the input
-// itself is the cause: either its work is too much, or a burst has overflowed the first queue.
-pub fn Workload.note_dropped(edit self) -> Size? {
-  claim if result is some(position) { position < @stage_count() }
-
-  is_from_burst = @burst.explains_drop()
-  @overloaded_by else if is_from_burst { 0 } else { none }
-}
-
-// Call this for each stage when an item is accepted. Waiting for the stages to start on it wouldn't
-// do, since it can take minutes to get through a backlog.
-pub fn Workload.note_cost(edit self, position: Size, cost: Duration) {
+// Call this for each stage once the pipeline has accepted an item. Waiting for the stages to start
+// on it wouldn't do, since it can take minutes to get through a backlog.
+pub fn Workload.note_cost(edit self, pipeline: Pipeline, position: Size, cost: Duration) {
   require position < @costs.size
 
-  @costs[position].add(@offered, nanoseconds(cost), @finished)
+  @costs[position].add(pipeline.entered, nanoseconds(cost), @finished)
 }
 
 // Hard footage holds a pipeline up until it has left. But it's slow to leave a starved pipeline,
 // which would be losing input anyway, so there only the newest footage counts.
-pub fn Workload.review(edit self, pipeline: Pipeline, is_starved: Bool) {
+pub fn Workload.review(edit self, pipeline: Pipeline, pace: Pace, is_starved: Bool) {
   @finished = pipeline.finished
   end = pipeline.entered - pipeline.dropped
   var average_ns: i128 = 0, newest_ns: i128 = 0, unseen_ns: i128 = 0
@@ -123,9 +102,9 @@ pub fn Workload.review(edit self, pipeline: Pipeline, is_starved: Bool) {
   while @inside.first() is some(oldest) and oldest.end <= pipeline.finished { @inside.pop_front() }
 
   footage = if is_starved or @inside.is_empty() { newest } else { @inside[0] }
-  @overloaded_by = if @pace.outruns(footage.work_ns) { footage.costliest } else { none }
+  @overloaded_by = if pace.outruns(footage.work_ns) { footage.costliest } else { none }
 
-  is_behind = @pace.has_just_outrun(average_ns)
+  is_behind = pace.has_just_outrun(average_ns)
   for edit cost in @costs { cost.fade(is_behind) }
 }
 

@@ -1,12 +1,16 @@
 // Two stages that get a frame every 40 ms, with room for all of them.
-type Video { pipeline: Pipeline = Pipeline.new([1000, 1000]), workload: Workload = Workload.new(2) }
+type Video {
+  pipeline: Pipeline = Pipeline.new([1000, 1000]),
+  pace: Pace = Pace.new(),
+  workload: Workload = Workload.new(2),
+}
 
 fn Video.offer(edit self, frames: Size, first: Duration, second: Duration) {
   for _ in 0..frames {
-    if @workload.note_offered(@pipeline.entered * 40ms, 32) { @workload.review(@pipeline, false) }
+    if @pace.count(@pipeline.entered * 40ms, 32) { @workload.review(@pipeline, @pace, false) }
     @pipeline.accept(0)
-    @workload.note_cost(0, first)
-    @workload.note_cost(1, second)
+    @workload.note_cost(@pipeline, 0, first)
+    @workload.note_cost(@pipeline, 1, second)
   }
 }
 
