@@ -31,6 +31,9 @@ type Cost {
   unseen_ns: i128 = 0,
 }
 
+// What one item costs in all the stages together. The first two include the keyframes' spread.
+type Totals { average_ns: i128 = 0, newest_ns: i128 = 0, unseen_ns: i128 = 0 }
+
 // The items that were accepted in one stretch.
 type Footage {
   // For one item, in all the stages.
@@ -76,44 +79,64 @@ pub fn Workload.note_cost(edit self, pipeline: Pipeline, position: Size, cost: D
   @costs[position].add(pipeline.entered, nanoseconds(cost), @finished)
 }
 
-// Hard footage holds a pipeline up until it has left. But it's slow to leave a starved pipeline,
-// which would be losing input anyway, so there only the newest footage counts.
+// Call this when a stretch has ended, before the next one's first item enters.
 pub fn Workload.review(edit self, pipeline: Pipeline, pace: Pace, is_starved: Bool) {
-  @finished = pipeline.finished
-  end = pipeline.entered - pipeline.dropped
-  var average_ns: i128 = 0, newest_ns: i128 = 0, unseen_ns: i128 = 0
-  for edit cost in @costs {
-    cost.update_averages(end - @reviewed)
-    average_ns += cost.average_ns + cost.spread_ns
-    newest_ns += cost.newest_ns + cost.spread_ns
-    unseen_ns += cost.unseen_ns
-  }
+  accepted = pipeline.entered - pipeline.dropped
+  totals = @average_costs(accepted - @reviewed)
+  newest = @newest_footage(totals, accepted)
+  if accepted > @reviewed { @remember(newest, totals.unseen_ns) }
+  @forget_finished(pipeline.finished)
+  @judge(newest, pace, is_starved)
 
-  // The averages lag, which mustn't make the easy items that follow hard ones count as hard too.
-  costliest =
-    @costs.find_max_by(cost => min(cost.average_ns, cost.newest_ns) + cost.spread_ns) else never
-  newest = Footage { work_ns: min(average_ns, newest_ns), costliest, end }
-
-  // A guess at dropped keyframes can show that the work is too much, but never picks the stage.
-  if end > @reviewed {
-    @remember(Footage { ..newest, work_ns: newest.work_ns + unseen_ns })
-  }
-
-  while @inside.first() is some(oldest) and oldest.end <= pipeline.finished { @inside.pop_front() }
-
-  footage = if is_starved or @inside.is_empty() { newest } else { @inside[0] }
-  @overloaded_by = if pace.outruns(footage.work_ns) { footage.costliest } else { none }
-
-  is_behind = pace.has_just_outrun(average_ns)
+  is_behind = pace.has_just_outrun(totals.average_ns)
   for edit cost in @costs { cost.fade(is_behind) }
 }
 
-fn Workload.remember(edit self, newest: Footage) {
+// Takes the items that were accepted in this stretch into each stage's averages.
+fn Workload.average_costs(edit self, fresh_items: Int) -> Totals {
+  var totals = Totals {}
+  for edit cost in @costs {
+    cost.update_averages(fresh_items)
+    totals.average_ns += cost.average_ns + cost.spread_ns
+    totals.newest_ns += cost.newest_ns + cost.spread_ns
+    totals.unseen_ns += cost.unseen_ns
+  }
+
+  totals
+}
+
+// The averages lag, which mustn't make the easy items that follow hard ones count as hard too. So
+// they never count for more than the newest stretch cost.
+fn Workload.newest_footage(self, totals: Totals, end: Int) -> Footage {
+  claim result.costliest < @costs.size
+
+  costliest =
+    @costs.find_max_by(cost => min(cost.average_ns, cost.newest_ns) + cost.spread_ns) else never
+  Footage { work_ns: min(totals.average_ns, totals.newest_ns), costliest, end }
+}
+
+// A guess at dropped keyframes can show that the work is too much, but never picks the stage.
+fn Workload.remember(edit self, newest: Footage, unseen_ns: i128) {
   proved require newest.costliest < @costs.size
 
-  while @inside.last() is some(last) and last.work_ns <= newest.work_ns { @inside.pop_back() }
-  @inside.push_back(newest)
+  work_ns = newest.work_ns + unseen_ns
+  while @inside.last() is some(last) and last.work_ns <= work_ns { @inside.pop_back() }
+  @inside.push_back(Footage { ..newest, work_ns })
   @reviewed = newest.end
+}
+
+fn Workload.forget_finished(edit self, finished: Int) {
+  @finished = finished
+  while @inside.first() is some(oldest) and oldest.end <= finished { @inside.pop_front() }
+}
+
+// Hard footage holds a pipeline up until it has left. But it's slow to leave a starved pipeline,
+// which would be losing input anyway, so there only the newest footage counts.
+fn Workload.judge(edit self, newest: Footage, pace: Pace, is_starved: Bool) {
+  proved require newest.costliest < @costs.size
+
+  footage = if is_starved or @inside.is_empty() { newest } else { @inside[0] }
+  @overloaded_by = if pace.outruns(footage.work_ns) { footage.costliest } else { none }
 }
 
 fn Cost.add(edit self, place: Int, cost_ns: i128, finished: Int) {
