@@ -5,7 +5,6 @@
 // The work is weighed against the pace at which input keeps coming, so a single burst isn't an
 // overload, however large. That's left to the second rule, and to burst.stet.
 
-import ./beat { Beat }
 import ./keyframes { Keyframes }
 import ./pace { Pace }
 import ./pipeline { Pipeline }
@@ -17,7 +16,6 @@ const longest_memory = 32
 // What one stage costs for the items that were accepted of late.
 type Cost {
   keyframes: Keyframes = Keyframes.new(),
-  beat: Beat = Beat.new(),
   average_ns: i128 = 0,
   sum_ns: i128 = 0,
   items: Size = 0,
@@ -140,8 +138,7 @@ fn Workload.judge(edit self, newest: Footage, pace: Pace, is_starved: Bool) {
 }
 
 fn Cost.add(edit self, place: Int, cost_ns: i128, finished: Int) {
-  lone = @keyframes.count(cost_ns, @average_ns)
-  counted = @beat.count(place, cost_ns, finished) else lone
+  counted = @keyframes.count(place, cost_ns, @average_ns, finished)
   @sum_ns += counted.own_ns
   @items += 1
   @fresh_ns += counted.own_ns
