@@ -3,7 +3,7 @@
 // In each of its periods a stage gets a budget of time, which it loses if it doesn't use it. The
 // processor goes to the stage with the shortest period that has both work and budget, or on a tie
 // to the one that was listed first. If there's none, it's lent to a stage that has work and may
-// borrow. The clock jumps from one event to the next.
+// borrow, in the order that lending.stet gives. The clock jumps from one event to the next.
 
 must only panic explicitly
 
@@ -12,6 +12,7 @@ part proofs/simulation
 import ./blame { Blame }
 import ./controller { Controller, Overcommitted, Terms, first_shares_fit }
 import ./feedback { Level, Reading }
+import ./lending { Borrower, BorrowerClass, borrows_first, class_of }
 import ./pipeline { Pipeline, PipelineKind }
 import ./report { Report, StageReport }
 import ./units { Capacity, Importance, Period, Share, Used, nanoseconds, whole }
@@ -43,9 +44,6 @@ type Worker {
   position: Size,
   cost: fn(Int) -> Duration,
   kind: PipelineKind,
-
-  // Whether it borrows only after the batch pipelines that have minimums.
-  goes_last: Bool = false,
   budget_ns: Int = 0,
   busy_ns: Int = 0,
 
@@ -71,20 +69,6 @@ type Worker {
 type Turn { period: Period, worker: Size }
 
 fn goes_first(a: Turn, b: Turn) -> Bool { (a.period, a.worker) < (b.period, b.worker) }
-
-// A worker's place in the line for unused time.
-type Borrower {
-  is_batch: Bool,
-  goes_last: Bool,
-  importance: Importance,
-  pipeline: Size,
-  worker: Size,
-}
-
-fn borrows_first(a: Borrower, b: Borrower) -> Bool {
-  (a.is_batch, a.goes_last, -a.importance, a.pipeline, -a.worker)
-    < (b.is_batch, b.goes_last, -b.importance, b.pipeline, -b.worker)
-}
 
 pub type Simulation {
   controller: Controller,
@@ -115,8 +99,10 @@ pub type Simulation {
   // All the workers that have work and may borrow. One that runs out stays until it's first.
   borrowers: Heap<Borrower> = Heap(),
 
-  // Whether a batch pipeline has minimums that the order of lending doesn't go by yet. The first
-  // adjustment comes before anything is lent.
+  // Each pipeline's class as a borrower, and whether those have to be worked out at the next
+  // adjustment. They do at the first, which comes before anything is lent, and after a batch
+  // pipeline's minimums have changed.
+  classes: List<BorrowerClass>,
   must_reorder: Bool = true,
 
   // The time that has been simulated.
@@ -128,7 +114,7 @@ pub type Simulation {
   claim @first_workers.size == @declared.size and @pipelines.size == @declared.size
   claim every at, pipeline in @pipelines { pipeline.stage_count() == @declared[at].size }
   claim every at, pipeline in @pipelines { pipeline.capacities() == capacities(@declared[at]) }
-  claim @blames.size == @declared.size
+  claim @blames.size == @declared.size and @classes.size == @declared.size
   claim every at, blame in @blames { blame.stage_count() == @declared[at].size }
   claim @controller.stage_count() == @workers.size and @readings.size == @workers.size
   claim @used.is_empty() or @used.size == @workers.size
@@ -269,6 +255,7 @@ pub fn Simulation.new(
     first_workers,
     declared: proof_only(pipelines),
     declared_kinds: proof_only(kinds),
+    classes: List.filled(pipelines.size, :borrowing),
     readings,
     used: if kinds.all(kind => kind == :plain) { [] } else { List.filled(workers.size, none) },
   }
@@ -560,30 +547,27 @@ fn Simulation.adjust(edit self) {
   }
 }
 
-// A batch job without minimums mustn't change a plain or borrowing pipeline's report. It would if
-// it held up a job that has some, since that one would then use them for longer. A minimum that's
-// still waiting for a blocked stage counts, since holding that job up would put it off.
 fn Simulation.reorder_borrowers(edit self) {
   // No budget, progress or count is touched.
-  claim every index, worker in @workers {
-    identical(worker, Worker { ..(old @workers)[index], goes_last: worker.goes_last })
-  }
+  claim identical(@workers, old @workers)
 
   is_all_batch = @workers.all(worker => worker.kind == :batch)
   for pipeline in 0..@pipelines.size {
-    first = @first_workers[pipeline]
-    goes_last = @workers[first].kind == :batch and not is_all_batch and not @has_minimums(pipeline)
-    for index in first..first + @pipelines[pipeline].stage_count() {
-      @workers[index].goes_last = goes_last
-    }
+    kind = @workers[@first_workers[pipeline]].kind
+    @classes[pipeline] = class_of(kind, @has_minimums(pipeline), is_all_batch)
   }
 
   var borrowers = replace(edit @borrowers, Heap()).into_list()
-  for edit borrower in borrowers { borrower.goes_last = @workers[borrower.worker].goes_last }
+  for edit borrower in borrowers {
+    borrower.class = @classes[@workers[borrower.worker].pipeline]
+  }
+
   @borrowers = Heap.of(borrowers, borrows_first)
   @must_reorder = false
 }
 
+// A minimum that's still waiting for a blocked stage counts, since holding that job up would put it
+// off.
 fn Simulation.has_minimums(self, pipeline: Size) -> Bool {
   require pipeline < @pipelines.size
 
@@ -662,11 +646,9 @@ fn Simulation.join_borrowers(edit self, index: Size) {
   edit worker = @workers[index]
   if worker.is_borrower or not worker.can_borrow(@pipelines[worker.pipeline]) { return }
   worker.is_borrower = true
-  Terms { is_batch, importance, .. } = @controller.terms(index)
   borrower = Borrower {
-    is_batch,
-    goes_last: worker.goes_last,
-    importance,
+    class: @classes[worker.pipeline],
+    importance: @controller.terms(index).importance,
     pipeline: worker.pipeline,
     worker: index,
   }
