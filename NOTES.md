@@ -30,7 +30,7 @@ None.
 24. In overloaded video, a stage with regular keyframes isn't named ahead of one that costs half as much again, within the limits that README.md gives.
 25. If a batch job's busiest stage has had a full output queue, without a break, for longer than its whole busy time, the job names the first later stage that has room for its output. Otherwise it names the busiest.
 26. When a pipeline fits and has been losing nothing, a single burst that only overflows the first queue is blamed on the first stage, even if later queues are over half full.
-27. A lone tape at up to 90% whose frames come in regular batches stops losing them, if its first queue has the room that README.md advises for that.
+27. A lone tape at up to 90% whose frames come in regular clumps stops losing them, if its first queue has the room that README.md advises for that.
 
 ## Other rules
 - Importance is a weight, and not a rank, so even the most important stage can be squeezed. Only a minimum is safe from that.

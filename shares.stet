@@ -16,7 +16,8 @@ import ./src/units
 pub const whole = units.whole
 pub type Share = units.Share
 
-// From 1 to 10. It only matters in overload.
+// From 1 to 10. A more important stage keeps more of its request in overload, and comes earlier in
+// the order of lending.
 pub type Importance = units.Importance
 
 // In milliseconds: a power of two from 1 to 1024.

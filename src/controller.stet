@@ -296,7 +296,7 @@ fn Account.update(edit self, reading: Reading, share: Share, trickle: Share, lon
   @period = feedback.next_period(reading, @period, longest)
 
   // A plain stage can't use another's time, so one with nothing to do mustn't hold any. One empty
-  // interval doesn't show that, since the stage before it may work in bursts.
+  // interval doesn't show that, since the stage before it may work in spurts.
   is_idle = reading.input.size == 0 and reading.input.swing == 0
   if (is_idle and @was_idle) or @terms.is_batch { @request = 0 }
   @was_idle = is_idle

@@ -24,12 +24,12 @@ const target = full / 4
 
 fn Level.fill(self) -> Fill { @size * full / @capacity }
 
-// The fill, but with a burst counted as no more than half of the queue. A burst doesn't show that
-// its reader is slow, and a cheap one would waste nearly all that a full queue calls for. If the
-// items are still there at the next adjustment, they count.
+// The fill, but with a surge counted as no more than half of the queue. A surge is many items that
+// came within one interval. It doesn't show that its reader is slow, and a cheap one would waste
+// nearly all that a full queue calls for. Any that are left at the next adjustment count.
 fn Level.backlog(self) -> Fill {
-  burst = max(@swing - (@capacity + 1) / 2, 0)
-  max(@size - burst, 0) * full / @capacity
+  surge = max(@swing - (@capacity + 1) / 2, 0)
+  max(@size - surge, 0) * full / @capacity
 }
 
 pub fn Reading.output_is_full(self) -> Bool {
@@ -50,7 +50,7 @@ pub spec fn Reading.is_free_to_work(self) -> Bool {
   @input.size > 0 and (if @output is some(output) { output.size * 2 <= output.capacity })
 }
 
-// Its input is full, and not from a burst, while the next stage has all but run out of items.
+// Its input is full, and not from a surge, while the next stage has all but run out of items.
 pub spec fn Reading.is_swamped(self) -> Bool {
   @input.size == @input.capacity
     and @input.swing * 2 <= @input.capacity
@@ -124,7 +124,7 @@ fn hold_back(pushed: Share, output: Fill, held: Share) -> Share {
   floor + (pushed - floor) * room / full
 }
 
-// A long period needs fewer switches between stages, but does its work in bursts that the queues
+// A long period needs fewer switches between stages, but does its work in spurts that the queues
 // have to absorb. The gap between the two thresholds keeps a period from flipping back and forth.
 pub fn next_period(reading: Reading, period: Period, longest: Period) -> Period {
   claim if period <= longest { result <= longest }

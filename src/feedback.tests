@@ -39,7 +39,7 @@ fn asked_after_swing(size: Size, capacity: Capacity, swing: Size) -> Share {
   request(Reading { input: Level { size, capacity, swing } }, 200_000, 200_000, 0)
 }
 
-test "a burst counts as half of the queue at most" {
+test "a surge counts as half of the queue at most" {
   expect asked_after_swing(32, 32, swing: 32) == asked_after_swing(16, 32, swing: 0)
   expect asked_after_swing(32, 32, swing: 24) == asked_after_swing(24, 32, swing: 0)
   expect asked_after_swing(0, 32, swing: 32) == asked_after_swing(0, 32, swing: 0)

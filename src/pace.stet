@@ -1,8 +1,9 @@
 // Measures how fast a pipeline's input keeps coming, in a way that a single burst doesn't sway.
 //
-// The input is cut into stretches, and most of the recent ones have to agree. Items that come at
-// once stay in one stretch, so regular input is measured exactly, even if it comes in batches.
-// Batches that take a while to come in are cut unevenly, so they're also measured whole.
+// The input is cut into stretches, and most of the recent ones have to agree. Regular input may
+// come in clumps: many items close together, and then a silence. Items that come at once stay in
+// one stretch, so such input is measured exactly too. Clumps that take a while to come in are cut
+// unevenly, so they're also measured whole.
 
 import ./units { Period, nanoseconds }
 
@@ -15,15 +16,15 @@ const remembered_stretches = 7
 // After a silence as long as this many stretches, the old pace no longer says anything.
 const pause_stretches = 4
 
-// A batch ends at a silence that's over this many times its own items' average gap.
-const batch_end_gaps = 4
+// A clump ends at a silence that's over this many times the average time between its own items.
+const clump_end_ratio = 4
 
-// Input that goes on for more stretches than this is steady, and no batch.
-const batch_stretches = 32
+// Input that goes on for more stretches than this is steady, and no clump.
+const clump_stretches = 32
 
 type Stretch { items: Size, time: Duration }
 
-type Batches {
+type Clumps {
   // The last two that ended, each with the silence after it.
   older: Stretch? = none,
   newer: Stretch? = none,
@@ -36,10 +37,10 @@ type Batches {
 
 pub type Pace {
   recent: Deque<Stretch> = Deque(),
-  batches: Batches = Batches {},
+  clumps: Clumps = Clumps {},
 
-  // The average gap between items in the slowest of the recent stretches.
-  longest_gap: Duration = 0s,
+  // The average time between items in the slowest of the recent stretches.
+  usual_time_apart: Duration = 0s,
 
   // The stretch that's under way, and when its first and last items came.
   items: Size = 0,
@@ -50,7 +51,7 @@ pub type Pace {
 pub fn Pace.new() -> Pace { Pace {} }
 
 // Whether an item that came now would follow the last in at most half of the usual time.
-pub fn Pace.is_rushed(self, now: Duration) -> Bool { (now - @last) * 2 <= @longest_gap }
+pub fn Pace.is_rushed(self, now: Duration) -> Bool { (now - @last) * 2 <= @usual_time_apart }
 
 // Counts an item, whether or not it's dropped. Returns true if it starts a new stretch.
 pub fn Pace.count(edit self, now: Duration, interval_ms: Period) -> Bool {
@@ -62,9 +63,9 @@ pub fn Pace.count(edit self, now: Duration, interval_ms: Period) -> Bool {
   } else if is_long_enough and silence > 0s {
     if @recent.size == remembered_stretches { @recent.pop_front() }
     @recent.push_back(Stretch { items: @items, time: now - @first })
-    @longest_gap = 0s
+    @usual_time_apart = 0s
     for stretch in @recent {
-      @longest_gap = max(@longest_gap, stretch.time / stretch.items)
+      @usual_time_apart = max(@usual_time_apart, stretch.time / stretch.items)
     }
 
     @items = 0
@@ -74,7 +75,7 @@ pub fn Pace.count(edit self, now: Duration, interval_ms: Period) -> Bool {
   if is_new { @first = now }
   @last = now
   @items += 1
-  @batches.count(now, silence, is_new)
+  @clumps.count(now, silence, is_new)
   is_new
 }
 
@@ -83,7 +84,7 @@ pub fn Pace.outruns(self, work_ns: i128) -> Bool {
   too_fast = @recent.count(stretch => stretch.outruns(work_ns))
 
   // One stretch alone may be a burst, even if it's the only one.
-  too_fast > max(@recent.size / 2, 1) or @batches.outrun(work_ns, @last)
+  too_fast > max(@recent.size / 2, 1) or @clumps.outrun(work_ns, @last)
 }
 
 // The same of the last stretch alone, which may be a burst or the start of an overload.
@@ -93,12 +94,12 @@ pub fn Pace.has_just_outrun(self, work_ns: i128) -> Bool {
 
 fn Stretch.outruns(self, work_ns: i128) -> Bool { work_ns * @items > nanoseconds(@time) }
 
-fn Batches.count(edit self, now: Duration, silence: Duration, starts_stretch: Bool) {
-  if @stretches > batch_stretches {
-    self = Batches {}
+fn Clumps.count(edit self, now: Duration, silence: Duration, starts_stretch: Bool) {
+  if @stretches > clump_stretches {
+    self = Clumps {}
   } else if @items >= stretch_items
-      and silence * @items > (now - silence - @first) * batch_end_gaps {
-    self = Batches { older: @newer, newer: Stretch { items: @items, time: now - @first } }
+      and silence * @items > (now - silence - @first) * clump_end_ratio {
+    self = Clumps { older: @newer, newer: Stretch { items: @items, time: now - @first } }
   }
 
   if @items == 0 { @first = now }
@@ -107,7 +108,7 @@ fn Batches.count(edit self, now: Duration, silence: Duration, starts_stretch: Bo
 }
 
 // Whether the last two came too fast, and so far this one has too.
-fn Batches.outrun(self, work_ns: i128, now: Duration) -> Bool {
+fn Clumps.outrun(self, work_ns: i128, now: Duration) -> Bool {
   so_far = Stretch { items: @items, time: now - @first }
-  [@older, @newer, some(so_far)].all(batch => batch?.outruns(work_ns) else false)
+  [@older, @newer, some(so_far)].all(clump => clump?.outruns(work_ns) else false)
 }

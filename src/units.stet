@@ -7,7 +7,7 @@ pub type Share = Int where 0 <= it <= whole
 
 pub const top_importance = 10
 
-// A stage's weight in overload.
+// A stage's weight in overload, and its rank among the borrowers of its class.
 pub type Importance = Int where 1 <= it <= top_importance
 
 // A time in milliseconds. Each period divides all the longer ones, so they all end together at an

@@ -1,24 +1,24 @@
-// Checks that overloaded pipelines of every kind blame their costliest stage. By hand, it takes the
-// number to draw of each kind, for each start and load.
+// Checks that overloaded pipelines of every shape blame their costliest stage. By hand, it takes
+// the number to draw of each shape, for each start and load.
 
 import shares { PipelineKind }
 import ../tests/overload { Start, draw_overload }
-import ../tests/trial { Kind }
+import ../tests/trial { Shape }
 
 const loads = [110, 125, 200, 400, 5000]
 
 fn main() -> u8 { check(:plain) }
 
-pub fn check(run_as: PipelineKind) -> u8 {
+pub fn check(kind: PipelineKind) -> u8 {
   count =
     Env.args().first().map(argument => argument.to_int() else panic("it isn't a number")) else 6
   var has_failed = false
-  for kind in Kind.all {
+  for shape in Shape.all {
     for start in Start.all {
       var failures = 0, most = 0
       for seed in 0..count * loads.size {
-        var drawn = draw_overload(kind, start, seed, loads[seed % loads.size])
-        drawn.trial.run_as = run_as
+        var drawn = draw_overload(shape, start, seed, loads[seed % loads.size])
+        drawn.trial.kind = kind
         outcome = drawn.play()
         most = max(most, outcome.elsewhere)
         if outcome.judged == 0 or outcome.elsewhere > drawn.allowance() {
@@ -28,7 +28,7 @@ pub fn check(run_as: PipelineKind) -> u8 {
       }
 
       Console.print(
-        "{run_as.name} {kind.name}, {start.name}: {failures} of {count * loads.size} failed, with at most {most} drops blamed elsewhere"
+        "{kind.name} {shape.name}, {start.name}: {failures} of {count * loads.size} failed, with at most {most} drops blamed elsewhere"
       )
       has_failed = has_failed or failures > 0
     }

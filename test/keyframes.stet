@@ -1,5 +1,5 @@
 // Checks that in overloaded video, a stage with regular keyframes isn't named ahead of one that
-// costs clearly more. By hand, it takes the number of pipelines to draw of each kind.
+// costs clearly more. By hand, it takes the number of pipelines to draw for each spacing.
 
 import random
 import ../tests/overload { draw_overload }
@@ -90,8 +90,8 @@ fn check(spacing: Spacing, count: Int) -> Int {
   for seed in 0..count {
     (video, stage) = draw_video(spacing, seed)
     var trial = video
-    for run_as in droppers {
-      trial.run_as = run_as
+    for kind in droppers {
+      trial.kind = kind
       percent = overlooked(trial, stage) else continue
       most = max(most, percent)
       if percent >= limit {

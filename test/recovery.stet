@@ -1,8 +1,8 @@
-// Checks that drawn pipelines of every kind stop losing input after an overload. By hand, it takes
-// the number to draw of each kind, and then their steady load in percent.
+// Checks that drawn pipelines of every shape stop losing input after an overload. By hand, it takes
+// the number to draw of each shape, and then their steady load in percent.
 
 import shares { PipelineKind }
-import ../tests/trial { Kind, Trial, draw }
+import ../tests/trial { Shape, Trial, draw }
 
 fn number(position: Size, default: Int) -> Int {
   argument = Env.args().get(position) else return default
@@ -11,14 +11,14 @@ fn number(position: Size, default: Int) -> Int {
 
 fn main() -> u8 { check(:plain, default_count: 150) }
 
-pub fn check(run_as: PipelineKind, default_count: Int) -> u8 {
+pub fn check(kind: PipelineKind, default_count: Int) -> u8 {
   count = number(0, default_count)
   load = number(1, 90)
   var has_failed = false
-  for kind in Kind.all {
+  for shape in Shape.all {
     var failures = 0, slowest = 0
     for seed in 0..count {
-      trial = Trial { ..draw(kind, seed, load), run_as }
+      trial = Trial { ..draw(shape, seed, load), kind }
       last = trial.lost_frames().last() else continue
       slowest = max(slowest, last + 1 - trial.steady_from)
       if last >= trial.settled_from {
@@ -28,7 +28,7 @@ pub fn check(run_as: PipelineKind, default_count: Int) -> u8 {
     }
 
     Console.print(
-      "{run_as.name} {kind.name}: {failures} of {count} didn't recover, and the slowest took {slowest} frames"
+      "{kind.name} {shape.name}: {failures} of {count} didn't recover, and the slowest took {slowest} frames"
     )
     has_failed = has_failed or failures > 0
   }

@@ -14,8 +14,8 @@ const window = 100
 // The tape is the pipeline at `place`. It's given its minimums just before frame `change`.
 data Setup { videos: List<Trial>, place: Size, minimums: List<Share>, change: Int }
 
-fn steady_video(seed: Int, load: Int, run_as: PipelineKind) -> Trial {
-  Trial { ..draw(:video, seed, load), run_as, hard_from: 0, steady_from: 0 }
+fn steady_video(seed: Int, load: Int, kind: PipelineKind) -> Trial {
+  Trial { ..draw(:video, seed, load), kind, hard_from: 0, steady_from: 0 }
 }
 
 fn draw_setup(seed: Int) -> Setup {
@@ -71,7 +71,7 @@ fn left_a_tenth(before: StageReport, after: StageReport) -> Bool {
 // The drops that were blamed on a stage that left a tenth unused, both then and just before.
 fn Setup.misplaced(self) -> Int {
   var simulation =
-    Simulation.new(@videos.map(video => video.stages()), kinds: @videos.map(video => video.run_as))
+    Simulation.new(@videos.map(video => video.stages()), kinds: @videos.map(video => video.kind))
   var before = @play(edit simulation, @change)
   for at, minimum in @minimums { simulation.set_minimum(@place, at, minimum) }
 

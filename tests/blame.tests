@@ -2,7 +2,7 @@
 
 import shares { Capacity, Importance, Report, Simulation, Stage, fixed_cost, percent }
 import ./overload { Start, draw_overload }
-import ./tape { blame, play_batches }
+import ./tape { blame, play_clumps }
 import ./trial { Part, Trial, draw, droppers }
 
 fn pipeline(stages: [(Duration, Importance)], capacity: Capacity) -> List<Stage> {
@@ -195,7 +195,7 @@ test "a starved stage is blamed until its pipeline's own work is more than the p
   expect report.dropped > 0 and blame(report)[named] == report.dropped
 }
 
-test "frames that keep coming in batches are an overload, and not a burst" {
+test "frames that keep coming in clumps are an overload, and not a burst" {
   var simulation = Simulation.new([pipeline([(12ms, 1), (4ms, 5), (34ms, 10)], 16)])
   for frame in 0..3000 {
     simulation.offer(0, frame)
@@ -206,9 +206,9 @@ test "frames that keep coming in batches are an overload, and not a burst" {
   expect report.dropped > 0 and blame(report)[2] * 10 >= report.dropped * 9
 }
 
-test "so are batches that take a while to come in" {
+test "so are clumps that take a while to come in" {
   var simulation = Simulation.new([pipeline([(12ms, 1), (4ms, 5), (48ms, 10)], 32)])
-  play_batches(edit simulation, 120, size: 25, gap: each(6ms, 10ms, 16ms))
+  play_clumps(edit simulation, 120, size: 25, gap: each(6ms, 10ms, 16ms))
   report = simulation.report(0)
   expect report.bottleneck() == 2 and blame(report)[2] * 10 >= report.dropped * 9
 }
@@ -239,34 +239,34 @@ test "a dropped item's cost isn't asked for" {
 type TooMuch = Int where 110 <= it <= 400
 type Fitting = Int where 0 <= it <= 100
 
-// test/blame.stet draws many more, and of other kinds, but always the same ones.
+// test/blame.stet draws many more, and of other shapes, but always the same ones.
 test "any video that's too much blames its clearly costliest stage" (
   seed: u32,
   load: TooMuch,
   start: Start,
 ) {
   var drawn = draw_overload(:video, start, seed, load)
-  drawn.trial.run_as = each(droppers)
+  drawn.trial.kind = each(droppers)
   outcome = drawn.play()
   expect outcome.judged > 0 and outcome.elsewhere <= drawn.allowance()
   if start == :cold { expect outcome.report.bottleneck() == drawn.costliest }
 }
 
 type FarTooMuch = Int where 125 <= it <= 400
-type Batch = Int where 1 <= it <= 100
+type Clump = Int where 1 <= it <= 100
 type GapMicros = Int where 0 <= it <= 40_000
 
-test "so does any that comes in regular batches, which its first queue can hold" (
+test "so does any that comes in regular clumps, which its first queue can hold" (
   seed: u32,
   load: FarTooMuch,
-  size: Batch,
+  size: Clump,
   gap_us: GapMicros,
 ) {
   var drawn = draw_overload(:video, :cold, seed, load)
-  drawn.trial.run_as = each(droppers)
+  drawn.trial.kind = each(droppers)
   drawn.trial.parts[0].capacity += size
   var simulation = drawn.trial.start()
-  play_batches(edit simulation, 5000 / size, size, gap_us * 1us)
+  play_clumps(edit simulation, 5000 / size, size, gap_us * 1us)
   report = simulation.report(0)
   expect report.dropped > 0 and blame(report)[drawn.costliest] * 10 >= report.dropped * 9
 }
@@ -280,7 +280,7 @@ test "hard footage keeps its costliest stage to blame until it has left" (
 ) {
   drawn = draw_overload(:video, :cold, seed, load)
   parts = drawn.trial.parts.map(part => Part { ..part, hard_cost: part.cost, cost: 5ms })
-  video = Trial { parts, run_as: each(droppers), hard_from: 0, steady_from: length }
+  video = Trial { parts, kind: each(droppers), hard_from: 0, steady_from: length }
   var simulation = video.start(), next: Int = length
   for frame in 0..length { video.play(edit simulation, frame) }
 
@@ -303,7 +303,7 @@ test "in any video that fits, a burst isn't blamed on a later stage that's keepi
   burst: Burst,
 ) {
   var video = draw(:video, seed, load)
-  video.run_as = each(droppers)
+  video.kind = each(droppers)
   video.steady_from = 0
   var simulation = video.start()
   for frame in 0..frames { video.play(edit simulation, frame) }

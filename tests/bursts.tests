@@ -2,7 +2,7 @@
 
 import random
 import shares { Simulation, percent }
-import ./tape { blame, offer_at_once, play_batches, play_tape, play_two_tapes, stages }
+import ./tape { blame, offer_at_once, play_clumps, play_tape, play_two_tapes, stages }
 import ./trial { Trial, draw, droppers }
 
 test "a burst is blamed on the first stage while later queues are high from a cold start" {
@@ -40,14 +40,14 @@ test "in any video that has lost nothing, a single burst is blamed on the first 
 ) {
   var rng = random.new(~seed)
   var video = Trial { ..draw(each(:video, :long), seed, load), hard_from: 0, steady_from: 0 }
-  video.run_as = each(droppers)
-  batch = each(1, 5)
+  video.kind = each(droppers)
+  clump = each(1, 5)
   var simulation = video.start()
   frames = rng.between(25, 8 * video.parts.sum(part => part.capacity))
-  play_batches(edit simulation, frames / batch, batch)
+  play_clumps(edit simulation, frames / clump, clump)
 
   var undisturbed = copy simulation
-  play_batches(edit undisturbed, 2, batch)
+  play_clumps(edit undisturbed, 2, clump)
   if undisturbed.report(0).dropped > 0 { return }
 
   // It comes at once, or within a tenth of a second.
@@ -92,11 +92,11 @@ test "a burst accounts for no more drops than it had items, and for none much la
 }
 
 // The largest overflow the first queue once, before its stage has any share to speak of.
-test "regular batches aren't bursts, so they take no blame from a starved stage" {
-  (batch, at_start) = each((2, 0), (10, 0), (30, 2))
+test "regular clumps aren't bursts, so they take no blame from a starved stage" {
+  (clump, at_start) = each((2, 0), (10, 0), (30, 2))
   var simulation = beside_rival()
   for frame in 0..3000 {
-    if frame % batch == 0 { offer_at_once(edit simulation, 0, batch) }
+    if frame % clump == 0 { offer_at_once(edit simulation, 0, clump) }
     simulation.offer(1, frame)
     simulation.run_for(40ms)
   }

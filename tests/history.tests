@@ -31,7 +31,7 @@ fn after_history(video: Trial, seed: Int) -> Simulation {
     }
   })
 
-  var simulation = Simulation.new([stages], kinds: [video.run_as])
+  var simulation = Simulation.new([stages], kinds: [video.kind])
   for kind, gap in paces {
     for _ in 0..1 << rng.below(6) {
       simulation.offer(0, kind)
@@ -57,7 +57,7 @@ fn play(edit simulation: Simulation, frames: Int) {
 
 test "video that fits recovers within 40 seconds, whatever came before" (seed: u32) {
   set_time_limit(120s)
-  var simulation = after_history(Trial { ..draw(:video, seed), run_as: each(droppers) }, seed)
+  var simulation = after_history(Trial { ..draw(:video, seed), kind: each(droppers) }, seed)
   play(edit simulation, 1000)
   before = simulation.report(0)
   play(edit simulation, 1500)
@@ -81,7 +81,7 @@ test "video that's too much blames its costliest stage, whatever came before" (
 ) {
   set_time_limit(120s)
   drawn = draw_overload(:video, :cold, seed, load)
-  var simulation = after_history(Trial { ..drawn.trial, run_as: each(droppers) }, seed)
+  var simulation = after_history(Trial { ..drawn.trial, kind: each(droppers) }, seed)
   expect_blame(edit simulation, drawn)
 }
 
@@ -102,7 +102,7 @@ fn after_minimums(video: Trial, seed: Int) -> Simulation {
 }
 
 test "video that fits recovers within 40 seconds of losing its minimums" (seed: u32) {
-  var simulation = after_minimums(Trial { ..draw(:video, seed), run_as: each(droppers) }, seed)
+  var simulation = after_minimums(Trial { ..draw(:video, seed), kind: each(droppers) }, seed)
   play(edit simulation, 1000)
   before = simulation.report(0)
   play(edit simulation, 1500)
@@ -114,6 +114,6 @@ test "video that's too much blames its costliest stage once its minimums are gon
   load: TooMuch,
 ) {
   drawn = draw_overload(:video, :cold, seed, load)
-  var simulation = after_minimums(Trial { ..drawn.trial, run_as: each(droppers) }, seed)
+  var simulation = after_minimums(Trial { ..drawn.trial, kind: each(droppers) }, seed)
   expect_blame(edit simulation, drawn)
 }

@@ -197,17 +197,17 @@ data PlainPipeline {
   // When each item has come since the last pause, in stretches. The last of them is under way.
   stretches: List<List<Int>> = [],
 
-  // The same in batches, since the input was last steady, and the stretches begun in the last one.
-  batches: List<List<Int>> = [],
-  batch_stretches: Int = 0,
+  // The same in clumps, since the input was last steady, and the stretches begun in the last one.
+  clumps: List<List<Int>> = [],
+  clump_stretches: Int = 0,
 
   // The last three, as they were when this stretch began.
-  judged_batches: List<List<Int>> = [],
+  judged_clumps: List<List<Int>> = [],
 
   // The items that are coming in a rush, the largest such group of late, and the usual gap.
   group: Group = Group { size: 0 },
   largest: Group = Group { size: 1 },
-  usual_gap_us: Int = 0,
+  usual_apart_us: Int = 0,
 
   // How many stretches have begun, and how many had at each drop.
   stretch_count: Int = 0,
@@ -235,31 +235,31 @@ fn PlainPipeline.arrive(edit self, now_ms: Int, interval_ms: Int) {
   latest = @stretches.size - 1
   times = @stretches.last() else []
   silence_ms = now_ms - (times.last() else now_ms)
-  is_rushed = silence_ms * 2000 <= @usual_gap_us
+  is_rushed = silence_ms * 2000 <= @usual_apart_us
   if times.is_empty() or (latest > 0 and silence_ms > 4 * @length_ms(latest - 1)) {
     @stretches = [[now_ms]]
   } else if times.size >= 8 and now_ms - times[0] >= 4 * interval_ms and silence_ms > 0 {
     @stretches.push([now_ms])
     gaps_us = List.filled_by(latest + 1, at => @length_ms(at) * 1000 / @stretches[at].size)
-    @usual_gap_us = gaps_us.last_items(7).max() else never
+    @usual_apart_us = gaps_us.last_items(7).max() else never
   } else {
     @stretches[latest].push(now_ms)
   }
 
-  batch = @batches.last() else []
-  if batch.is_empty() or @batch_stretches > 32 {
-    @batches = [[now_ms]]
-    @batch_stretches = 0
-  } else if batch.size >= 8 and silence_ms * batch.size > 4 * (batch[batch.size - 1] - batch[0]) {
-    @batches.push([now_ms])
-    @batch_stretches = 0
+  clump = @clumps.last() else []
+  if clump.is_empty() or @clump_stretches > 32 {
+    @clumps = [[now_ms]]
+    @clump_stretches = 0
+  } else if clump.size >= 8 and silence_ms * clump.size > 4 * (clump[clump.size - 1] - clump[0]) {
+    @clumps.push([now_ms])
+    @clump_stretches = 0
   } else {
-    @batches[@batches.size - 1].push(now_ms)
+    @clumps[@clumps.size - 1].push(now_ms)
   }
 
   if @stretches[@stretches.size - 1].size == 1 {
-    @batch_stretches += 1
-    @judged_batches = @batches.last_items(3)
+    @clump_stretches += 1
+    @judged_clumps = @clumps.last_items(3)
     @stretch_count += 1
   }
 
@@ -287,8 +287,8 @@ fn PlainPipeline.has_burst(self) -> Bool {
   @largest.was_calm and @drops.size - @largest.earlier_drops < @largest.size - @largest.usual_size
 }
 
-fn are_too_fast(batches: [List<Int>], work_us: Int) -> Bool {
-  [a, b, c] = batches else return false
+fn are_too_fast(clumps: [List<Int>], work_us: Int) -> Bool {
+  [a, b, c] = clumps else return false
   [(a.size, b[0] - a[0]), (b.size, c[0] - b[0]), (c.size, c[c.size - 1] - c[0])].all(
     ((items, ms)) => items * work_us > ms * 1000
   )
@@ -299,7 +299,7 @@ fn PlainPipeline.is_overloaded(self, work_us: Int) -> Bool {
     List.filled_by(@stretches.size - 1, at => @stretches[at].size * work_us > @length_ms(at) * 1000)
   recent = verdicts.last_items(7)
   too_fast = recent.count(is_too_fast => is_too_fast)
-  (too_fast >= 2 and too_fast * 2 > recent.size) or are_too_fast(@judged_batches, work_us)
+  (too_fast >= 2 and too_fast * 2 > recent.size) or are_too_fast(@judged_clumps, work_us)
 }
 
 // The positions that may be blamed for a drop. There's just one, unless costs are so uneven that it

@@ -2,7 +2,7 @@
 
 import random
 import shares { Report }
-import ./trial { Kind, Trial, advised_capacity, draw }
+import ./trial { Shape, Trial, advised_capacity, draw }
 
 pub data Overload { trial: Trial, start: Start, costliest: Size }
 
@@ -11,8 +11,8 @@ pub type Start = cold | after_easy | after_hard
 
 // Draws a pipeline whose steady work is `load` percent of the processor. One stage costs at least a
 // quarter more than any other, and often only just that.
-pub fn draw_overload(kind: Kind, start: Start, seed: Int, load: Int) -> Overload {
-  var drawn = draw(kind, seed, load), rng = random.new(~seed)
+pub fn draw_overload(shape: Shape, start: Start, seed: Int, load: Int) -> Overload {
+  var drawn = draw(shape, seed, load), rng = random.new(~seed)
   costliest = rng.below(drawn.parts.size)
   var weights = drawn.parts.map(part => 4 * part.cost.micros())
   weights[costliest] = max(weights[costliest], largest_other(weights, costliest) * 5 / 4)

@@ -82,7 +82,7 @@ fn fast(stages: [(Duration, Importance, Capacity)], hard: Size) -> Trial {
   Trial { parts, frame_time: 16ms }
 }
 
-test "a cheap stage's bursts don't keep a costly one before it losing input" {
+test "a cheap stage's spurts don't keep a costly one before it losing input" {
   stages: List<(Duration, Importance, Capacity)> = [
     (11_600us, 10, 8),
     (240us, 1, 19),
@@ -134,7 +134,7 @@ test "video recovers after one frame has held it up for five minutes" {
 
 type Load = Int where 0 <= it <= 90
 
-// test/recovery.stet draws many more, and of other kinds, but always the same ones.
+// test/recovery.stet draws many more, and of other shapes, but always the same ones.
 test "any video that fits recovers within 40 seconds" (seed: u32, load: Load) {
-  expect Trial { ..draw(:video, seed, load), run_as: each(droppers) }.late_losses() == 0
+  expect Trial { ..draw(:video, seed, load), kind: each(droppers) }.late_losses() == 0
 }

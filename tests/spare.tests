@@ -1,7 +1,7 @@
 // A stage that leaves some of its minimum unused isn't what's holding its pipeline up.
 
 import shares { Importance, PipelineKind, Report, Share, Simulation, percent }
-import ./tape { blame, play_batches, play_tape, play_two_tapes, stages }
+import ./tape { blame, play_clumps, play_tape, play_two_tapes, stages }
 
 fn beside_rival(minimum: Share, kind: PipelineKind = :plain, rival: Importance = 5) -> Simulation {
   var tape = stages([28ms, 4ms, 4ms])
@@ -69,12 +69,12 @@ test "a stage whose minimum is too small to save it from a rival is still blamed
   expect report.dropped > 0 and blame(report) == [0, report.dropped, 0]
 }
 
-test "a first stage that only waits for input is still blamed for batches that overflow it" {
+test "a first stage that only waits for input is still blamed for clumps that overflow it" {
   var tape = stages([4ms, 4ms], capacity: 100)
   tape[0].capacity = 8
   tape[0].minimum = percent(50)
   var simulation = Simulation.new([tape])
-  play_batches(edit simulation, 100, size: 10)
+  play_clumps(edit simulation, 100, size: 10)
   expect blame(simulation.report(0)) == [200, 0]
 }
 

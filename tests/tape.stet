@@ -30,10 +30,10 @@ pub fn play_two_tapes(edit simulation: Simulation, frames: Int = 1500) {
   }
 }
 
-// Gives the first pipeline video whose frames are only `gap` apart within each batch, but still
+// Gives the first pipeline video whose frames are only `gap` apart within each clump, but still
 // come at 25 a second in all.
-pub fn play_batches(edit simulation: Simulation, batches: Int, size: Int, gap: Duration = 0s) {
-  for _ in 0..batches {
+pub fn play_clumps(edit simulation: Simulation, clumps: Int, size: Int, gap: Duration = 0s) {
+  for _ in 0..clumps {
     for frame in 0..size {
       simulation.offer(0, frame)
       simulation.run_for(gap)

@@ -21,7 +21,7 @@ pub data Trial {
   parts: List<Part>,
   frame_time: Duration = 40ms,
   interval_ms: Period = 32,
-  run_as: PipelineKind = :plain,
+  kind: PipelineKind = :plain,
 
   // The hard stretch is the frames from `hard_from` up to `steady_from`.
   hard_from: Int = 250,
@@ -60,7 +60,7 @@ pub fn Trial.stages(self) -> List<Stage> {
   })
 }
 
-pub fn Trial.start(self) -> Simulation { Simulation.new([@stages()], @interval_ms, [@run_as]) }
+pub fn Trial.start(self) -> Simulation { Simulation.new([@stages()], @interval_ms, [@kind]) }
 
 // Offers a frame, and waits until the next is due. Returns false if it was dropped.
 pub fn Trial.play(self, edit simulation: Simulation, frame: Int) -> ignorable Bool {
@@ -81,54 +81,54 @@ pub fn Trial.lost_frames(self) -> List<Int> {
 
 pub fn Trial.late_losses(self) -> Size { @lost_frames().count(frame => frame >= @settled_from) }
 
-// The kinds of pipeline that README.md promises recovery for.
+// The shapes of pipeline that README.md promises recovery for.
 // - Video has queues of up to 32 places, and `long` video has up to 400.
 // - Fast pipelines get from 1 to 32 frames in an interval, and slow ones a frame in up to 64.
 // - A tight one's queues hold just four intervals' worth. Its first stage is unimportant, and its
 //   last is important and does most of the work.
-// - Bursty and paired ones mix such queues with longer ones, in two shapes that are hard to steer
+// - Spurting and paired ones mix such queues with longer ones, in two ways that are hard to steer
 //   and that chance would seldom hit.
-pub type Kind = video | long | fast | slow | tight | bursty | paired
+pub type Shape = video | long | fast | slow | tight | spurting | paired
 
 // Draws up to five stages whose steady work is `load` percent of the processor. It leans toward
 // what's hardest: the shortest queues that are allowed, and very uneven costs and importances.
-pub fn draw(kind: Kind, seed: Int, load: Int = 90) -> Trial {
+pub fn draw(shape: Shape, seed: Int, load: Int = 90) -> Trial {
   var rng = random.new(seed)
-  interval_ms: Period = if kind is :video | :long { 32 } else { 1 << rng.below(11) }
+  interval_ms: Period = if shape is :video | :long { 32 } else { 1 << rng.below(11) }
   interval = interval_ms * 1ms
-  frame_time = match kind {
+  frame_time = match shape {
     :video | :long => 40ms
     :fast => interval * 100 / rng.between(100, pick(edit rng, [200, 400, 3200]))
     :slow => interval * rng.between(125, pick(edit rng, [800, 6400])) / 100
-    :tight | :bursty | :paired => (4 * interval.micros()).ceil_div(rng.between(8, 16)) * 1us
+    :tight | :spurting | :paired => (4 * interval.micros()).ceil_div(rng.between(8, 16)) * 1us
   }
 
   shortest = advised_capacity(interval_ms, frame_time)
-  longest = match kind {
+  longest = match shape {
     :long => shortest * 50
     :tight => shortest
-    :bursty | :paired => rng.between(2 * shortest, 4 * shortest)
+    :spurting | :paired => rng.between(2 * shortest, 4 * shortest)
     :video | :fast | :slow => shortest * pick(edit rng, [1, 4])
   }
 
   count = pick(edit rng, [1, 2, 3, 3, 4, 4, 5, 5, 5, 5])
   work = frame_time * load / 100
-  bulk = if kind == :tight { work * rng.between(60, 95) / 100 } else { 0s }
+  bulk = if shape == :tight { work * rng.between(60, 95) / 100 } else { 0s }
   var parts = split(edit rng, work - bulk, count).map(cost => Part {
     capacity: pick(edit rng, [shortest, longest, rng.between(shortest, longest)]),
     importance: pick(edit rng, [1, 10, rng.between(1, 10)]),
     cost,
   })
 
-  if kind == :tight {
+  if shape == :tight {
     parts[0].importance = 1
     edit last = parts[count - 1]
     last.importance = 10
     last.cost += bulk
   }
 
-  if kind == :bursty { parts = bursty_parts(edit rng, work, shortest, longest) }
-  if kind == :paired { parts = paired_parts(edit rng, work, shortest, longest) }
+  if shape == :spurting { parts = spurting_parts(edit rng, work, shortest, longest) }
+  if shape == :paired { parts = paired_parts(edit rng, work, shortest, longest) }
 
   // In the hard stretch, either one stage is too slow or all the costs are different.
   overload = frame_time * rng.between(110, 400) / 100
@@ -139,7 +139,7 @@ pub fn draw(kind: Kind, seed: Int, load: Int = 90) -> Trial {
   }
 
   // Video has 40 seconds to settle. The others have longer, in proportion to their queues.
-  scale = if kind == :video { 1 } else { longest / 8 }
+  scale = if shape == :video { 1 } else { longest / 8 }
   hard_from = pick(edit rng, [0, rng.below(250 * scale)])
   steady_from = hard_from + rng.between(1, 500 * scale)
   settled_from = steady_from + 1000 * scale
@@ -163,11 +163,11 @@ pub fn advised_capacity(interval_ms: Period, frame_time: Duration) -> Capacity {
   max(8, (4000 * interval_ms).ceil_div(frame_time.micros()))
 }
 
-// The room that README.md advises for the first queue, in video that comes in regular batches.
-pub fn advised_for_batches(size: Size) -> Capacity { max(advised_capacity(32, 40ms), 2 * size) }
+// The room that README.md advises for the first queue, in video that comes in regular clumps.
+pub fn advised_for_clumps(size: Size) -> Capacity { max(advised_capacity(32, 40ms), 2 * size) }
 
 // The second stage is cheap and unimportant, so it saves up its items and passes them on together.
-fn bursty_parts(
+fn spurting_parts(
   edit rng: random.Rng,
   work: Duration,
   short: Capacity,
