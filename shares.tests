@@ -1,18 +1,10 @@
 // Tests of how well the whole loop works, on video at 25 frames a second.
 
-const frame_time = 40ms
+import ./tests/tape { frame_time, play }
 
 // A stage that needs a given percentage of the processor to keep up.
 fn stage(need: Int, importance: Importance = 5, capacity: Capacity = 32) -> Stage {
   Stage { name: "stage", capacity, cost: fixed_cost(_, frame_time * need / 100), importance }
-}
-
-// Offers each pipeline the frames from `first` up to `end`.
-fn play(edit simulation: Simulation, pipelines: Size, first: Int, end: Int) {
-  for frame in first..end {
-    for pipeline in 0..pipelines { simulation.offer(pipeline, frame) }
-    simulation.run_for(frame_time)
-  }
 }
 
 fn has_found(report: Report, needs: [Int]) -> Bool {
@@ -32,14 +24,14 @@ test "stages that fit the processor lose nothing, from a cold start" (
 ) {
   var simulation =
     Simulation.new([stages.map(((need, importance)) => stage(need, importance, capacity))])
-  play(edit simulation, 1, 0, 500)
+  play(edit simulation, 500)
   expect simulation.report(0).dropped == 0
 }
 
-// Whether every queue stays from a fifth to a third full, while those frames are offered.
-fn stays_near_a_quarter(edit simulation: Simulation, first: Int, end: Int) -> Bool {
-  for frame in first..end {
-    play(edit simulation, 1, frame, frame + 1)
+// Whether every queue stays from a fifth to a third full, while that many frames are offered.
+fn stays_near_a_quarter(edit simulation: Simulation, frames: Int) -> Bool {
+  for _ in 0..frames {
+    play(edit simulation, 1)
     for each in simulation.report(0).stages {
       if not (each.queued * 3 <= each.capacity <= each.queued * 5) { return false }
     }
@@ -50,11 +42,11 @@ fn stays_near_a_quarter(edit simulation: Simulation, first: Int, end: Int) -> Bo
 
 test "long queues overshoot from a cold start, and then stay about a quarter full" {
   var simulation = Simulation.new([[10, 50, 10].map(need => stage(need, capacity: 1000))])
-  play(edit simulation, 1, 0, 3000)
+  play(edit simulation, 3000)
   expect simulation.report(0).inside == 1616
 
-  play(edit simulation, 1, 3000, 16_000)
-  expect stays_near_a_quarter(edit simulation, 16_000, 90_000)
+  play(edit simulation, 13_000)
+  expect stays_near_a_quarter(edit simulation, 74_000)
   expect simulation.report(0).dropped == 0
 }
 
@@ -68,8 +60,8 @@ test "any long queues settle once 32 times their length has come" (
 ) {
   var simulation =
     Simulation.new([stages.map(((need, importance)) => stage(need, importance, capacity))])
-  play(edit simulation, 1, 0, 32 * capacity)
-  expect stays_near_a_quarter(edit simulation, 32 * capacity, 48 * capacity)
+  play(edit simulation, 32 * capacity)
+  expect stays_near_a_quarter(edit simulation, 16 * capacity)
   expect simulation.report(0).dropped == 0
 }
 
@@ -79,11 +71,11 @@ fn cleanup_cost(frame: Int) -> Duration {
 
 test "needs are found, and found again when the footage changes" {
   var simulation = Simulation.new([[stage(20), Stage { ..stage(0), cost: cleanup_cost }, stage(5)]])
-  play(edit simulation, 1, 0, 1000)
+  play(edit simulation, 1000)
   expect has_found(simulation.report(0), [20, 10, 5]) and simulation.report(0).bottleneck() == 0
-  play(edit simulation, 1, 1000, 2000)
+  play(edit simulation, 1000)
   expect has_found(simulation.report(0), [20, 60, 5]) and simulation.report(0).bottleneck() == 1
-  play(edit simulation, 1, 2000, 3000)
+  play(edit simulation, 1000)
   expect has_found(simulation.report(0), [20, 10, 5])
 
   simulation.run_for(60s)
@@ -94,7 +86,7 @@ test "needs are found, and found again when the footage changes" {
 test "in overload the slow stage is named, and little time is wasted" {
   slow = each(0..4)
   var simulation = Simulation.new([range(4).map(at => stage(if at == slow { 140 } else { 20 }))])
-  play(edit simulation, 1, 0, 3000)
+  play(edit simulation, 3000)
 
   // The stages need twice the processor, so at best half of the frames get through.
   report = simulation.report(0)
@@ -105,7 +97,7 @@ test "in overload the slow stage is named, and little time is wasted" {
 test "little time is wasted in overload when the other stages' costs differ" {
   stages = [5ms, 56ms, 19ms].map(cost => Stage { ..stage(0), cost: fixed_cost(_, cost) })
   var simulation = Simulation.new([stages])
-  play(edit simulation, 1, 0, 3000)
+  play(edit simulation, 3000)
   expect 1425 <= simulation.report(0).finished <= 1500
   expect simulation.report(0).bottleneck() == 1
 }
@@ -116,7 +108,7 @@ test "a cheap stage is the bottleneck if it's the one that's squeezed" {
     [stage(300, importance: 10)],
   ])
 
-  play(edit simulation, 2, 0, 2000)
+  play(edit simulation, 2000, tapes: 2)
   expect simulation.report(0).dropped > 0 and simulation.report(0).bottleneck() == 1
 }
 
@@ -126,7 +118,7 @@ test "an important pipeline loses nothing beside a hopeless one, which gets the 
     [stage(20, importance: 8), stage(40, importance: 8)],
   ])
 
-  play(edit simulation, 2, 0, 3000)
+  play(edit simulation, 3000, tapes: 2)
   expect simulation.report(1).dropped == 0
   expect 590 <= simulation.report(0).finished <= 610
 }
@@ -137,7 +129,7 @@ test "an important pipeline that needs 85% loses nothing, and leaves the rest to
     [stage(200, importance: 1)],
   ])
 
-  play(edit simulation, 2, 0, 3000)
+  play(edit simulation, 3000, tapes: 2)
   expect simulation.report(0).dropped == 0
   expect simulation.report(1).finished >= 200
 }

@@ -19,7 +19,7 @@ pub fn check(kind: PipelineKind) -> u8 {
       for seed in 0..count * loads.size {
         var drawn = draw_overload(shape, start, seed, loads[seed % loads.size])
         drawn.trial.kind = kind
-        outcome = drawn.play()
+        outcome = drawn.outcome()
         most = max(most, outcome.elsewhere)
         if outcome.judged == 0 or outcome.elsewhere > drawn.allowance() {
           if failures == 0 { Console.print("seed {seed}: {drawn}\n{outcome.report}") }

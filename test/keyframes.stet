@@ -76,7 +76,7 @@ fn overlooked(trial: Trial, stage: Size) -> Int? {
   frames = List.filled_by(6000, frame => frame)
   var simulation = trial.start(), accepted = List<Int>()
   for frame in frames {
-    if trial.play(edit simulation, frame) { accepted.push(frame) }
+    if trial.step(edit simulation, frame) { accepted.push(frame) }
   }
 
   if accepted.size == frames.size { panic("the pipeline isn't overloaded") }

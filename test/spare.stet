@@ -2,7 +2,8 @@
 // tenth of its minimum unused. By hand, it takes the number of setups to draw.
 
 import random
-import shares { PipelineKind, Report, Share, Simulation, StageReport, whole }
+import shares { PipelineKind, Share, Simulation, StageReport, whole }
+import ../tests/tape { play }
 import ../tests/trial { Trial, draw, droppers }
 
 // How many drops count as a few.
@@ -54,15 +55,6 @@ fn draw_minimums(tape: Trial, edit rng: random.Rng) -> List<Share> {
   minimums
 }
 
-fn Setup.play(self, edit simulation: Simulation, frames: Int) -> Report {
-  for frame in 0..frames {
-    for at in 0..@videos.size { simulation.offer(at, frame) }
-    simulation.run_for(40ms)
-  }
-
-  simulation.report(@place)
-}
-
 fn left_a_tenth(before: StageReport, after: StageReport) -> Bool {
   used = (after.busy - after.borrowed) - (before.busy - before.borrowed)
   after.minimum > 0 and used * 10 <= window * 40ms * after.minimum / whole * 9
@@ -72,12 +64,14 @@ fn left_a_tenth(before: StageReport, after: StageReport) -> Bool {
 fn Setup.misplaced(self) -> Int {
   var simulation =
     Simulation.new(@videos.map(video => video.stages()), kinds: @videos.map(video => video.kind))
-  var before = @play(edit simulation, @change)
+  play(edit simulation, @change, tapes: @videos.size)
+  var before = simulation.report(@place)
   for at, minimum in @minimums { simulation.set_minimum(@place, at, minimum) }
 
   var misplaced = 0, was_spare = @minimums.map(_ => false)
   for _ in 0..3000 / window {
-    after = @play(edit simulation, window)
+    play(edit simulation, window, tapes: @videos.size)
+    after = simulation.report(@place)
     for at, stage in after.stages {
       is_spare = left_a_tenth(before.stages[at], stage)
       if is_spare and was_spare[at] { misplaced += stage.blamed - before.stages[at].blamed }

@@ -1,7 +1,7 @@
 // A batch pipeline runs on its minimums and on the time that's left, and never drops input.
 
 import shares { PipelineKind, Report, Share, Simulation, Stage, percent }
-import ./tape { blame, offer_at_once, play_tape, play_two_tapes, stages }
+import ./tape { blame, offer_at_once, play, stages }
 
 // The items that are finished, inside, dropped and waiting.
 fn counts(report: Report) -> (Int, Int, Int, Int) {
@@ -11,7 +11,7 @@ fn counts(report: Report) -> (Int, Int, Int, Int) {
 test "five batch jobs take nothing from a tape, and are done one after another" {
   tape = stages([4ms, 28ms, 2ms], importance: 10)
   var alone = Simulation.new([tape])
-  play_tape(edit alone)
+  play(edit alone, 3000)
 
   var simulation = Simulation.new(
     [tape] + List.filled(5, stages([80ms], importance: 1)),
@@ -19,7 +19,7 @@ test "five batch jobs take nothing from a tape, and are done one after another" 
   )
 
   for job in 1..=5 { offer_at_once(edit simulation, job, 100) }
-  play_tape(edit simulation)
+  play(edit simulation, 3000)
 
   reports = List.filled_by(6, at => simulation.report(at))
   expect reports[0] == alone.report(0) and counts(reports[0]) == (2977, 23, 0, 0)
@@ -73,7 +73,7 @@ test "a batch stage keeps its minimum beside an overloaded tape" {
   job[0].minimum = percent(25)
   var simulation = Simulation.new([stages([80ms]), job], kinds: [:borrowing, :batch])
   offer_at_once(edit simulation, 1, 5000)
-  play_tape(edit simulation)
+  play(edit simulation, 3000)
 
   video = simulation.report(0)
   batch = simulation.report(1)
@@ -100,7 +100,7 @@ test "a batch stage's need follows the time that it gets, however long its queue
   simulation.run_for(40s)
   expect simulation.report(1).stages[0].need >= percent(99)
 
-  play_tape(edit simulation, 1000)
+  play(edit simulation, 1000)
   expect percent(19) <= simulation.report(1).stages[0].need <= percent(21)
 }
 
@@ -119,7 +119,7 @@ test "a job without minimums doesn't cost a tape frames by holding up a job that
     Simulation.new([stages([34ms])] + rival_jobs(0), kinds: [:borrowing, :batch, :batch])
   for job in [1, 2] { offer_at_once(edit simulation, job, 1000) }
   simulation.run_for(8s)
-  play_tape(edit simulation)
+  play(edit simulation, 3000)
   expect simulation.report(0).dropped == 0
   expect simulation.report(1).latest_finish == 8s and simulation.report(2).finished == 1000
 }
@@ -138,7 +138,7 @@ fn stuck_job(costs: [Duration], minimums: [Share]) -> Report {
   var job = stages(costs)
   for at, minimum in minimums { job[at].minimum = minimum }
   var simulation = Simulation.new([stages([48ms]), job], kinds: [:borrowing, :batch])
-  play_two_tapes(edit simulation, frames: 3000)
+  play(edit simulation, 3000, tapes: 2)
   simulation.report(1)
 }
 

@@ -2,7 +2,7 @@
 
 import shares { Capacity, Importance, Report, Simulation, Stage, fixed_cost, percent }
 import ./overload { Start, draw_overload }
-import ./tape { blame, play_clumps }
+import ./tape { after_video, blame, play, play_clumps }
 import ./trial { Part, Trial, draw, droppers }
 
 fn pipeline(stages: [(Duration, Importance)], capacity: Capacity) -> List<Stage> {
@@ -14,20 +14,6 @@ fn pipeline(stages: [(Duration, Importance)], capacity: Capacity) -> List<Stage>
   })
 }
 
-// Offers each pipeline the frames from `first` up to `end`.
-fn play(edit simulation: Simulation, first: Int, end: Int, pipelines: Size = 1) {
-  for frame in first..end {
-    for at in 0..pipelines { simulation.offer(at, frame) }
-    simulation.run_for(40ms)
-  }
-}
-
-fn play_video(pipelines: [List<Stage>]) -> Simulation {
-  var simulation = Simulation.new(pipelines)
-  play(edit simulation, 0, 3000, pipelines.size)
-  simulation
-}
-
 fn expect_named(report: Report, position: Size, dropped: Int) {
   expect report.dropped == dropped and blame(report).sum() == dropped
   expect report.bottleneck() == position
@@ -35,28 +21,28 @@ fn expect_named(report: Report, position: Size, dropped: Int) {
 }
 
 test "a costly last stage is named, and not an unimportant one before it" {
-  report = play_video([pipeline([(2ms, 10), (13ms, 2), (48ms, 5)], 8)]).report(0)
+  report = after_video([pipeline([(2ms, 10), (13ms, 2), (48ms, 5)], 8)]).report(0)
   expect_named(report, 2, dropped: 1089)
 }
 
 test "a costly stage is named, and not an unimportant one after it" {
-  report = play_video([pipeline([(7ms, 10), (50ms, 5), (19ms, 1)], 32)]).report(0)
+  report = after_video([pipeline([(7ms, 10), (50ms, 5), (19ms, 1)], 32)]).report(0)
   expect_named(report, 1, dropped: 1378)
 }
 
 test "the costliest of five stages is named" {
   stages = pipeline([(5ms, 4), (6ms, 2), (6ms, 4), (6ms, 5), (61ms, 10)], 8)
-  expect_named(play_video([stages]).report(0), 4, dropped: 1557)
+  expect_named(after_video([stages]).report(0), 4, dropped: 1557)
 }
 
 test "a costly stage is named when it keeps up by starving the first" {
-  report = play_video([pipeline([(12ms, 1), (4ms, 5), (34ms, 10)], 16)]).report(0)
+  report = after_video([pipeline([(12ms, 1), (4ms, 5), (34ms, 10)], 16)]).report(0)
   expect_named(report, 2, dropped: 599)
 }
 
 test "of two stages that tie for the costliest, the first is blamed, whatever its importance" {
   (importance, dropped) = each((5, 1084), (1, 1090), (10, 1081))
-  report = play_video([pipeline([(4ms, 5), (30ms, importance), (30ms, 5)], 32)]).report(0)
+  report = after_video([pipeline([(4ms, 5), (30ms, importance), (30ms, 5)], 32)]).report(0)
   expect report.dropped == dropped and blame(report) == [0, dropped, 0]
 }
 
@@ -67,32 +53,32 @@ fn indexing_cost(frame: Int) -> Duration {
 test "the stage that was costliest at the time is named, and not the busiest in all" {
   var stages = pipeline([(2ms, 10), (19ms, 2), (4ms, 5)], 8)
   stages[2].cost = indexing_cost
-  report = play_video([stages]).report(0)
+  report = after_video([stages]).report(0)
   expect_named(report, 2, dropped: 241)
   expect report.stages[1].busy > report.stages[2].busy
 }
 
 test "a stage that another pipeline starves is named, if its own pipeline would fit" {
   starved = pipeline([(12ms, 10), (8ms, 1), (12ms, 10)], 32)
-  expect_named(play_video([starved, pipeline([(120ms, 10)], 32)]).report(0), 1, dropped: 2037)
+  expect_named(after_video([starved, pipeline([(120ms, 10)], 32)]).report(0), 1, dropped: 2037)
 }
 
 test "a stage whose low importance causes the loss may get no blame" {
   (importance, dropped) = each((10, 0), (1, 655))
   tape = pipeline([(17ms, 10), (1ms, importance), (1ms, 10), (4ms, 10)], 32)
-  report = play_video([tape, pipeline([(52ms, 10)], 32)]).report(0)
+  report = after_video([tape, pipeline([(52ms, 10)], 32)]).report(0)
   expect report.dropped == dropped and blame(report) == [dropped, 0, 0, 0]
 }
 
 test "a burst after two minutes of video is blamed on the first stage" {
-  var simulation = play_video([pipeline([(1ms, 5), (20ms, 5)], 16)])
+  var simulation = after_video([pipeline([(1ms, 5), (20ms, 5)], 16)])
   for frame in 3000..3030 { simulation.offer(0, frame) }
   expect simulation.report(0).dropped == 17 and blame(simulation.report(0)) == [17, 0]
 }
 
 test "the costliest stage is named before any frame has reached it" {
   stages = pipeline([(2s, 10), (2s, 10), (2s, 10), (2s, 10), (2500ms, 10)], 32)
-  report = play_video([stages]).report(0)
+  report = after_video([stages]).report(0)
   expect report.stages[4].busy == 0s
   expect blame(report) == [0, 0, 0, 0, report.dropped] and report.bottleneck() == 4
 }
@@ -108,11 +94,11 @@ test "a stage that has finished a hard frame isn't blamed while it waits for the
   stages[1].minimum = percent(90)
 
   var simulation = Simulation.new([stages])
-  play(edit simulation, 0, 180)
+  play(edit simulation, 180)
   before = simulation.report(0)
   expect before.finished == 1
 
-  play(edit simulation, 180, 1000)
+  play(edit simulation, 820)
   expect blame(simulation.report(0))[1] == blame(before)[1]
 }
 
@@ -128,7 +114,7 @@ test "slow, costly items that have all left don't take the blame from video" {
   simulation.run_for(1h)
   expect simulation.report(0).finished == 40
 
-  play(edit simulation, 1, 251)
+  play(edit simulation, 250)
   report = simulation.report(0)
   expect report.dropped - blame(report)[2] <= 24 and report.bottleneck() == 2
 }
@@ -141,13 +127,13 @@ fn keyframe_cost(frame: Int) -> Duration {
 test "costly keyframes don't take the blame from a starved stage" {
   var starved = pipeline([(12ms, 10), (8ms, 1), (12ms, 10)], 32)
   starved[0].cost = keyframe_cost
-  expect_named(play_video([starved, pipeline([(120ms, 10)], 32)]).report(0), 1, dropped: 2092)
+  expect_named(after_video([starved, pipeline([(120ms, 10)], 32)]).report(0), 1, dropped: 2092)
 }
 
 test "nor do they when the starved pipeline needs 90% of the processor" {
   var starved = pipeline([(12ms, 10), (8ms, 1), (16ms, 10)], 32)
   starved[0].cost = keyframe_cost
-  expect play_video([starved, pipeline([(120ms, 10)], 32)]).report(0).bottleneck() == 1
+  expect after_video([starved, pipeline([(120ms, 10)], 32)]).report(0).bottleneck() == 1
 }
 
 fn cost_with_keyframes(frame: Int, gap: Int, keyframe: Duration) -> Duration {
@@ -158,9 +144,7 @@ fn cost_with_keyframes(frame: Int, gap: Int, keyframe: Duration) -> Duration {
 fn play_keyframes(gap: Int, keyframe: Duration, last_cost: Duration) -> Report {
   var stages = pipeline([(4ms, 5), (4ms, 5), (last_cost, 5)], 32)
   stages[1].cost = cost_with_keyframes(_, gap, keyframe)
-  var simulation = Simulation.new([stages])
-  play(edit simulation, 0, 6000)
-  simulation.report(0)
+  after_video([stages], 6000).report(0)
 }
 
 test "keyframes don't put a stage that averages 12 ms ahead of one that costs 32" {
@@ -185,23 +169,19 @@ test "a starved stage is blamed even while old, hard footage is stuck behind it"
   var starved = pipeline([(30ms, 1), (4ms, 10)], 32)
   starved[1].cost = hard_start_cost
   hog = Stage { name: "hog", capacity: 32, cost: fixed_cost(_, 120ms), minimum: percent(90) }
-  expect_named(play_video([starved, [hog]]).report(0), 0, dropped: 2774)
+  expect_named(after_video([starved, [hog]]).report(0), 0, dropped: 2774)
 }
 
 test "a starved stage is blamed until its pipeline's own work is more than the processor" {
   (extra, named) = each((0us, 1), (1us, 2))
   starved = pipeline([(12ms, 10), (8ms, 1), (20ms + extra, 10)], 32)
-  report = play_video([pipeline([(120ms, 10)], 32), starved]).report(1)
+  report = after_video([pipeline([(120ms, 10)], 32), starved]).report(1)
   expect report.dropped > 0 and blame(report)[named] == report.dropped
 }
 
 test "frames that keep coming in clumps are an overload, and not a burst" {
   var simulation = Simulation.new([pipeline([(12ms, 1), (4ms, 5), (34ms, 10)], 16)])
-  for frame in 0..3000 {
-    simulation.offer(0, frame)
-    if frame % 10 == 9 { simulation.run_for(400ms) }
-  }
-
+  play_clumps(edit simulation, 300, size: 10)
   report = simulation.report(0)
   expect report.dropped > 0 and blame(report)[2] * 10 >= report.dropped * 9
 }
@@ -214,7 +194,7 @@ test "so are clumps that take a while to come in" {
 }
 
 test "a burst is still blamed on the first stage after an overload has ended" {
-  var simulation = play_video([pipeline([(2ms, 10), (13ms, 2), (48ms, 5)], 8)])
+  var simulation = after_video([pipeline([(2ms, 10), (13ms, 2), (48ms, 5)], 8)])
 
   // The input either stops, or slows down until it fits.
   has_stopped = each(true, false)
@@ -232,7 +212,7 @@ test "a burst is still blamed on the first stage after an overload has ended" {
 fn listed_cost(frame: Int) -> Duration { [1h, 2h][frame] }
 
 test "a dropped item's cost isn't asked for" {
-  report = play_video([[Stage { name: "stage", capacity: 2, cost: listed_cost }]]).report(0)
+  report = after_video([[Stage { name: "stage", capacity: 2, cost: listed_cost }]]).report(0)
   expect blame(report) == [2998]
 }
 
@@ -247,7 +227,7 @@ test "any video that's too much blames its clearly costliest stage" (
 ) {
   var drawn = draw_overload(:video, start, seed, load)
   drawn.trial.kind = each(droppers)
-  outcome = drawn.play()
+  outcome = drawn.outcome()
   expect outcome.judged > 0 and outcome.elsewhere <= drawn.allowance()
   if start == :cold { expect outcome.report.bottleneck() == drawn.costliest }
 }
@@ -281,14 +261,11 @@ test "hard footage keeps its costliest stage to blame until it has left" (
   drawn = draw_overload(:video, :cold, seed, load)
   parts = drawn.trial.parts.map(part => Part { ..part, hard_cost: part.cost, cost: 5ms })
   video = Trial { parts, kind: each(droppers), hard_from: 0, steady_from: length }
-  var simulation = video.start(), next: Int = length
-  for frame in 0..length { video.play(edit simulation, frame) }
+  var simulation = video.start()
+  play(edit simulation, length)
 
   accepted = length - simulation.report(0).dropped
-  while simulation.report(0).finished < accepted {
-    video.play(edit simulation, next)
-    next += 1
-  }
+  while simulation.report(0).finished < accepted { play(edit simulation, 1) }
 
   report = simulation.report(0)
   expect report.dropped - blame(report)[drawn.costliest] <= drawn.allowance()
@@ -306,7 +283,7 @@ test "in any video that fits, a burst isn't blamed on a later stage that's keepi
   video.kind = each(droppers)
   video.steady_from = 0
   var simulation = video.start()
-  for frame in 0..frames { video.play(edit simulation, frame) }
+  play(edit simulation, frames)
 
   // The burst may also cause the loss of some of the frames after it.
   for sent in 0..burst + 50 {

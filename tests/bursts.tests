@@ -2,20 +2,20 @@
 
 import random
 import shares { Simulation, percent }
-import ./tape { blame, offer_at_once, play_clumps, play_tape, play_two_tapes, stages }
+import ./tape { blame, offer_at_once, play, play_clumps, stages }
 import ./trial { Trial, draw, droppers }
 
 test "a burst is blamed on the first stage while later queues are high from a cold start" {
   (capacity, frames, dropped) = each((1000, 1500, 82), (32, 75, 84))
   var simulation = Simulation.new([stages([4ms]) + stages([20ms, 4ms], capacity: capacity)])
-  play_tape(edit simulation, frames)
+  play(edit simulation, frames)
   before = simulation.report(0)
   expect before.dropped == 0 and before.stages[1].queued * 2 > capacity
 
   offer_at_once(edit simulation, 0, 100)
   expect blame(simulation.report(0)) == [dropped, 0, 0]
 
-  play_tape(edit simulation, 3000 - frames)
+  play(edit simulation, 3000 - frames)
   expect blame(simulation.report(0))[1..] == [0, 0]
 }
 
@@ -73,9 +73,9 @@ fn beside_rival() -> Simulation {
 
 test "a burst takes no blame from a stage that's already causing losses" {
   var simulation = beside_rival()
-  play_two_tapes(edit simulation)
+  play(edit simulation, 1500, tapes: 2)
   offer_at_once(edit simulation, 0, 100)
-  play_two_tapes(edit simulation)
+  play(edit simulation, 1500, tapes: 2)
   report = simulation.report(0)
   expect report.dropped > 0 and blame(report) == [0, report.dropped, 0]
 }
@@ -83,10 +83,10 @@ test "a burst takes no blame from a stage that's already causing losses" {
 test "a burst accounts for no more drops than it had items, and for none much later" {
   (items, calm_frames, most) = each((100, 0, 100), (40, 250, 0))
   var simulation = beside_rival()
-  play_tape(edit simulation)
+  play(edit simulation, 3000)
   offer_at_once(edit simulation, 0, items)
-  play_tape(edit simulation, calm_frames)
-  play_two_tapes(edit simulation)
+  play(edit simulation, calm_frames)
+  play(edit simulation, 1500, tapes: 2)
   report = simulation.report(0)
   expect report.dropped > 500 and blame(report)[0] <= most and blame(report)[2] == 0
 }

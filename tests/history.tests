@@ -1,40 +1,45 @@
-// Recovery and blame are promised whatever came before. Here video follows several kinds of earlier
-// work, whose items may be thousands of times slower and costlier than its frames. Or it has had
-// minimums, which may have starved its other stages.
+// Recovery and blame are promised whatever came before. Here video follows several phases of
+// earlier work, whose items may be thousands of times slower and costlier than its frames. Or it
+// has had minimums, which may have starved its other stages.
 
 import random
 import shares { Simulation, Stage, whole }
 import ./overload { Overload, draw_overload }
+import ./tape { play }
 import ./trial { Trial, draw, droppers }
 
-// An item is the number of its kind, and the video's frames are the last.
-const frame = 3
+const phases = 3
 const gaps = [0ms, 1ms, 40ms, 1s, 30s, 1m]
 
-fn cost(kind: Int, costs: [Duration; 4]) -> Duration { costs[kind] }
+// The earlier work's items are negative, with one number for each phase. The others are frames.
+fn item_of(phase: Int) -> Int { phase - phases }
+
+fn cost(item: Int, earlier_costs: [Duration; phases], frame_cost: Duration) -> Duration {
+  if item < 0 { earlier_costs[item + phases] } else { frame_cost }
+}
 
 // Plays the earlier work, and then the video until all of that has left.
 fn after_history(video: Trial, seed: Int) -> Simulation {
   var rng = random.new(seed + (1 << 32))
-  paces = List.filled_by(frame, _ => gaps[rng.below(gaps.size)])
+  paces = List.filled_by(phases, _ => gaps[rng.below(gaps.size)])
   stages = video.parts.map(part => {
-    var costs = [part.cost; 4]
-    for kind, gap in paces {
-      costs[kind] = max(gap, 10ms) * [0, 1, 10, 30, 90, 300][rng.below(6)] / 100
+    var costs = [0s; phases]
+    for phase, gap in paces {
+      costs[phase] = max(gap, 10ms) * [0, 1, 10, 30, 90, 300][rng.below(6)] / 100
     }
 
     Stage {
       name: "stage",
       capacity: part.capacity,
       importance: part.importance,
-      cost: cost(_, costs),
+      cost: cost(_, costs, part.cost),
     }
   })
 
   var simulation = Simulation.new([stages], kinds: [video.kind])
-  for kind, gap in paces {
+  for phase, gap in paces {
     for _ in 0..1 << rng.below(6) {
-      simulation.offer(0, kind)
+      simulation.offer(0, item_of(phase))
       simulation.run_for(gap)
     }
 
@@ -46,13 +51,6 @@ fn after_history(video: Trial, seed: Int) -> Simulation {
   accepted = simulation.report(0).entered - simulation.report(0).dropped
   while simulation.report(0).finished < accepted { play(edit simulation, 1) }
   simulation
-}
-
-fn play(edit simulation: Simulation, frames: Int) {
-  for _ in 0..frames {
-    simulation.offer(0, frame)
-    simulation.run_for(40ms)
-  }
 }
 
 test "video that fits recovers within 40 seconds, whatever came before" (seed: u32) {

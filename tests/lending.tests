@@ -2,7 +2,7 @@
 
 import random
 import shares { PipelineKind, Report, Simulation, percent, whole }
-import ./tape { offer_at_once, play_tape, stages }
+import ./tape { offer_at_once, play, stages }
 
 test "a short job on an idle processor takes just as long as its work" {
   var simulation = Simulation.new([stages([10ms; 3], capacity: 1000)], kinds: [:borrowing])
@@ -28,7 +28,7 @@ fn tape_with_unused_minimum(kind: PipelineKind) -> Report {
   var tape = stages([400us, 31_600us, 2ms])
   tape[0].minimum = percent(30)
   var simulation = Simulation.new([tape], kinds: [kind])
-  play_tape(edit simulation)
+  play(edit simulation, 3000)
   simulation.report(0)
 }
 
@@ -53,7 +53,7 @@ test "an overloaded borrowing tape wastes no time, and blames its costliest stag
   tape[0].importance = 10
   tape[1].importance = 2
   var simulation = Simulation.new([tape], kinds: [:borrowing])
-  play_tape(edit simulation)
+  play(edit simulation, 3000)
 
   report = simulation.report(0)
   expect 120s - 3us < report.stages.sum(stage => stage.busy.micros()) * 1us <= 120s
@@ -79,7 +79,7 @@ test "steady video's needs are within a point of its work, from 40 seconds on" (
   }
 
   var simulation = Simulation.new([video], kinds: [:borrowing])
-  play_tape(edit simulation, 1000)
+  play(edit simulation, 1000)
   for step in 0..500 {
     for at, stage in simulation.report(0).stages {
       expect (stage.need - costs[at].micros() * whole / 40_000).abs() <= percent(1)

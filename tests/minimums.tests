@@ -5,7 +5,7 @@ import shares {
 }
 import sim
 import tasks
-import ./tape { blame, offer_at_once, play_tape, play_two_tapes, stages }
+import ./tape { blame, offer_at_once, play, stages }
 import ./trial { draw, droppers }
 
 // A stage's share, its minimum in force and its latest minimum.
@@ -16,15 +16,15 @@ fn standing(report: Report, position: Size = 0) -> (Int, Int, Int) {
 
 test "a tape that's given a minimum halfway through drops no more" {
   var simulation = Simulation.new([stages([32ms]), stages([32ms])])
-  play_two_tapes(edit simulation)
+  play(edit simulation, 1500, tapes: 2)
   expect simulation.report(0).dropped == 543
 
   var unprotected = copy simulation
-  play_two_tapes(edit unprotected)
+  play(edit unprotected, 1500, tapes: 2)
   expect unprotected.report(0).dropped == 1102
 
   simulation.set_minimum(0, 0, percent(85))
-  play_two_tapes(edit simulation)
+  play(edit simulation, 1500, tapes: 2)
   rare = simulation.report(0)
   expect rare.dropped == 543 and rare.finished == 2457 and rare.inside == 0
   expect rare.stages[0].share == percent(85)
@@ -43,15 +43,15 @@ test "minimums a little above its work save any tape from a hopeless rival" (see
 
   kind = each(droppers)
   var simulation = Simulation.new([tape, stages([200ms], importance: 10)], kinds: [kind, kind])
-  play_two_tapes(edit simulation)
+  play(edit simulation, 1500, tapes: 2)
   for position, part in parts {
     work = (part.cost.micros() * whole).ceil_div(40_000)
     simulation.set_minimum(0, position, work * 105 / 100)
   }
 
-  play_two_tapes(edit simulation, frames: 25)
+  play(edit simulation, 25, tapes: 2)
   before = simulation.report(0)
-  play_two_tapes(edit simulation)
+  play(edit simulation, 1500, tapes: 2)
   expect simulation.report(0).dropped == before.dropped
 }
 
@@ -60,9 +60,9 @@ test "a batch job whose minimum is taken away leaves all the time to a tape" {
   job[0].minimum = percent(25)
   var simulation = Simulation.new([stages([80ms]), job], kinds: [:borrowing, :batch])
   offer_at_once(edit simulation, 1, 5000)
-  play_tape(edit simulation, 1500)
+  play(edit simulation, 1500)
   simulation.set_minimum(1, 0, 0)
-  play_tape(edit simulation, 1500)
+  play(edit simulation, 1500)
 
   batch = simulation.report(1)
   expect standing(batch) == (0, 0, 0) and batch.stages[0].busy == 15s
@@ -104,12 +104,11 @@ test "refused and repeated changes change nothing" {
   var tape = stages([400us, 31_600us, 2ms])
   tape[0].minimum = percent(30)
   var simulation = Simulation.new([tape]), untouched = Simulation.new([tape])
-  play_tape(edit untouched)
-  for frame in 0..3000 {
+  play(edit untouched, 3000)
+  for _ in 0..3000 {
     simulation.set_minimum(0, 0, percent(30))
     expect simulation.set_minimum(0, 2, percent(80)) fails Overcommitted { total: 1_100_000 }
-    simulation.offer(0, frame)
-    simulation.run_for(40ms)
+    play(edit simulation, 1)
   }
 
   report = simulation.report(0)
@@ -215,7 +214,7 @@ fn frames_lost(urgent_items: Int, first_minimum: Share) -> Int {
   offer_at_once(edit simulation, 2, urgent_items)
   simulation.run_for(8s)
   simulation.set_minimum(1, 0, percent(25))
-  play_tape(edit simulation)
+  play(edit simulation, 3000)
   simulation.report(0).dropped
 }
 
@@ -228,22 +227,22 @@ test "a job without minimums can reach a tape through one that's only given a mi
 
 test "a starved plain stage's need is below its work, so a minimum just above it doesn't save it" {
   var simulation = Simulation.new([stages([32ms]), stages([32ms])])
-  play_two_tapes(edit simulation)
+  play(edit simulation, 1500, tapes: 2)
   expect simulation.report(0).dropped == 543 and simulation.report(0).stages[0].need == 502_178
 
   simulation.set_minimum(0, 0, percent(55))
-  play_two_tapes(edit simulation)
+  play(edit simulation, 1500, tapes: 2)
   expect simulation.report(0).dropped == 749
 }
 
 test "a generous minimum on one stage can starve the others in its tape" {
   (minimum, dropped) = each((0, 1087), (65, 532), (85, 1255))
   var simulation = Simulation.new(List.filled(2, stages([4ms, 24ms, 4ms])))
-  play_two_tapes(edit simulation)
+  play(edit simulation, 1500, tapes: 2)
   expect simulation.report(0).dropped == 524
 
   simulation.set_minimum(0, 1, percent(minimum))
-  play_two_tapes(edit simulation)
+  play(edit simulation, 1500, tapes: 2)
   expect simulation.report(0).dropped == dropped
   if minimum == 85 { expect blame(simulation.report(0)) == [723, 530, 2] }
 }

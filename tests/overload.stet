@@ -40,7 +40,7 @@ fn largest_other(weights: [Int], at: Size) -> Int {
 // blamed on the costliest stage.
 pub data Outcome { judged: Int, elsewhere: Int, report: Report }
 
-pub fn Overload.play(self) -> Outcome {
+pub fn Overload.outcome(self) -> Outcome {
   // Even easy footage follows some that's too much. Footage is judged a stretch at a time, so the
   // rest of the last hard frame's stretch may count as hard too.
   hard_end = match @start {
@@ -50,18 +50,18 @@ pub fn Overload.play(self) -> Outcome {
   }
 
   var simulation = @trial.start()
-  for frame in 0..hard_end { @trial.play(edit simulation, frame) }
+  for frame in 0..hard_end { @trial.step(edit simulation, frame) }
 
   // The work isn't steady until the hard frames that were accepted are finished.
   var before = simulation.report(0), next = hard_end
   accepted = before.entered - before.dropped
   while next < @trial.steady_from or before.finished < accepted {
-    @trial.play(edit simulation, next)
+    @trial.step(edit simulation, next)
     before = simulation.report(0)
     next += 1
   }
 
-  for frame in next..next + @trial.end - @trial.steady_from { @trial.play(edit simulation, frame) }
+  for frame in next..next + @trial.end - @trial.steady_from { @trial.step(edit simulation, frame) }
 
   report = simulation.report(0)
   judged = report.dropped - before.dropped

@@ -34,16 +34,7 @@ test "any video in clumps that has that room stops losing within two minutes" (s
   if rng.chance(0.5) { video.steady_from = 0 }
   gap = if rng.chance(0.7) { 0s } else { rng.below(40_000) * 1us }
 
-  var simulation = video.start(), frame = 0, latest_loss = 0
-  while frame < video.steady_from + 5000 {
-    for _ in 0..size {
-      if not simulation.offer(0, frame) { latest_loss = frame }
-      simulation.run_for(gap)
-      frame += 1
-    }
-
-    simulation.run_for((40ms - gap) * size)
-  }
-
-  expect latest_loss < video.steady_from + 3000
+  var simulation = video.start()
+  latest_loss = play_clumps(edit simulation, (video.steady_from + 5000).ceil_div(size), size, gap)
+  expect (latest_loss else 0) < video.steady_from + 3000
 }

@@ -1,7 +1,7 @@
 // A stage that leaves some of its minimum unused isn't what's holding its pipeline up.
 
 import shares { Importance, PipelineKind, Report, Share, Simulation, percent }
-import ./tape { blame, play_clumps, play_tape, play_two_tapes, stages }
+import ./tape { blame, play, play_clumps, stages }
 
 fn beside_rival(minimum: Share, kind: PipelineKind = :plain, rival: Importance = 5) -> Simulation {
   var tape = stages([28ms, 4ms, 4ms])
@@ -17,13 +17,13 @@ fn expect_later_stages_blamed(report: Report, dropped: Int) {
 test "the stages that a rival starves are named, and not one with time to spare" {
   (minimum, dropped) = each((75, 1213), (65, 495))
   var simulation = beside_rival(percent(minimum))
-  play_two_tapes(edit simulation, frames: 3000)
+  play(edit simulation, 3000, tapes: 2)
   expect_later_stages_blamed(simulation.report(0), dropped)
 }
 
 test "so they are if the tapes borrow" {
   var simulation = beside_rival(percent(75), :borrowing, rival: 10)
-  play_two_tapes(edit simulation, frames: 3000)
+  play(edit simulation, 3000, tapes: 2)
   expect_later_stages_blamed(simulation.report(0), dropped: 1799)
 }
 
@@ -31,28 +31,28 @@ test "so they are if it's the unused minimum that starves them" {
   var tape = stages([20ms, 8ms, 8ms])
   tape[0].minimum = percent(70)
   var simulation = Simulation.new([tape])
-  play_tape(edit simulation)
+  play(edit simulation, 3000)
   expect_later_stages_blamed(simulation.report(0), dropped: 693)
 }
 
 test "a starved stage is blamed until it's given more than it can use" {
   var simulation = beside_rival(0)
-  play_two_tapes(edit simulation)
+  play(edit simulation, 1500, tapes: 2)
   expect blame(simulation.report(0)) == [578, 0, 0]
 
   simulation.set_minimum(0, 0, percent(75))
-  play_two_tapes(edit simulation)
+  play(edit simulation, 1500, tapes: 2)
   report = simulation.report(0)
   expect report.dropped == 578 + 621 and blame(report)[1..].sum() * 10 >= 621 * 9
 }
 
 test "it's blamed again soon after that minimum is lowered" {
   var simulation = beside_rival(percent(75))
-  play_two_tapes(edit simulation)
+  play(edit simulation, 1500, tapes: 2)
   before = simulation.report(0)
 
   simulation.set_minimum(0, 0, percent(each(0, 30)))
-  play_two_tapes(edit simulation)
+  play(edit simulation, 1500, tapes: 2)
   after = simulation.report(0)
   expect after.dropped - before.dropped > 400
   expect blame(after)[1..].sum() - blame(before)[1..].sum() <= 24
@@ -64,7 +64,7 @@ test "a stage whose minimum is too small to save it from a rival is still blamed
   tape[1].minimum = each(1, percent(10), percent(30))
   kind = each(PipelineKind.plain, PipelineKind.borrowing)
   var simulation = Simulation.new([stages([200ms], importance: 10), tape], kinds: [kind, kind])
-  play_two_tapes(edit simulation)
+  play(edit simulation, 1500, tapes: 2)
   report = simulation.report(1)
   expect report.dropped > 0 and blame(report) == [0, report.dropped, 0]
 }
@@ -83,6 +83,6 @@ test "a stage with time to spare is passed over, unless it's the costliest in an
   var tape = stages([30ms, second_cost])
   tape[0].minimum = percent(90)
   var simulation = Simulation.new([tape])
-  play_tape(edit simulation)
+  play(edit simulation, 3000)
   expect simulation.report(0).dropped == blamed.sum() and blame(simulation.report(0)) == blamed
 }

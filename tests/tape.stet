@@ -1,6 +1,8 @@
 // Sets up pipelines whose items are all alike, and plays them video at 25 frames a second.
 
-import shares { Capacity, Importance, Report, Simulation, Stage, fixed_cost }
+import shares { Capacity, Importance, PipelineKind, Report, Simulation, Stage, fixed_cost }
+
+pub const frame_time = 40ms
 
 pub fn stages(
   costs: [Duration],
@@ -10,37 +12,54 @@ pub fn stages(
   costs.map(cost => Stage { name: "stage", capacity, cost: fixed_cost(_, cost), importance })
 }
 
+// The items are numbered from 0, so this is for stages whose items are all alike.
 pub fn offer_at_once(edit simulation: Simulation, pipeline: Size, items: Int) {
   for item in 0..items { simulation.offer(pipeline, item) }
 }
 
-// Gives the first pipeline two minutes of video, by default.
-pub fn play_tape(edit simulation: Simulation, frames: Int = 3000) {
-  for frame in 0..frames {
-    simulation.offer(0, frame)
-    simulation.run_for(40ms)
+// Frames are numbered by the clock, so each call carries on where the last one stopped.
+fn next_frame(simulation: Simulation) -> Int { simulation.now.micros() / frame_time.micros() }
+
+// Offers video to each of the first `tapes` pipelines. A minute of it is 1,500 frames.
+pub fn play(edit simulation: Simulation, frames: Int, tapes: Size = 1) {
+  first = next_frame(simulation)
+  for frame in first..first + frames {
+    for tape in 0..tapes { simulation.offer(tape, frame) }
+    simulation.run_for(frame_time)
   }
 }
 
-// Gives each of the first two pipelines a minute of video, by default.
-pub fn play_two_tapes(edit simulation: Simulation, frames: Int = 1500) {
-  for frame in 0..frames {
-    for tape in 0..2 { simulation.offer(tape, frame) }
-    simulation.run_for(40ms)
-  }
+// Sets some pipelines up, and plays them all two minutes of video, by default.
+pub fn after_video(
+  pipelines: [List<Stage>],
+  frames: Int = 3000,
+  kinds: [PipelineKind] = [],
+) -> Simulation {
+  var simulation = Simulation.new(pipelines, kinds: kinds)
+  play(edit simulation, frames, tapes: pipelines.size)
+  simulation
 }
 
 // Gives the first pipeline video whose frames are only `gap` apart within each clump, but still
-// come at 25 a second in all.
-pub fn play_clumps(edit simulation: Simulation, clumps: Int, size: Int, gap: Duration = 0s) {
+// come at 25 a second in all. Returns the last frame that was dropped, if any was.
+pub fn play_clumps(
+  edit simulation: Simulation,
+  clumps: Int,
+  size: Int,
+  gap: Duration = 0s,
+) -> ignorable Int? {
+  var latest_loss: Int? = none
   for _ in 0..clumps {
-    for frame in 0..size {
-      simulation.offer(0, frame)
+    first = next_frame(simulation)
+    for frame in first..first + size {
+      if not simulation.offer(0, frame) { latest_loss = frame }
       simulation.run_for(gap)
     }
 
-    simulation.run_for((40ms - gap) * size)
+    simulation.run_for((frame_time - gap) * size)
   }
+
+  latest_loss
 }
 
 pub fn blame(report: Report) -> List<Int> { report.stages.map(stage => stage.blamed) }

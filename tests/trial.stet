@@ -62,8 +62,9 @@ pub fn Trial.stages(self) -> List<Stage> {
 
 pub fn Trial.start(self) -> Simulation { Simulation.new([@stages()], @interval_ms, [@kind]) }
 
-// Offers a frame, and waits until the next is due. Returns false if it was dropped.
-pub fn Trial.play(self, edit simulation: Simulation, frame: Int) -> ignorable Bool {
+// Offers one frame, and waits until the next is due at the trial's own pace, which needn't be that
+// of video. Returns false if it was dropped.
+pub fn Trial.step(self, edit simulation: Simulation, frame: Int) -> ignorable Bool {
   is_accepted = simulation.offer(0, frame)
   is_hard = @hard_from <= frame < @steady_from
   simulation.run_for(if is_hard { @hard_frame_time else @frame_time } else { @frame_time })
@@ -73,7 +74,7 @@ pub fn Trial.play(self, edit simulation: Simulation, frame: Int) -> ignorable Bo
 pub fn Trial.lost_frames(self) -> List<Int> {
   var simulation = @start(), lost = List<Int>()
   for frame in 0..@end {
-    if not @play(edit simulation, frame) { lost.push(frame) }
+    if not @step(edit simulation, frame) { lost.push(frame) }
   }
 
   lost
