@@ -1,11 +1,11 @@
 // Tests of how well the whole loop works, on video at 25 frames a second.
 
-import ./tests/tape { frame_time, play }
+import ./tests/tape { frame_time, play, stage, stages }
 
-// A stage that needs a given percentage of the processor to keep up.
-fn stage(need: Int, importance: Importance = 5, capacity: Capacity = 32) -> Stage {
-  Stage { name: "stage", capacity, cost: fixed_cost(_, frame_time * need / 100), importance }
-}
+// What a frame costs in a stage that needs this percentage of the processor to keep up.
+fn cost_at(need: Int) -> Duration { frame_time * need / 100 }
+
+fn costs_at(needs: [Int]) -> List<Duration> { needs.map(cost_at) }
 
 fn has_found(report: Report, needs: [Int]) -> Bool {
   needs.size == report.stages.size
@@ -19,11 +19,11 @@ type Light = Int where 0 <= it <= 28
 type Roomy = Int where 8 <= it <= 100
 
 test "stages that fit the processor lose nothing, from a cold start" (
-  stages: [(Light, Importance); 3],
+  loads: [(Light, Importance); 3],
   capacity: Roomy,
 ) {
   var simulation =
-    Simulation.new([stages.map(((need, importance)) => stage(need, importance, capacity))])
+    Simulation.new([loads.map(((need, importance)) => stage(cost_at(need), importance, capacity))])
   play(edit simulation, 500)
   expect simulation.report(0).dropped == 0
 }
@@ -41,7 +41,7 @@ fn stays_near_a_quarter(edit simulation: Simulation, frames: Int) -> Bool {
 }
 
 test "long queues overshoot from a cold start, and then stay about a quarter full" {
-  var simulation = Simulation.new([[10, 50, 10].map(need => stage(need, capacity: 1000))])
+  var simulation = Simulation.new([stages(costs_at([10, 50, 10]), capacity: 1000)])
   play(edit simulation, 3000)
   expect simulation.report(0).inside == 1616
 
@@ -55,11 +55,11 @@ type Moderate = Int where 2 <= it <= 28
 type Long = Int where 100 <= it <= 1000
 
 test "any long queues settle once 32 times their length has come" (
-  stages: [(Moderate, Importance); 3],
+  loads: [(Moderate, Importance); 3],
   capacity: Long,
 ) {
   var simulation =
-    Simulation.new([stages.map(((need, importance)) => stage(need, importance, capacity))])
+    Simulation.new([loads.map(((need, importance)) => stage(cost_at(need), importance, capacity))])
   play(edit simulation, 32 * capacity)
   expect stays_near_a_quarter(edit simulation, 16 * capacity)
   expect simulation.report(0).dropped == 0
@@ -70,7 +70,9 @@ fn cleanup_cost(frame: Int) -> Duration {
 }
 
 test "needs are found, and found again when the footage changes" {
-  var simulation = Simulation.new([[stage(20), Stage { ..stage(0), cost: cleanup_cost }, stage(5)]])
+  var tape = stages(costs_at([20, 0, 5]))
+  tape[1].cost = cleanup_cost
+  var simulation = Simulation.new([tape])
   play(edit simulation, 1000)
   expect has_found(simulation.report(0), [20, 10, 5]) and simulation.report(0).bottleneck() == 0
   play(edit simulation, 1000)
@@ -85,7 +87,8 @@ test "needs are found, and found again when the footage changes" {
 
 test "in overload the slow stage is named, and little time is wasted" {
   slow = each(0..4)
-  var simulation = Simulation.new([range(4).map(at => stage(if at == slow { 140 } else { 20 }))])
+  var simulation =
+    Simulation.new([range(4).map(at => stage(cost_at(if at == slow { 140 } else { 20 })))])
   play(edit simulation, 3000)
 
   // The stages need twice the processor, so at best half of the frames get through.
@@ -95,8 +98,7 @@ test "in overload the slow stage is named, and little time is wasted" {
 }
 
 test "little time is wasted in overload when the other stages' costs differ" {
-  stages = [5ms, 56ms, 19ms].map(cost => Stage { ..stage(0), cost: fixed_cost(_, cost) })
-  var simulation = Simulation.new([stages])
+  var simulation = Simulation.new([stages([5ms, 56ms, 19ms])])
   play(edit simulation, 3000)
   expect 1425 <= simulation.report(0).finished <= 1500
   expect simulation.report(0).bottleneck() == 1
@@ -104,8 +106,8 @@ test "little time is wasted in overload when the other stages' costs differ" {
 
 test "a cheap stage is the bottleneck if it's the one that's squeezed" {
   var simulation = Simulation.new([
-    [stage(30, importance: 10), stage(20, importance: 1), stage(30, importance: 10)],
-    [stage(300, importance: 10)],
+    stages(costs_at([30, 20, 30]), importances: [10, 1, 10]),
+    stages(costs_at([300]), importances: [10]),
   ])
 
   play(edit simulation, 2000, tapes: 2)
@@ -114,8 +116,8 @@ test "a cheap stage is the bottleneck if it's the one that's squeezed" {
 
 test "an important pipeline loses nothing beside a hopeless one, which gets the rest" {
   var simulation = Simulation.new([
-    [stage(200, importance: 1)],
-    [stage(20, importance: 8), stage(40, importance: 8)],
+    stages(costs_at([200]), importances: [1]),
+    stages(costs_at([20, 40]), importances: [8, 8]),
   ])
 
   play(edit simulation, 3000, tapes: 2)
@@ -125,8 +127,8 @@ test "an important pipeline loses nothing beside a hopeless one, which gets the 
 
 test "an important pipeline that needs 85% loses nothing, and leaves the rest to another" {
   var simulation = Simulation.new([
-    [stage(10, importance: 10), stage(70, importance: 10), stage(5, importance: 10)],
-    [stage(200, importance: 1)],
+    stages(costs_at([10, 70, 5]), importances: [10, 10, 10]),
+    stages(costs_at([200]), importances: [1]),
   ])
 
   play(edit simulation, 3000, tapes: 2)
@@ -135,8 +137,8 @@ test "an important pipeline that needs 85% loses nothing, and leaves the rest to
 }
 
 test "a stage whose queue would swing gets a shorter period" {
-  packets = Stage { name: "audio", capacity: 32, cost: fixed_cost(_, 500us) }
-  var simulation = Simulation.new([[packets, packets], [stage(20)]])
+  packets = stage(500us)
+  var simulation = Simulation.new([[packets, packets], [stage(cost_at(20))]])
   for packet in 0..8000 {
     simulation.offer(0, packet)
     if packet % 16 == 0 { simulation.offer(1, packet) }

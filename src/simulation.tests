@@ -1,16 +1,13 @@
 import sim
 import tasks
-import ../shares { fixed_cost, percent }
-
-fn stage(cost: Duration, minimum: Share = 0, capacity: Capacity = 16) -> Stage {
-  Stage { name: "stage", capacity, cost: fixed_cost(_, cost), minimum }
-}
+import ../shares { percent }
+import ../tests/tape { stage, stages }
 
 test "a setup that can't work is refused" {
   expect Simulation.new([[stage(1ms)], []]) fails EmptyPipeline { pipeline: 1 }
   expect Simulation.new([
-    [stage(1ms, percent(60))],
-    [stage(1ms, percent(50))],
+    [stage(1ms, minimum: percent(60))],
+    [stage(1ms, minimum: percent(50))],
   ]) fails Overcommitted { total: 1_100_000 }
 }
 
@@ -21,7 +18,8 @@ test "time passes with nothing to run" {
 }
 
 test "an item takes exactly its stages' costs" {
-  var simulation = Simulation.new([[stage(3ms, percent(50)), stage(2500us, percent(50))]])
+  var simulation =
+    Simulation.new([[stage(3ms, minimum: percent(50)), stage(2500us, minimum: percent(50))]])
   simulation.offer(0, 1)
   simulation.run_for(5499us)
   expect simulation.pipelines[0].finished == 0
@@ -30,7 +28,8 @@ test "an item takes exactly its stages' costs" {
 }
 
 test "a report says when the latest item left the last stage" {
-  var simulation = Simulation.new([[stage(3ms, percent(50)), stage(2500us, percent(50))]])
+  var simulation =
+    Simulation.new([[stage(3ms, minimum: percent(50)), stage(2500us, minimum: percent(50))]])
   simulation.offer(0, 1)
   simulation.run_for(5ms)
   expect simulation.report(0).latest_finish is none
@@ -43,8 +42,8 @@ test "a report says when the latest item left the last stage" {
 }
 
 test "a stage that never finishes can't take another's minimum" {
-  hog = Stage { ..stage(Duration.from_ms(1 << 62), capacity: 1), importance: 10 }
-  var simulation = Simulation.new([[hog], [stage(1h, percent(25), capacity: 1000)]])
+  hog = stage(Duration.from_ms(1 << 62), importance: 10, capacity: 1)
+  var simulation = Simulation.new([[hog], [stage(1h, capacity: 1000, minimum: percent(25))]])
   simulation.offer(0, 1)
   simulation.offer(1, 1)
   simulation.run_for(3200ms)
@@ -60,7 +59,7 @@ test "the last item gets through stages whose minimum is 0" {
 }
 
 test "a burst that overflows the first queue isn't blamed on a stage that's keeping up" {
-  var simulation = Simulation.new([[stage(1ms)], [stage(1ms), stage(20ms)]])
+  var simulation = Simulation.new([[stage(1ms)], stages([1ms, 20ms], capacity: 16)])
   for item in 0..100 {
     simulation.offer(1, item)
     simulation.run_for(40ms)
@@ -71,14 +70,14 @@ test "a burst that overflows the first queue isn't blamed on a stage that's keep
 
   report = simulation.report(1)
   expect report.entered == 130 and report.dropped >= 14
-  expect report.stages.map(stage => stage.blamed) == [report.dropped, 0]
+  expect report.stages.map(each => each.blamed) == [report.dropped, 0]
   expect report.bottleneck() == 0
   expect simulation.report(0).entered == 0 and simulation.report(0).bottleneck() is none
 }
 
 test "time stops at the longest Duration, and its last period isn't run twice" {
   last = Duration.from_ms(1 << 62)
-  var simulation = Simulation.new([[stage(1h, whole)]])
+  var simulation = Simulation.new([[stage(1h, minimum: whole)]])
   simulation.now = last - 100ms
   simulation.offer(0, 1)
   simulation.run_for(99ms)

@@ -9,12 +9,12 @@ fn counts(report: Report) -> (Int, Int, Int, Int) {
 }
 
 test "five batch jobs take nothing from a tape, and are done one after another" {
-  tape = stages([4ms, 28ms, 2ms], importance: 10)
+  tape = stages([4ms, 28ms, 2ms], importances: [10; 3])
   var alone = Simulation.new([tape])
   play(edit alone, 3000)
 
   var simulation = Simulation.new(
-    [tape] + List.filled(5, stages([80ms], importance: 1)),
+    [tape] + List.filled(5, stages([80ms], importances: [1])),
     kinds: [PipelineKind.plain] + List.filled(5, PipelineKind.batch),
   )
 
@@ -40,7 +40,7 @@ fn run_without_shares(edit simulation: Simulation, until: Duration) {
 }
 
 test "the more important job goes first, and then the other's later stage" {
-  jobs = [stages([10ms, 10ms], capacity: 8), stages([10ms], importance: 9, capacity: 8)]
+  jobs = [stages([10ms, 10ms], capacity: 8), stages([10ms], importances: [9], capacity: 8)]
   var simulation = Simulation.new(jobs, kinds: [:batch, :batch])
   for job in 0..2 {
     offer_at_once(edit simulation, job, 20)
@@ -58,7 +58,7 @@ test "the more important job goes first, and then the other's later stage" {
 }
 
 test "a batch stage gives way in mid-item to a borrowing one, whatever their importances" {
-  pipelines = [stages([1s], importance: 10), stages([5ms], importance: 1)]
+  pipelines = [stages([1s], importances: [10]), stages([5ms], importances: [1])]
   var simulation = Simulation.new(pipelines, kinds: [:batch, :borrowing])
   simulation.offer(0, 0)
   simulation.run_for(100ms)
@@ -106,7 +106,7 @@ test "a batch stage's need follows the time that it gets, however long its queue
 
 // Two jobs of 8 seconds each. The less important one has a minimum.
 fn rival_jobs(urgent_minimum: Share) -> List<List<Stage>> {
-  var slow = stages([8ms], importance: 1), urgent = stages([8ms], importance: 9)
+  var slow = stages([8ms], importances: [1]), urgent = stages([8ms], importances: [9])
   slow[0].minimum = percent(25)
   urgent[0].minimum = urgent_minimum
   [slow, urgent]

@@ -1,18 +1,9 @@
 // Lost input has to be blamed on the stage that the user should look at.
 
-import shares { Capacity, Importance, Report, Simulation, Stage, fixed_cost, percent }
+import shares { Report, Simulation, Stage, percent }
 import ./overload { Start, draw_overload }
-import ./tape { after_video, blame, play, play_clumps }
+import ./tape { after_video, blame, greedy_rival, play, play_clumps, stage, stages }
 import ./trial { Part, Trial, draw, droppers }
-
-fn pipeline(stages: [(Duration, Importance)], capacity: Capacity) -> List<Stage> {
-  stages.map(((cost, importance)) => Stage {
-    name: "stage",
-    capacity,
-    cost: fixed_cost(_, cost),
-    importance,
-  })
-}
 
 fn expect_named(report: Report, position: Size, dropped: Int) {
   expect report.dropped == dropped and blame(report).sum() == dropped
@@ -21,28 +12,28 @@ fn expect_named(report: Report, position: Size, dropped: Int) {
 }
 
 test "a costly last stage is named, and not an unimportant one before it" {
-  report = after_video([pipeline([(2ms, 10), (13ms, 2), (48ms, 5)], 8)]).report(0)
+  report = after_video([stages([2ms, 13ms, 48ms], importances: [10, 2, 5], capacity: 8)]).report(0)
   expect_named(report, 2, dropped: 1089)
 }
 
 test "a costly stage is named, and not an unimportant one after it" {
-  report = after_video([pipeline([(7ms, 10), (50ms, 5), (19ms, 1)], 32)]).report(0)
+  report = after_video([stages([7ms, 50ms, 19ms], importances: [10, 5, 1])]).report(0)
   expect_named(report, 1, dropped: 1378)
 }
 
 test "the costliest of five stages is named" {
-  stages = pipeline([(5ms, 4), (6ms, 2), (6ms, 4), (6ms, 5), (61ms, 10)], 8)
-  expect_named(after_video([stages]).report(0), 4, dropped: 1557)
+  tape = stages([5ms, 6ms, 6ms, 6ms, 61ms], importances: [4, 2, 4, 5, 10], capacity: 8)
+  expect_named(after_video([tape]).report(0), 4, dropped: 1557)
 }
 
 test "a costly stage is named when it keeps up by starving the first" {
-  report = after_video([pipeline([(12ms, 1), (4ms, 5), (34ms, 10)], 16)]).report(0)
+  report = after_video([stages([12ms, 4ms, 34ms], importances: [1, 5, 10], capacity: 16)]).report(0)
   expect_named(report, 2, dropped: 599)
 }
 
 test "of two stages that tie for the costliest, the first is blamed, whatever its importance" {
   (importance, dropped) = each((5, 1084), (1, 1090), (10, 1081))
-  report = after_video([pipeline([(4ms, 5), (30ms, importance), (30ms, 5)], 32)]).report(0)
+  report = after_video([stages([4ms, 30ms, 30ms], importances: [5, importance, 5])]).report(0)
   expect report.dropped == dropped and blame(report) == [0, dropped, 0]
 }
 
@@ -51,34 +42,34 @@ fn indexing_cost(frame: Int) -> Duration {
 }
 
 test "the stage that was costliest at the time is named, and not the busiest in all" {
-  var stages = pipeline([(2ms, 10), (19ms, 2), (4ms, 5)], 8)
-  stages[2].cost = indexing_cost
-  report = after_video([stages]).report(0)
+  var tape = stages([2ms, 19ms, 4ms], importances: [10, 2, 5], capacity: 8)
+  tape[2].cost = indexing_cost
+  report = after_video([tape]).report(0)
   expect_named(report, 2, dropped: 241)
   expect report.stages[1].busy > report.stages[2].busy
 }
 
 test "a stage that another pipeline starves is named, if its own pipeline would fit" {
-  starved = pipeline([(12ms, 10), (8ms, 1), (12ms, 10)], 32)
-  expect_named(after_video([starved, pipeline([(120ms, 10)], 32)]).report(0), 1, dropped: 2037)
+  starved = stages([12ms, 8ms, 12ms], importances: [10, 1, 10])
+  expect_named(after_video([starved, greedy_rival()]).report(0), 1, dropped: 2037)
 }
 
 test "a stage whose low importance causes the loss may get no blame" {
   (importance, dropped) = each((10, 0), (1, 655))
-  tape = pipeline([(17ms, 10), (1ms, importance), (1ms, 10), (4ms, 10)], 32)
-  report = after_video([tape, pipeline([(52ms, 10)], 32)]).report(0)
+  tape = stages([17ms, 1ms, 1ms, 4ms], importances: [10, importance, 10, 10])
+  report = after_video([tape, stages([52ms], importances: [10])]).report(0)
   expect report.dropped == dropped and blame(report) == [dropped, 0, 0, 0]
 }
 
 test "a burst after two minutes of video is blamed on the first stage" {
-  var simulation = after_video([pipeline([(1ms, 5), (20ms, 5)], 16)])
+  var simulation = after_video([stages([1ms, 20ms], capacity: 16)])
   for frame in 3000..3030 { simulation.offer(0, frame) }
   expect simulation.report(0).dropped == 17 and blame(simulation.report(0)) == [17, 0]
 }
 
 test "the costliest stage is named before any frame has reached it" {
-  stages = pipeline([(2s, 10), (2s, 10), (2s, 10), (2s, 10), (2500ms, 10)], 32)
-  report = after_video([stages]).report(0)
+  tape = stages([2s, 2s, 2s, 2s, 2500ms], importances: [10; 5])
+  report = after_video([tape]).report(0)
   expect report.stages[4].busy == 0s
   expect blame(report) == [0, 0, 0, 0, report.dropped] and report.bottleneck() == 4
 }
@@ -88,12 +79,12 @@ fn changing_cost(frame: Int, first: Duration, rest: Duration) -> Duration {
 }
 
 test "a stage that has finished a hard frame isn't blamed while it waits for the next" {
-  var stages = pipeline([(0s, 1), (0s, 10)], 8)
-  stages[0].cost = changing_cost(_, 1ms, 5s)
-  stages[1].cost = changing_cost(_, 6s, 1ms)
-  stages[1].minimum = percent(90)
+  var tape = stages([0s, 0s], importances: [1, 10], capacity: 8)
+  tape[0].cost = changing_cost(_, 1ms, 5s)
+  tape[1].cost = changing_cost(_, 6s, 1ms)
+  tape[1].minimum = percent(90)
 
-  var simulation = Simulation.new([stages])
+  var simulation = Simulation.new([tape])
   play(edit simulation, 180)
   before = simulation.report(0)
   expect before.finished == 1
@@ -103,9 +94,9 @@ test "a stage that has finished a hard frame isn't blamed while it waits for the
 }
 
 test "slow, costly items that have all left don't take the blame from video" {
-  var stages = pipeline([(2ms, 5), (13ms, 5), (48ms, 5)], 8)
-  stages[0].cost = changing_cost(_, 30s, 2ms)
-  var simulation = Simulation.new([stages])
+  var tape = stages([2ms, 13ms, 48ms], capacity: 8)
+  tape[0].cost = changing_cost(_, 30s, 2ms)
+  var simulation = Simulation.new([tape])
   for _ in 0..40 {
     simulation.offer(0, 0)
     simulation.run_for(1m)
@@ -125,15 +116,15 @@ fn keyframe_cost(frame: Int) -> Duration {
 }
 
 test "costly keyframes don't take the blame from a starved stage" {
-  var starved = pipeline([(12ms, 10), (8ms, 1), (12ms, 10)], 32)
+  var starved = stages([12ms, 8ms, 12ms], importances: [10, 1, 10])
   starved[0].cost = keyframe_cost
-  expect_named(after_video([starved, pipeline([(120ms, 10)], 32)]).report(0), 1, dropped: 2092)
+  expect_named(after_video([starved, greedy_rival()]).report(0), 1, dropped: 2092)
 }
 
 test "nor do they when the starved pipeline needs 90% of the processor" {
-  var starved = pipeline([(12ms, 10), (8ms, 1), (16ms, 10)], 32)
+  var starved = stages([12ms, 8ms, 16ms], importances: [10, 1, 10])
   starved[0].cost = keyframe_cost
-  expect after_video([starved, pipeline([(120ms, 10)], 32)]).report(0).bottleneck() == 1
+  expect after_video([starved, greedy_rival()]).report(0).bottleneck() == 1
 }
 
 fn cost_with_keyframes(frame: Int, gap: Int, keyframe: Duration) -> Duration {
@@ -142,9 +133,9 @@ fn cost_with_keyframes(frame: Int, gap: Int, keyframe: Duration) -> Duration {
 
 // Four minutes of video, whose second stage costs 4 ms except for its keyframes.
 fn play_keyframes(gap: Int, keyframe: Duration, last_cost: Duration) -> Report {
-  var stages = pipeline([(4ms, 5), (4ms, 5), (last_cost, 5)], 32)
-  stages[1].cost = cost_with_keyframes(_, gap, keyframe)
-  after_video([stages], 6000).report(0)
+  var tape = stages([4ms, 4ms, last_cost])
+  tape[1].cost = cost_with_keyframes(_, gap, keyframe)
+  after_video([tape], 6000).report(0)
 }
 
 test "keyframes don't put a stage that averages 12 ms ahead of one that costs 32" {
@@ -166,35 +157,36 @@ fn hard_start_cost(frame: Int) -> Duration {
 }
 
 test "a starved stage is blamed even while old, hard footage is stuck behind it" {
-  var starved = pipeline([(30ms, 1), (4ms, 10)], 32)
+  var starved = stages([30ms, 4ms], importances: [1, 10])
   starved[1].cost = hard_start_cost
-  hog = Stage { name: "hog", capacity: 32, cost: fixed_cost(_, 120ms), minimum: percent(90) }
+  hog = stage(120ms, minimum: percent(90))
   expect_named(after_video([starved, [hog]]).report(0), 0, dropped: 2774)
 }
 
 test "a starved stage is blamed until its pipeline's own work is more than the processor" {
   (extra, named) = each((0us, 1), (1us, 2))
-  starved = pipeline([(12ms, 10), (8ms, 1), (20ms + extra, 10)], 32)
-  report = after_video([pipeline([(120ms, 10)], 32), starved]).report(1)
+  starved = stages([12ms, 8ms, 20ms + extra], importances: [10, 1, 10])
+  report = after_video([greedy_rival(), starved]).report(1)
   expect report.dropped > 0 and blame(report)[named] == report.dropped
 }
 
 test "frames that keep coming in clumps are an overload, and not a burst" {
-  var simulation = Simulation.new([pipeline([(12ms, 1), (4ms, 5), (34ms, 10)], 16)])
+  var simulation =
+    Simulation.new([stages([12ms, 4ms, 34ms], importances: [1, 5, 10], capacity: 16)])
   play_clumps(edit simulation, 300, size: 10)
   report = simulation.report(0)
   expect report.dropped > 0 and blame(report)[2] * 10 >= report.dropped * 9
 }
 
 test "so are clumps that take a while to come in" {
-  var simulation = Simulation.new([pipeline([(12ms, 1), (4ms, 5), (48ms, 10)], 32)])
+  var simulation = Simulation.new([stages([12ms, 4ms, 48ms], importances: [1, 5, 10])])
   play_clumps(edit simulation, 120, size: 25, gap: each(6ms, 10ms, 16ms))
   report = simulation.report(0)
   expect report.bottleneck() == 2 and blame(report)[2] * 10 >= report.dropped * 9
 }
 
 test "a burst is still blamed on the first stage after an overload has ended" {
-  var simulation = after_video([pipeline([(2ms, 10), (13ms, 2), (48ms, 5)], 8)])
+  var simulation = after_video([stages([2ms, 13ms, 48ms], importances: [10, 2, 5], capacity: 8)])
 
   // The input either stops, or slows down until it fits.
   has_stopped = each(true, false)
@@ -289,8 +281,8 @@ test "in any video that fits, a burst isn't blamed on a later stage that's keepi
   for sent in 0..burst + 50 {
     before = simulation.report(0).stages
     simulation.offer(0, frames + sent)
-    for at, stage in simulation.report(0).stages {
-      if at > 0 and stage.queued * 2 <= stage.capacity { expect stage.blamed == before[at].blamed }
+    for at, after in simulation.report(0).stages {
+      if at > 0 and after.queued * 2 <= after.capacity { expect after.blamed == before[at].blamed }
     }
 
     if sent >= burst { simulation.run_for(40ms) }

@@ -2,7 +2,7 @@
 
 import random
 import shares { Simulation, percent }
-import ./tape { blame, offer_at_once, play, play_clumps, stages }
+import ./tape { blame, greedy_rival, offer_at_once, play, play_clumps, stages }
 import ./trial { Trial, draw, droppers }
 
 test "a burst is blamed on the first stage while later queues are high from a cold start" {
@@ -66,9 +66,8 @@ test "in any video that has lost nothing, a single burst is blamed on the first 
 
 // A tape whose second stage is starved once the rival is offered frames too.
 fn beside_rival() -> Simulation {
-  var tape = stages([12ms, 8ms, 12ms], importance: 10, capacity: 64)
-  tape[1].importance = 1
-  Simulation.new([tape, stages([120ms], importance: 10)])
+  tape = stages([12ms, 8ms, 12ms], importances: [10, 1, 10], capacity: 64)
+  Simulation.new([tape, greedy_rival()])
 }
 
 test "a burst takes no blame from a stage that's already causing losses" {

@@ -35,7 +35,7 @@ test "nor do keyframes that are as far apart as the queue is long, even after an
 }
 
 test "nor do they if the costly stage is the more important" {
-  report = report_of(keyed(32, 311ms) + stages([34ms], importance: 8))
+  report = report_of(keyed(32, 311ms) + stages([34ms], importances: [8]))
   expect report.dropped == 97 and report.bottleneck() == 1
 }
 
@@ -79,6 +79,6 @@ fn late_keyed_cost(frame: Int) -> Duration {
 test "keyframes that are dropped unseen still count in a tape that has been running on loans" {
   keyed_stage = Stage { name: "keyed", capacity: 28, cost: late_keyed_cost, importance: 1 }
   report =
-    report_of(stages([28_544us], importance: 10, capacity: 8) + [keyed_stage], kind: :borrowing)
+    report_of(stages([28_544us], importances: [10], capacity: 8) + [keyed_stage], kind: :borrowing)
   expect report.dropped == 166 and blame(report)[0] * 10 >= report.dropped * 9
 }

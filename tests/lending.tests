@@ -49,9 +49,7 @@ test "a plain pipeline borrows nothing, even if it loses input" {
 }
 
 test "an overloaded borrowing tape wastes no time, and blames its costliest stage" {
-  var tape = stages([2ms, 13ms, 48ms], capacity: 8)
-  tape[0].importance = 10
-  tape[1].importance = 2
+  tape = stages([2ms, 13ms, 48ms], importances: [10, 2, 5], capacity: 8)
   var simulation = Simulation.new([tape], kinds: [:borrowing])
   play(edit simulation, 3000)
 

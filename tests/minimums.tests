@@ -1,17 +1,15 @@
 // A stage's minimum can be changed while a simulation runs.
 
-import shares {
-  Overcommitted, PipelineKind, Report, Share, Simulation, Stage, fixed_cost, percent, whole,
-}
+import shares { Overcommitted, PipelineKind, Report, Share, Simulation, percent, whole }
 import sim
 import tasks
-import ./tape { blame, offer_at_once, play, stages }
+import ./tape { blame, offer_at_once, play, stage, stages }
 import ./trial { draw, droppers }
 
 // A stage's share, its minimum in force and its latest minimum.
 fn standing(report: Report, position: Size = 0) -> (Int, Int, Int) {
-  stage = report.stages[position]
-  (stage.share, stage.minimum, stage.latest_minimum)
+  shown = report.stages[position]
+  (shown.share, shown.minimum, shown.latest_minimum)
 }
 
 test "a tape that's given a minimum halfway through drops no more" {
@@ -34,15 +32,9 @@ test "a tape that's given a minimum halfway through drops no more" {
 // Some of its stages are blocked by then, so their minimums have to wait for those after them.
 test "minimums a little above its work save any tape from a hopeless rival" (seed: u32) {
   parts = draw(:video, seed).parts
-  tape = parts.map(part => Stage {
-    name: "stage",
-    capacity: part.capacity,
-    cost: fixed_cost(_, part.cost),
-    importance: part.importance,
-  })
-
+  tape = parts.map(part => stage(part.cost, part.importance, part.capacity))
   kind = each(droppers)
-  var simulation = Simulation.new([tape, stages([200ms], importance: 10)], kinds: [kind, kind])
+  var simulation = Simulation.new([tape, stages([200ms], importances: [10])], kinds: [kind, kind])
   play(edit simulation, 1500, tapes: 2)
   for position, part in parts {
     work = (part.cost.micros() * whole).ceil_div(40_000)
@@ -144,9 +136,9 @@ test "changing a stage that doesn't exist panics, even if another pipeline comes
 
 // Two jobs that have been waiting in line beside an idle pipeline. The second is more important.
 fn rival_jobs(idle_kind: PipelineKind, first_minimum: Share) -> Simulation {
-  var first = stages([1h], importance: 1)
+  var first = stages([1h], importances: [1])
   first[0].minimum = first_minimum
-  var simulation = Simulation.new([first, stages([1h], importance: 9), stages([1ms])], kinds: [
+  var simulation = Simulation.new([first, stages([1h], importances: [9]), stages([1ms])], kinds: [
     :batch,
     :batch,
     idle_kind,
@@ -185,7 +177,7 @@ test "where there are only batch jobs, a new minimum doesn't change the order of
 // Otherwise the other job would decide when the minimum came into force, and so reach a tape.
 test "a job whose new minimum has to wait still borrows first, and so makes room for it" {
   var simulation = Simulation.new(
-    [stages([0ms, 16ms], capacity: 1), stages([1h], importance: 9), stages([1ms])],
+    [stages([0ms, 16ms], capacity: 1), stages([1h], importances: [9]), stages([1ms])],
     kinds: [:batch, :batch, :plain],
   )
 
@@ -202,9 +194,9 @@ test "a job whose new minimum has to wait still borrows first, and so makes room
 // A job of 8 seconds has as long to itself, unless an urgent one is offered items. It's then given
 // a minimum, just as a tape begins.
 fn frames_lost(urgent_items: Int, first_minimum: Share) -> Int {
-  var job = stages([8ms], importance: 1)
+  var job = stages([8ms], importances: [1])
   job[0].minimum = first_minimum
-  var simulation = Simulation.new([stages([34ms]), job, stages([8ms], importance: 9)], kinds: [
+  var simulation = Simulation.new([stages([34ms]), job, stages([8ms], importances: [9])], kinds: [
     :borrowing,
     :batch,
     :batch,

@@ -1,7 +1,8 @@
 // A stage that no longer needs its time mustn't keep it from another pipeline.
 
 import random
-import shares { Capacity, Importance, Simulation, Stage, fixed_cost }
+import shares { Capacity, Importance, Simulation, Stage }
+import ./tape { stages }
 
 const hard = 0
 const easy = 1
@@ -16,10 +17,7 @@ fn job_cost(item: Int, gap: Duration) -> Duration {
 // Gives the job hard items, beside a video pipeline that hasn't started yet and will need 80%.
 fn Job.work_hard(self) -> Simulation {
   job = Stage { name: "job", capacity: @capacity, cost: job_cost(_, @gap), importance: @importance }
-  video =
-    [4ms, 24ms, 4ms].map(cost => Stage { name: "video", capacity: 32, cost: fixed_cost(_, cost) })
-
-  var simulation = Simulation.new([[job], video])
+  var simulation = Simulation.new([[job], stages([4ms, 24ms, 4ms])])
   for _ in 0..8 * @capacity {
     simulation.offer(0, hard)
     simulation.run_for(@gap)

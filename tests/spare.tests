@@ -6,7 +6,7 @@ import ./tape { blame, play, play_clumps, stages }
 fn beside_rival(minimum: Share, kind: PipelineKind = :plain, rival: Importance = 5) -> Simulation {
   var tape = stages([28ms, 4ms, 4ms])
   tape[0].minimum = minimum
-  Simulation.new([tape, stages([32ms], importance: rival)], kinds: [kind, kind])
+  Simulation.new([tape, stages([32ms], importances: [rival])], kinds: [kind, kind])
 }
 
 fn expect_later_stages_blamed(report: Report, dropped: Int) {
@@ -59,11 +59,10 @@ test "it's blamed again soon after that minimum is lowered" {
 }
 
 test "a stage whose minimum is too small to save it from a rival is still blamed" {
-  var tape = stages([4ms, 20ms, 4ms], importance: 10)
-  tape[1].importance = 1
+  var tape = stages([4ms, 20ms, 4ms], importances: [10, 1, 10])
   tape[1].minimum = each(1, percent(10), percent(30))
   kind = each(PipelineKind.plain, PipelineKind.borrowing)
-  var simulation = Simulation.new([stages([200ms], importance: 10), tape], kinds: [kind, kind])
+  var simulation = Simulation.new([stages([200ms], importances: [10]), tape], kinds: [kind, kind])
   play(edit simulation, 1500, tapes: 2)
   report = simulation.report(1)
   expect report.dropped > 0 and blame(report) == [0, report.dropped, 0]

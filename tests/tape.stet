@@ -1,16 +1,32 @@
 // Sets up pipelines whose items are all alike, and plays them video at 25 frames a second.
 
-import shares { Capacity, Importance, PipelineKind, Report, Simulation, Stage, fixed_cost }
+import shares { Capacity, Importance, PipelineKind, Report, Share, Simulation, Stage, fixed_cost }
 
 pub const frame_time = 40ms
 
-pub fn stages(
-  costs: [Duration],
+// A stage whose items all cost the same.
+pub fn stage(
+  cost: Duration,
   importance: Importance = 5,
   capacity: Capacity = 32,
-) -> List<Stage> {
-  costs.map(cost => Stage { name: "stage", capacity, cost: fixed_cost(_, cost), importance })
+  minimum: Share = 0,
+) -> Stage {
+  Stage { name: "stage", capacity, cost: fixed_cost(_, cost), importance, minimum }
 }
+
+// A line of those. Give an importance for each, or for none.
+pub fn stages(
+  costs: [Duration],
+  importances: [Importance] = [],
+  capacity: Capacity = 32,
+) -> List<Stage> {
+  require importances.is_empty() or importances.size == costs.size
+
+  List.filled_by(costs.size, at => stage(costs[at], importances.get(at) else 5, capacity))
+}
+
+// A tape that wants three times the processor, and is as important as can be.
+pub fn greedy_rival() -> List<Stage> { stages([120ms], importances: [10]) }
 
 // The items are numbered from 0, so this is for stages whose items are all alike.
 pub fn offer_at_once(edit simulation: Simulation, pipeline: Size, items: Int) {
@@ -62,4 +78,4 @@ pub fn play_clumps(
   latest_loss
 }
 
-pub fn blame(report: Report) -> List<Int> { report.stages.map(stage => stage.blamed) }
+pub fn blame(report: Report) -> List<Int> { report.stages.map(each => each.blamed) }
