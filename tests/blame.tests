@@ -1,15 +1,11 @@
-// Lost input has to be blamed on the stage that the user should look at.
+// Lost input has to be blamed on the stage that the user should look at. Bursts, keyframes and
+// stages with time to spare have files of their own.
 
 import shares { Report, Simulation, Stage, percent }
+import ./expectations { expect_mostly_blamed, expect_named }
 import ./overload { Start, draw_overload }
 import ./tape { after_video, blame, greedy_rival, play, play_clumps, stage, stages }
-import ./trial { Part, Trial, draw, droppers }
-
-fn expect_named(report: Report, position: Size, dropped: Int) {
-  expect report.dropped == dropped and blame(report).sum() == dropped
-  expect report.bottleneck() == position
-  expect blame(report)[position] * 10 >= dropped * 9
-}
+import ./trial { Part, Trial, droppers }
 
 test "a costly last stage is named, and not an unimportant one before it" {
   report = after_video([stages([2ms, 13ms, 48ms], importances: [10, 2, 5], capacity: 8)]).report(0)
@@ -61,12 +57,6 @@ test "a stage whose low importance causes the loss may get no blame" {
   expect report.dropped == dropped and blame(report) == [dropped, 0, 0, 0]
 }
 
-test "a burst after two minutes of video is blamed on the first stage" {
-  var simulation = after_video([stages([1ms, 20ms], capacity: 16)])
-  for frame in 3000..3030 { simulation.offer(0, frame) }
-  expect simulation.report(0).dropped == 17 and blame(simulation.report(0)) == [17, 0]
-}
-
 test "the costliest stage is named before any frame has reached it" {
   tape = stages([2s, 2s, 2s, 2s, 2500ms], importances: [10; 5])
   report = after_video([tape]).report(0)
@@ -110,48 +100,6 @@ test "slow, costly items that have all left don't take the blame from video" {
   expect report.dropped - blame(report)[2] <= 24 and report.bottleneck() == 2
 }
 
-// It averages 12 ms.
-fn keyframe_cost(frame: Int) -> Duration {
-  if frame % 25 == 0 { 156ms } else { 6ms }
-}
-
-test "costly keyframes don't take the blame from a starved stage" {
-  var starved = stages([12ms, 8ms, 12ms], importances: [10, 1, 10])
-  starved[0].cost = keyframe_cost
-  expect_named(after_video([starved, greedy_rival()]).report(0), 1, dropped: 2092)
-}
-
-test "nor do they when the starved pipeline needs 90% of the processor" {
-  var starved = stages([12ms, 8ms, 16ms], importances: [10, 1, 10])
-  starved[0].cost = keyframe_cost
-  expect after_video([starved, greedy_rival()]).report(0).bottleneck() == 1
-}
-
-fn cost_with_keyframes(frame: Int, gap: Int, keyframe: Duration) -> Duration {
-  if frame % gap == 0 { keyframe } else { 4ms }
-}
-
-// Four minutes of video, whose second stage costs 4 ms except for its keyframes.
-fn play_keyframes(gap: Int, keyframe: Duration, last_cost: Duration) -> Report {
-  var tape = stages([4ms, 4ms, last_cost])
-  tape[1].cost = cost_with_keyframes(_, gap, keyframe)
-  after_video([tape], 6000).report(0)
-}
-
-test "keyframes don't put a stage that averages 12 ms ahead of one that costs 32" {
-  expect_named(play_keyframes(50, 400ms, last_cost: 32ms), 2, dropped: 1155)
-}
-
-test "a stage is named if its keyframes make it the costliest" {
-  report = play_keyframes(50, 1804ms, last_cost: 32ms)
-  expect report.dropped > 0 and blame(report)[1] * 10 >= report.dropped * 9
-}
-
-test "or if they stall a pipeline whose work would fit" {
-  report = play_keyframes(each(500, 1000), 5s, last_cost: 20ms)
-  expect report.dropped > 0 and blame(report)[1] * 10 >= report.dropped * 9
-}
-
 fn hard_start_cost(frame: Int) -> Duration {
   if frame < 24 { 100ms } else { 4ms }
 }
@@ -174,8 +122,7 @@ test "frames that keep coming in clumps are an overload, and not a burst" {
   var simulation =
     Simulation.new([stages([12ms, 4ms, 34ms], importances: [1, 5, 10], capacity: 16)])
   play_clumps(edit simulation, 300, size: 10)
-  report = simulation.report(0)
-  expect report.dropped > 0 and blame(report)[2] * 10 >= report.dropped * 9
+  expect_mostly_blamed(simulation.report(0), 2)
 }
 
 test "so are clumps that take a while to come in" {
@@ -183,22 +130,6 @@ test "so are clumps that take a while to come in" {
   play_clumps(edit simulation, 120, size: 25, gap: each(6ms, 10ms, 16ms))
   report = simulation.report(0)
   expect report.bottleneck() == 2 and blame(report)[2] * 10 >= report.dropped * 9
-}
-
-test "a burst is still blamed on the first stage after an overload has ended" {
-  var simulation = after_video([stages([2ms, 13ms, 48ms], importances: [10, 2, 5], capacity: 8)])
-
-  // The input either stops, or slows down until it fits.
-  has_stopped = each(true, false)
-  for frame in 0..50 {
-    if not has_stopped { simulation.offer(0, frame) }
-    simulation.run_for(100ms)
-  }
-
-  before = simulation.report(0)
-  for frame in 0..30 { simulation.offer(0, frame) }
-  after = simulation.report(0)
-  expect after.dropped >= before.dropped + 22 and blame(after)[1..] == blame(before)[1..]
 }
 
 fn listed_cost(frame: Int) -> Duration { [1h, 2h][frame] }
@@ -209,7 +140,6 @@ test "a dropped item's cost isn't asked for" {
 }
 
 type TooMuch = Int where 110 <= it <= 400
-type Fitting = Int where 0 <= it <= 100
 
 // test/blame.stet draws many more, and of other shapes, but always the same ones.
 test "any video that's too much blames its clearly costliest stage" (
@@ -239,8 +169,7 @@ test "so does any that comes in regular clumps, which its first queue can hold" 
   drawn.trial.parts[0].capacity += size
   var simulation = drawn.trial.start()
   play_clumps(edit simulation, 5000 / size, size, gap_us * 1us)
-  report = simulation.report(0)
-  expect report.dropped > 0 and blame(report)[drawn.costliest] * 10 >= report.dropped * 9
+  expect_mostly_blamed(simulation.report(0), drawn.costliest)
 }
 
 type Length = Int where 24 <= it <= 500
@@ -261,30 +190,4 @@ test "hard footage keeps its costliest stage to blame until it has left" (
 
   report = simulation.report(0)
   expect report.dropped - blame(report)[drawn.costliest] <= drawn.allowance()
-}
-
-type Burst = Int where 0 <= it <= 1000
-
-test "in any video that fits, a burst isn't blamed on a later stage that's keeping up" (
-  seed: u32,
-  load: Fitting,
-  frames: u8,
-  burst: Burst,
-) {
-  var video = draw(:video, seed, load)
-  video.kind = each(droppers)
-  video.steady_from = 0
-  var simulation = video.start()
-  play(edit simulation, frames)
-
-  // The burst may also cause the loss of some of the frames after it.
-  for sent in 0..burst + 50 {
-    before = simulation.report(0).stages
-    simulation.offer(0, frames + sent)
-    for at, after in simulation.report(0).stages {
-      if at > 0 and after.queued * 2 <= after.capacity { expect after.blamed == before[at].blamed }
-    }
-
-    if sent >= burst { simulation.run_for(40ms) }
-  }
 }

@@ -2,8 +2,30 @@
 
 import random
 import shares { Simulation, percent }
-import ./tape { blame, greedy_rival, offer_at_once, play, play_clumps, stages }
+import ./tape { after_video, blame, greedy_rival, offer_at_once, play, play_clumps, stages }
 import ./trial { Trial, draw, droppers }
+
+test "a burst after two minutes of video is blamed on the first stage" {
+  var simulation = after_video([stages([1ms, 20ms], capacity: 16)])
+  for frame in 3000..3030 { simulation.offer(0, frame) }
+  expect simulation.report(0).dropped == 17 and blame(simulation.report(0)) == [17, 0]
+}
+
+test "a burst is still blamed on the first stage after an overload has ended" {
+  var simulation = after_video([stages([2ms, 13ms, 48ms], importances: [10, 2, 5], capacity: 8)])
+
+  // The input either stops, or slows down until it fits.
+  has_stopped = each(true, false)
+  for frame in 0..50 {
+    if not has_stopped { simulation.offer(0, frame) }
+    simulation.run_for(100ms)
+  }
+
+  before = simulation.report(0)
+  for frame in 0..30 { simulation.offer(0, frame) }
+  after = simulation.report(0)
+  expect after.dropped >= before.dropped + 22 and blame(after)[1..] == blame(before)[1..]
+}
 
 test "a burst is blamed on the first stage while later queues are high from a cold start" {
   (capacity, frames, dropped) = each((1000, 1500, 82), (32, 75, 84))
@@ -62,6 +84,33 @@ test "in any video that has lost nothing, a single burst is blamed on the first 
   simulation.offer(0, 0)
   report = simulation.report(0)
   expect blame(report)[0] == report.dropped
+}
+
+type AnyFitting = Int where 0 <= it <= 100
+type Burst = Int where 0 <= it <= 1000
+
+test "in any video that fits, a burst isn't blamed on a later stage that's keeping up" (
+  seed: u32,
+  load: AnyFitting,
+  frames: u8,
+  burst: Burst,
+) {
+  var video = draw(:video, seed, load)
+  video.kind = each(droppers)
+  video.steady_from = 0
+  var simulation = video.start()
+  play(edit simulation, frames)
+
+  // The burst may also cause the loss of some of the frames after it.
+  for sent in 0..burst + 50 {
+    before = simulation.report(0).stages
+    simulation.offer(0, frames + sent)
+    for at, after in simulation.report(0).stages {
+      if at > 0 and after.queued * 2 <= after.capacity { expect after.blamed == before[at].blamed }
+    }
+
+    if sent >= burst { simulation.run_for(40ms) }
+  }
 }
 
 // A tape whose second stage is starved once the rival is offered frames too.

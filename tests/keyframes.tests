@@ -1,21 +1,51 @@
-// Drops can fall into step with regular keyframes, so that for a while only they get in, or only
-// some of them do. That mustn't make their stage look like the costliest.
+// A stage's keyframes mustn't make it look costlier than it is, even when drops fall into step with
+// them, so that for a while only they get in, or only some of them do.
 
 import shares { PipelineKind, Report, Simulation, Stage }
-import ./tape { after_video, blame, play, stages }
+import ./expectations { expect_mostly_blamed, expect_named }
+import ./tape { after_video, blame, greedy_rival, keyframe_cost, play, stages }
 import ./trial { droppers }
-
-fn keyed_cost(frame: Int, gap: Int, keyframe: Duration) -> Duration {
-  if frame % gap == 0 { keyframe } else { 1ms }
-}
 
 // Four minutes of video, by default.
 fn report_of(take tape: List<Stage>, frames: Int = 6000, kind: PipelineKind = :plain) -> Report {
   after_video([tape], frames, [kind]).report(0)
 }
 
-fn keyed(gap: Int, keyframe: Duration) -> List<Stage> {
-  [Stage { name: "keyed", capacity: 32, cost: keyed_cost(_, gap, keyframe) }]
+// One stage with regular keyframes, from frame 0.
+fn keyed(gap: Int, keyframe: Duration, ordinary: Duration = 1ms) -> List<Stage> {
+  [Stage { name: "keyed", capacity: 32, cost: keyframe_cost(_, gap, keyframe, ordinary, 0) }]
+}
+
+// A tape whose second stage is starved by a rival. Its first averages 12 ms.
+fn starved_after_keyframes(last_cost: Duration) -> Report {
+  var starved = keyed(25, 156ms, ordinary: 6ms) + stages([8ms, last_cost], importances: [1, 10])
+  starved[0].importance = 10
+  after_video([starved, greedy_rival()]).report(0)
+}
+
+test "costly keyframes don't take the blame from a starved stage" {
+  expect_named(starved_after_keyframes(last_cost: 12ms), 1, dropped: 2092)
+}
+
+test "nor do they when the starved pipeline needs 90% of the processor" {
+  expect starved_after_keyframes(last_cost: 16ms).bottleneck() == 1
+}
+
+// A tape whose first two stages cost 4 ms, except for the second one's keyframes.
+fn keyed_in_middle(gap: Int, keyframe: Duration, last_cost: Duration) -> Report {
+  report_of(stages([4ms]) + keyed(gap, keyframe, ordinary: 4ms) + stages([last_cost]))
+}
+
+test "keyframes don't put a stage that averages 12 ms ahead of one that costs 32" {
+  expect_named(keyed_in_middle(50, 400ms, last_cost: 32ms), 2, dropped: 1155)
+}
+
+test "a stage is named if its keyframes make it the costliest" {
+  expect_mostly_blamed(keyed_in_middle(50, 1804ms, last_cost: 32ms), 1)
+}
+
+test "or if they stall a pipeline whose work would fit" {
+  expect_mostly_blamed(keyed_in_middle(each(500, 1000), 5s, last_cost: 20ms), 1)
 }
 
 test "a keyframe in every three frames doesn't put the cheapest stage first" {
@@ -45,7 +75,7 @@ test "keyframes that stall a tape that would fit are still blamed, even if half 
 }
 
 fn keyed_until_hard(frame: Int) -> Duration {
-  if frame < 1000 { keyed_cost(frame, 2, 50ms) } else { 50ms }
+  if frame < 1000 { keyframe_cost(frame, 2, 50ms, ordinary: 1ms, first: 0) } else { 50ms }
 }
 
 // The tape needs just twice the processor then, so only every second frame gets in.
@@ -67,17 +97,18 @@ fn layered_cost(frame: Int) -> Duration {
 
 test "a keyframe isn't taken for one of the lesser ones that come more often" {
   layered: List<Stage> = [Stage { name: "layered", capacity: 32, cost: layered_cost }]
-  report = report_of(layered + stages([20ms, 16ms]))
-  expect report.dropped > 0 and blame(report)[1] * 10 >= report.dropped * 9
-}
-
-fn late_keyed_cost(frame: Int) -> Duration {
-  if frame % 36 == 12 { 652_016us } else { 560us }
+  expect_mostly_blamed(report_of(layered + stages([20ms, 16ms])), 1)
 }
 
 // Its shares are small whenever it has caught up, which is when each keyframe gets in.
 test "keyframes that are dropped unseen still count in a tape that has been running on loans" {
-  keyed_stage = Stage { name: "keyed", capacity: 28, cost: late_keyed_cost, importance: 1 }
+  keyed_stage = Stage {
+    name: "keyed",
+    capacity: 28,
+    cost: keyframe_cost(_, 36, 652_016us, 560us, 12),
+    importance: 1,
+  }
+
   report =
     report_of(stages([28_544us], importances: [10], capacity: 8) + [keyed_stage], kind: :borrowing)
   expect report.dropped == 166 and blame(report)[0] * 10 >= report.dropped * 9

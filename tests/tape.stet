@@ -25,6 +25,17 @@ pub fn stages(
   List.filled_by(costs.size, at => stage(costs[at], importances.get(at) else 5, capacity))
 }
 
+// The frame numbered `first` is a keyframe, and so is one in every `gap` after it.
+pub fn keyframe_cost(
+  frame: Int,
+  gap: Int,
+  keyframe: Duration,
+  ordinary: Duration,
+  first: Int,
+) -> Duration {
+  if frame % gap == first { keyframe } else { ordinary }
+}
+
 // A tape that wants three times the processor, and is as important as can be.
 pub fn greedy_rival() -> List<Stage> { stages([120ms], importances: [10]) }
 

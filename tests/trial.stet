@@ -2,6 +2,7 @@
 
 import random
 import shares { Capacity, Importance, Period, PipelineKind, Simulation, Stage }
+import ./tape { keyframe_cost }
 
 pub data Part {
   capacity: Capacity,
@@ -40,11 +41,8 @@ pub const droppers: List<PipelineKind> = [:plain, :borrowing]
 
 fn cost(frame: Int, part: Part, hard_from: Int, steady_from: Int) -> Duration {
   usual = if hard_from <= frame < steady_from { part.hard_cost else part.cost } else { part.cost }
-  if part.keyframes is some(key) and frame % key.gap == key.first {
-    usual + key.extra
-  } else {
-    usual
-  }
+  key = part.keyframes else return usual
+  keyframe_cost(frame, key.gap, usual + key.extra, usual, key.first)
 }
 
 pub fn Trial.cost(self, stage: Size, frame: Int) -> Duration {
