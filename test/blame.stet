@@ -2,16 +2,16 @@
 // the number to draw of each shape, for each start and load.
 
 import shares { PipelineKind }
+import ../tests/arguments { number_argument }
 import ../tests/overload { Start, draw_overload }
-import ../tests/trial { Shape }
+import ../tests/trial { Shape, few_drops }
 
 const loads = [110, 125, 200, 400, 5000]
 
 fn main() -> u8 { check(:plain) }
 
 pub fn check(kind: PipelineKind) -> u8 {
-  count =
-    Env.args().first().map(argument => argument.to_int() else panic("it isn't a number")) else 6
+  count = number_argument(0, default: 6)
   var has_failed = false
   for shape in Shape.all {
     for start in Start.all {
@@ -21,7 +21,8 @@ pub fn check(kind: PipelineKind) -> u8 {
         drawn.trial.kind = kind
         outcome = drawn.outcome()
         most = max(most, outcome.elsewhere)
-        if outcome.judged == 0 or outcome.elsewhere > drawn.allowance() {
+        few = few_drops(drawn.trial.interval_ms, drawn.trial.frame_time)
+        if outcome.judged == 0 or outcome.elsewhere > few {
           if failures == 0 { Console.print("seed {seed}: {drawn}\n{outcome.report}") }
           failures += 1
         }

@@ -2,6 +2,7 @@
 // costs clearly more. By hand, it takes the number of pipelines to draw for each spacing.
 
 import random
+import ../tests/arguments { number_argument }
 import ../tests/overload { draw_overload }
 import ../tests/trial { Keyframes, Part, Trial, droppers }
 
@@ -108,7 +109,6 @@ fn check(spacing: Spacing, count: Int) -> Int {
 }
 
 fn main() -> u8 {
-  count =
-    Env.args().first().map(argument => argument.to_int() else panic("it isn't a number")) else 1000
+  count = number_argument(0, default: 1000)
   u8(Spacing.all.sum(spacing => check(spacing, count)) > 0)
 }

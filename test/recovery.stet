@@ -2,18 +2,14 @@
 // the number to draw of each shape, and then their steady load in percent.
 
 import shares { PipelineKind }
+import ../tests/arguments { number_argument }
 import ../tests/trial { Shape, Trial, draw }
-
-fn number(position: Size, default: Int) -> Int {
-  argument = Env.args().get(position) else return default
-  argument.to_int() else panic("an argument isn't a number")
-}
 
 fn main() -> u8 { check(:plain, default_count: 150) }
 
 pub fn check(kind: PipelineKind, default_count: Int) -> u8 {
-  count = number(0, default_count)
-  load = number(1, 90)
+  count = number_argument(0, default_count)
+  load = number_argument(1, default: 90)
   var has_failed = false
   for shape in Shape.all {
     var failures = 0, slowest = 0

@@ -3,11 +3,9 @@
 
 import random
 import shares { PipelineKind, Share, Simulation, StageReport, whole }
+import ../tests/arguments { number_argument }
 import ../tests/tape { play }
-import ../tests/trial { Trial, draw, droppers }
-
-// How many drops count as a few.
-const allowance = 24
+import ../tests/trial { Trial, draw, droppers, few_drops }
 
 // The use of a minimum is measured over this many frames at a time, which is four seconds.
 const window = 100
@@ -16,7 +14,7 @@ const window = 100
 data Setup { videos: List<Trial>, place: Size, minimums: List<Share>, change: Int }
 
 fn steady_video(seed: Int, load: Int, kind: PipelineKind) -> Trial {
-  Trial { ..draw(:video, seed, load), kind, hard_from: 0, steady_from: 0 }
+  Trial { ..draw(:video, seed, load), kind }.without_hard_frames()
 }
 
 fn draw_setup(seed: Int) -> Setup {
@@ -85,14 +83,13 @@ fn Setup.misplaced(self) -> Int {
 }
 
 fn main() -> u8 {
-  count =
-    Env.args().first().map(argument => argument.to_int() else panic("it isn't a number")) else 2000
+  count = number_argument(0, default: 2000)
   var failures = 0, most = 0
   for seed in 0..count {
     setup = draw_setup(seed)
     misplaced = setup.misplaced()
     most = max(most, misplaced)
-    if misplaced > allowance {
+    if misplaced > few_drops() {
       if failures == 0 { Console.print("seed {seed}: {setup}") }
       failures += 1
     }

@@ -5,7 +5,7 @@ import shares { Report, Simulation, Stage, percent }
 import ./expectations { expect_mostly_blamed, expect_named }
 import ./overload { Start, draw_overload }
 import ./tape { after_video, blame, greedy_rival, play, play_clumps, stage, stages }
-import ./trial { Part, Trial, droppers }
+import ./trial { Part, Trial, droppers, few_drops }
 
 test "a costly last stage is named, and not an unimportant one before it" {
   report = after_video([stages([2ms, 13ms, 48ms], importances: [10, 2, 5], capacity: 8)]).report(0)
@@ -97,7 +97,7 @@ test "slow, costly items that have all left don't take the blame from video" {
 
   play(edit simulation, 250)
   report = simulation.report(0)
-  expect report.dropped - blame(report)[2] <= 24 and report.bottleneck() == 2
+  expect report.dropped - blame(report)[2] <= few_drops() and report.bottleneck() == 2
 }
 
 fn hard_start_cost(frame: Int) -> Duration {
@@ -150,7 +150,7 @@ test "any video that's too much blames its clearly costliest stage" (
   var drawn = draw_overload(:video, start, seed, load)
   drawn.trial.kind = each(droppers)
   outcome = drawn.outcome()
-  expect outcome.judged > 0 and outcome.elsewhere <= drawn.allowance()
+  expect outcome.judged > 0 and outcome.elsewhere <= few_drops()
   if start == :cold { expect outcome.report.bottleneck() == drawn.costliest }
 }
 
@@ -189,5 +189,5 @@ test "hard footage keeps its costliest stage to blame until it has left" (
   while simulation.report(0).finished < accepted { play(edit simulation, 1) }
 
   report = simulation.report(0)
-  expect report.dropped - blame(report)[drawn.costliest] <= drawn.allowance()
+  expect report.dropped - blame(report)[drawn.costliest] <= few_drops()
 }

@@ -3,7 +3,7 @@
 import random
 import shares { Simulation, percent }
 import ./tape { after_video, blame, greedy_rival, offer_at_once, play, play_clumps, stages }
-import ./trial { Trial, draw, droppers }
+import ./trial { draw, droppers }
 
 test "a burst after two minutes of video is blamed on the first stage" {
   var simulation = after_video([stages([1ms, 20ms], capacity: 16)])
@@ -61,7 +61,7 @@ test "in any video that has lost nothing, a single burst is blamed on the first 
   load: Fitting,
 ) {
   var rng = random.new(~seed)
-  var video = Trial { ..draw(each(:video, :long), seed, load), hard_from: 0, steady_from: 0 }
+  var video = draw(each(:video, :long), seed, load).without_hard_frames()
   video.kind = each(droppers)
   clump = each(1, 5)
   var simulation = video.start()
@@ -95,9 +95,8 @@ test "in any video that fits, a burst isn't blamed on a later stage that's keepi
   frames: u8,
   burst: Burst,
 ) {
-  var video = draw(:video, seed, load)
+  var video = draw(:video, seed, load).without_hard_frames()
   video.kind = each(droppers)
-  video.steady_from = 0
   var simulation = video.start()
   play(edit simulation, frames)
 

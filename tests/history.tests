@@ -6,7 +6,7 @@ import random
 import shares { Simulation, Stage, whole }
 import ./overload { Overload, draw_overload }
 import ./tape { play }
-import ./trial { Trial, draw, droppers }
+import ./trial { Trial, draw, droppers, few_drops }
 
 const phases = 3
 const gaps = [0ms, 1ms, 40ms, 1s, 30s, 1m]
@@ -68,7 +68,7 @@ fn expect_blame(edit simulation: Simulation, drawn: Overload) {
 
   after = simulation.report(0)
   blamed = after.stages[drawn.costliest].blamed - before.stages[drawn.costliest].blamed
-  expect blamed > 0 and after.dropped - before.dropped - blamed <= drawn.allowance()
+  expect blamed > 0 and after.dropped - before.dropped - blamed <= few_drops()
 }
 
 type TooMuch = Int where 110 <= it <= 400
@@ -86,7 +86,7 @@ test "video that's too much blames its costliest stage, whatever came before" (
 // Plays the video, with no hard frames, under minimums that are then all taken away.
 fn after_minimums(video: Trial, seed: Int) -> Simulation {
   var rng = random.new(seed + (1 << 32))
-  var simulation = Trial { ..video, hard_from: 0, steady_from: 0 }.start()
+  var simulation = video.without_hard_frames().start()
   var left = whole
   for stage in 0..video.parts.size {
     minimum = [0, left, rng.between(0, left)][rng.below(3)]

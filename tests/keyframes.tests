@@ -4,7 +4,7 @@
 import shares { PipelineKind, Report, Simulation, Stage }
 import ./expectations { expect_mostly_blamed, expect_named }
 import ./tape { after_video, blame, greedy_rival, keyframe_cost, play, stages }
-import ./trial { droppers }
+import ./trial { droppers, few_drops }
 
 // Four minutes of video, by default.
 fn report_of(take tape: List<Stage>, frames: Int = 6000, kind: PipelineKind = :plain) -> Report {
@@ -87,7 +87,7 @@ test "hard footage is blamed even if all that gets in of it is where keyframes w
 
   play(edit simulation, 6000 - 1040)
   after = simulation.report(0)
-  expect after.dropped > 2000 and blame(after)[0] - blame(before)[0] <= 24
+  expect after.dropped > 2000 and blame(after)[0] - blame(before)[0] <= few_drops()
 }
 
 // It averages 10 ms.

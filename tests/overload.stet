@@ -2,7 +2,7 @@
 
 import random
 import shares { Report }
-import ./trial { Shape, Trial, advised_capacity, draw }
+import ./trial { Shape, Trial, draw, stretch_size }
 
 pub data Overload { trial: Trial, start: Start, costliest: Size }
 
@@ -23,8 +23,7 @@ pub fn draw_overload(shape: Shape, start: Start, seed: Int, load: Int) -> Overlo
   drawn.parts[costliest].cost += left_over
 
   if start == :cold {
-    drawn.end -= drawn.steady_from
-    drawn.steady_from = 0
+    drawn = drawn.without_hard_frames()
   } else if start == :after_easy {
     for edit part in drawn.parts { part.hard_cost = drawn.frame_time * rng.below(19) / 100 }
   }
@@ -46,7 +45,7 @@ pub fn Overload.outcome(self) -> Outcome {
   hard_end = match @start {
     :cold => 0
     :after_easy => @trial.hard_from
-    :after_hard => @trial.steady_from + @stretch() - 1
+    :after_hard => @trial.steady_from + stretch_size(@trial.interval_ms, @trial.frame_time) - 1
   }
 
   var simulation = @trial.start()
@@ -68,8 +67,3 @@ pub fn Overload.outcome(self) -> Outcome {
   blamed = report.stages[@costliest].blamed - before.stages[@costliest].blamed
   Outcome { judged, elsewhere: judged - blamed, report }
 }
-
-fn Overload.stretch(self) -> Int { advised_capacity(@trial.interval_ms, @trial.frame_time) }
-
-// How many drops count as a few. It's 24 for video.
-pub fn Overload.allowance(self) -> Int { 3 * @stretch() }

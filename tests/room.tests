@@ -31,7 +31,7 @@ test "any video in clumps that has that room stops losing within two minutes" (s
   load = if rng.chance(0.8) { 90 } else { rng.between(50, 90) }
   var video = Trial { ..draw(:video, seed, load), kind: each(droppers) }
   video.parts[0].capacity = advised_for_clumps(size)
-  if rng.chance(0.5) { video.steady_from = 0 }
+  if rng.chance(0.5) { video = video.without_hard_frames() }
   gap = if rng.chance(0.7) { 0s } else { rng.below(40_000) * 1us }
 
   var simulation = video.start()

@@ -2,6 +2,7 @@
 
 import shares { Importance, PipelineKind, Report, Share, Simulation, percent }
 import ./tape { blame, play, play_clumps, stages }
+import ./trial { few_drops }
 
 fn beside_rival(minimum: Share, kind: PipelineKind = :plain, rival: Importance = 5) -> Simulation {
   var tape = stages([28ms, 4ms, 4ms])
@@ -55,7 +56,7 @@ test "it's blamed again soon after that minimum is lowered" {
   play(edit simulation, 1500, tapes: 2)
   after = simulation.report(0)
   expect after.dropped - before.dropped > 400
-  expect blame(after)[1..].sum() - blame(before)[1..].sum() <= 24
+  expect blame(after)[1..].sum() - blame(before)[1..].sum() <= few_drops()
 }
 
 test "a stage whose minimum is too small to save it from a rival is still blamed" {

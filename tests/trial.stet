@@ -49,6 +49,17 @@ pub fn Trial.cost(self, stage: Size, frame: Int) -> Duration {
   cost(frame, @parts[stage], @hard_from, @steady_from)
 }
 
+// The same trial with only its steady work, which starts at frame 0 and lasts as long as it did.
+pub fn Trial.without_hard_frames(self) -> Trial {
+  Trial {
+    ..self,
+    hard_from: 0,
+    steady_from: 0,
+    settled_from: @settled_from - @steady_from,
+    end: @end - @steady_from,
+  }
+}
+
 pub fn Trial.stages(self) -> List<Stage> {
   @parts.map(part => Stage {
     name: "stage",
@@ -158,9 +169,21 @@ pub fn draw(shape: Shape, seed: Int, load: Int = 90) -> Trial {
   }
 }
 
-pub fn advised_capacity(interval_ms: Period, frame_time: Duration) -> Capacity {
+fn advised_capacity(interval_ms: Period, frame_time: Duration) -> Capacity {
   max(8, (4000 * interval_ms).ceil_div(frame_time.micros()))
 }
+
+// The frames in one of the stretches that the work is judged by.
+pub fn stretch_size(interval_ms: Period, frame_time: Duration) -> Int {
+  advised_capacity(interval_ms, frame_time)
+}
+
+// What README.md means by "a few drops", for video by default.
+pub fn few_drops(interval_ms: Period = 32, frame_time: Duration = 40ms) -> Int {
+  3 * stretch_size(interval_ms, frame_time)
+}
+
+expect few_drops() == 24
 
 // The room that README.md advises for the first queue, in video that comes in regular clumps.
 pub fn advised_for_clumps(size: Size) -> Capacity { max(advised_capacity(32, 40ms), 2 * size) }
