@@ -16,8 +16,8 @@ test given {
   0, 0, 0      => [0, 0, 0]
 }
 
-// The plain version raises a common level, by bisection, until the spare time is used up.
-fn plain_amounts(demand: Demand, spare: Share) -> List<F64> {
+// The model raises a common level, by bisection, until the spare time is used up.
+fn model_amounts(demand: Demand, spare: Share) -> List<F64> {
   var low = 0.0, high = 1.0
   for _ in 0..80 {
     level = (low + high) / 2.0
@@ -31,16 +31,12 @@ fn amounts_at(demand: Demand, level: F64) -> List<F64> {
   List.filled_by(10, rank => F64(demand[rank]) * min(1.0, level * F64(rank + 1)))
 }
 
-test "it agrees with the plain version to a millionth" (
-  asked: [Share; 10],
-  crowd: u8,
-  spare: Share,
-) {
+test "it agrees with the model to a millionth" (asked: [Share; 10], crowd: u8, spare: Share) {
   var demand: Demand = [0; 10]
   for rank, share in asked { demand[rank] = share * (1 + Int(crowd)) }
 
   portions = squeeze(demand, spare)
-  for rank, amount in plain_amounts(demand, spare) {
+  for rank, amount in model_amounts(demand, spare) {
     expect (F64(demand[rank] * portions[rank]) / F64(one) - amount).abs() < 1.0
   }
 }
