@@ -50,7 +50,7 @@ pub fn Trial.cost(self, stage: Size, frame: Int) -> Duration {
 }
 
 // The same trial with only its steady work, which starts at frame 0 and lasts as long as it did.
-pub fn Trial.without_hard_frames(self) -> Trial {
+pub fn Trial.without_hard_frames(take self) -> Trial {
   Trial {
     ..self,
     hard_from: 0,
